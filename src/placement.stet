@@ -58,3 +58,23 @@ fn follow(next_stop: [Size]) -> List<Size> {
 
   points
 }
+
+// A block that no stretch within the limit can hold. The shortest stretch that finishes it begins
+// at the block `start`, and takes `length` with its reload.
+pub data Misfit { block: Size, start: Size, length: Ticks }
+
+// Lists the blocks that are too long to fit. There are some exactly when no points will do.
+pub fn misfits(blocks: [Block], limit: Ticks) -> List<Misfit> {
+  var found = List<Misfit>(), start: Size = 0, length: Ticks = 0
+  for at, block in blocks {
+    if at == 0 or (not block.is_locked and block.reload <= length) {
+      start = at
+      length = block.reload
+    }
+
+    length += block.time
+    if length > limit { found.push(Misfit { block: at, start, length }) }
+  }
+
+  found
+}

@@ -58,6 +58,7 @@ fn best_score_of_all_stretches(blocks: [Block], limit: Int) -> (Int, Int)? {
 fn expect_score(blocks: [Block], limit: Ticks, best: (Int, Int)?) {
   points = cheapest_points(blocks, limit)
   expect (points is none) == (best is none)
+  expect misfits(blocks, limit).is_empty() == (best is not none)
   if points is some(chosen) { expect score(blocks, limit, chosen) == best }
 }
 
@@ -109,4 +110,38 @@ test "long chains match the plain dynamic program" {
 
   limit = 30 + rng.below(150)
   expect_score(blocks, limit, best_score_of_all_stretches(blocks, limit))
+}
+
+test "each block that's longer than the limit is named" {
+  expect misfits(chain([(0, 9), (1, 2), (1, 8)]), 7)
+    == [Misfit { block: 0, start: 0, length: 9 }, Misfit { block: 2, start: 2, length: 9 }]
+}
+
+test "a short block doesn't fit if both its reload and the blocks before it are too long" {
+  expect misfits(chain([(0, 4), (6, 2)]), 6) == []
+  expect misfits(chain([(0, 4), (6, 2)]), 5) == [Misfit { block: 1, start: 0, length: 6 }]
+}
+
+test "a short block doesn't fit if it's locked to a long one" {
+  var blocks = chain([(0, 5), (1, 4), (0, 1)])
+  expect misfits(blocks, 5) == []
+  blocks[2].is_locked = true
+  expect misfits(blocks, 5) == [Misfit { block: 2, start: 1, length: 6 }]
+}
+
+test "a block is named exactly when every stretch that finishes it is too long" (
+  first: SmallBlock,
+  rest: List<SmallBlock>,
+  limit: SmallLimit,
+) {
+  blocks = small_chain(first, rest, 12)
+  found = misfits(blocks, limit)
+  for at in 0..blocks.size {
+    lengths = List
+      .filled_by(at + 1, start => start)
+      .filter(start => not blocks[start].is_locked)
+      .map(start => blocks[start].reload + blocks[start..at + 1].sum(block => block.time))
+    expect found.filter(misfit => misfit.block == at).map(misfit => Int(misfit.length))
+      == lengths.sorted().first_items(1).filter(shortest => shortest > limit)
+  }
 }
