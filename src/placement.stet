@@ -78,3 +78,19 @@ pub fn misfits(blocks: [Block], limit: Ticks) -> List<Misfit> {
 
   found
 }
+
+// The blocks `start..end`, which run without a break. `length` includes the reload at `start`.
+pub data Stretch { start: Size, end: Size, length: Ticks }
+
+// Cuts the blocks at the points.
+pub fn stretches(blocks: [Block], points: [Size]) -> List<Stretch> {
+  List.filled_by(points.size + 1, at => {
+    start = if at == 0 { 0 } else { points[at - 1] }
+    end = if at == points.size { blocks.size } else { points[at] }
+    Stretch {
+      start,
+      end,
+      length: blocks[start].reload + blocks[start..end].sum(block => block.time),
+    }
+  })
+}

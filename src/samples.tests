@@ -1,5 +1,6 @@
 // Small inputs for the tests, whose numbers are close enough together to tie and to just fit.
-import ./task_set { Block }
+import random
+import ./task_set { Block, Task }
 
 type SmallTime = Int where 1 <= it <= 6
 type SmallReload = Int where 0 <= it <= 5
@@ -24,4 +25,33 @@ pub fn chain(blocks: [(Int, Int)]) -> List<Block> {
     reload: blocks[at].0,
     time: blocks[at].1,
   })
+}
+
+// Makes a task whose deadline is its period.
+pub fn periodic(name: Str, period: Int, blocks: [(Int, Int)]) -> Task {
+  Task { name, period, deadline: period, blocks: chain(blocks) }
+}
+
+// Makes two to four tasks, which are busy enough that many sets only just fit, and many don't.
+pub fn random_tasks(edit rng: random.Rng) -> List<Task> {
+  var tasks = List<Task>()
+  for index in 0..2 + rng.below(3) {
+    var blocks = chain([(0, 1 + rng.below(3))])
+    for _ in 0..rng.below(2 + 3 * index) {
+      blocks.push(Block {
+        name: "b{blocks.size}",
+        time: 1 + rng.below(3),
+        reload: rng.below(4),
+        is_locked: rng.below(8) == 0,
+      })
+    }
+
+    period = 6 + 14 * index + rng.below(6 + 20 * index)
+    deadline = period - rng.below(period / 3)
+    offset = rng.below(2) * rng.below(period)
+    tasks.push(Task { name: "t{index}", period, deadline, offset, blocks })
+  }
+
+  rng.shuffle(edit tasks)
+  tasks
 }

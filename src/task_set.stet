@@ -13,3 +13,8 @@ pub data Block {
 }
 
 pub type Chain = List<Block> where it.size > 0
+
+// A job is released at `offset`, and again after each period. It's due `deadline` after its
+// release. The blocks' times and reloads have to add up to an Int, which the parser checks.
+pub data Task { name: Text, period: Span, deadline: Span, offset: Ticks = 0, blocks: Chain }
+  where deadline <= period

@@ -1,0 +1,62 @@
+import random
+import ./samples { periodic, random_tasks }
+
+fn three_tasks() -> List<Task> {
+  [
+    periodic("slow", 100, [(0, 4), (1, 3), (2, 4)]),
+    periodic("fast", 10, [(0, 1), (5, 1)]),
+    periodic("middle", 20, [(0, 5), (1, 4)]),
+  ]
+}
+
+test "a plan, worked by hand" {
+  plan = make(three_tasks())
+  expect plan.map(placed => placed.task.name) == ["fast", "middle", "slow"]
+
+  // The reload that middle pays for its point takes its tolerance from 7 down to 6.
+  expect plan.map(placed => Int(placed.cost)) == [2, 10, 14]
+  expect plan.map(placed => Int(placed.tolerance)) == [8, 6, 16]
+  expect plan[0].limit is none
+  expect plan[1].limit == Limit { ticks: 8, set_by: "fast" }
+  expect plan[2].limit == Limit { ticks: 6, set_by: "middle" }
+  expect plan[1].stretches
+    == [Stretch { start: 0, end: 1, length: 5 }, Stretch { start: 1, end: 2, length: 5 }]
+  expect response_bounds(plan) == [8, 20, 56]
+}
+
+test "tasks with the same deadline keep their order" {
+  plan = make([periodic("z", 9, [(0, 1)]), periodic("a", 9, [(0, 1)])])
+  expect plan.map(placed => placed.task.name) == ["z", "a"]
+}
+
+test "a block that's too long refuses the set" {
+  expect make([periodic("a", 10, [(0, 4)]), periodic("b", 99, [(0, 1), (0, 7)])]) fails :too_long(
+    Task { name: "b", .. },
+    Limit { ticks: 6, set_by: "a" },
+    [Misfit { block: 1, .. }],
+  )
+}
+
+test "a task that its reloads make late refuses the set" {
+  urgent = periodic("a", 10, [(0, 4)])
+  expect make([urgent, periodic("b", 20, [(0, 4), (2, 4), (0, 2)])])[1].tolerance == 0
+  expect make([urgent, periodic("b", 20, [(0, 4), (2, 4), (1, 2)])]) fails :late(
+    Task { name: "b", .. },
+    13,
+  )
+}
+
+test "each limit is the least tolerance above it, and each stretch is within it" {
+  var rng = random.new(1), accepted = 0
+  for _ in 0..1000 {
+    plan = make(random_tasks(edit rng)) catch _ { continue }
+    accepted += 1
+    for rank, placed in plan {
+      expect placed.limit?.ticks == plan[..rank].map(above => above.tolerance).min()
+      expect plan[..rank].all(above => placed.longest_stretch() <= above.tolerance)
+      expect response_bounds(plan)[rank] <= placed.task.deadline
+    }
+  }
+
+  expect 200 < accepted < 800
+}
