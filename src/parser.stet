@@ -1,0 +1,127 @@
+// Reads a task set. Each line is blank or one of these, and `#` starts a comment:
+//
+//   task NAME period N [deadline N] [offset N]
+//   block NAME TIME                       a task's first block
+//   block NAME TIME reload N [locked]     each later one, with the boundary before it
+import ./task_set { Block, Task }
+
+pub table Problem   | message: Str {
+  not_utf8          | "the line isn't UTF-8"
+  unknown_line      | "expected a line that starts with 'task' or 'block'"
+  bad_task          | "expected 'task NAME period N [deadline N] [offset N]'"
+  bad_first_block   | "expected 'block NAME TIME', as a task's first block has no boundary before it"
+  bad_later_block   | "expected 'block NAME TIME reload N [locked]'"
+  bad_name          | "a name can't contain control characters"
+  bad_number        | "expected a whole number of ticks, in digits and below 2^63"
+  zero              | "a period, a deadline or a block's time must be at least 1"
+  long_deadline     | "the deadline is longer than the period"
+  repeated_task     | "an earlier task has this name"
+  repeated_block    | "an earlier block of this task has this name"
+  block_before_task | "a block must come after a 'task' line"
+  no_blocks         | "the task has no blocks"
+  no_tasks          | "there are no tasks"
+  too_much_work     | "the task's times and reloads add up to 2^63 or more"
+}
+
+pub data Mistake { line: Size, problem: Problem }
+
+type Header { name: Str, period: Int, deadline: Int, offset: Int }
+
+// A task whose blocks are still being read.
+type Draft {
+  line: Size,
+  header: Header,
+  blocks: List<Block> = [],
+  block_names: Set<Str> = Set(),
+  total: Int = 0,
+}
+
+pub fn parse(input: [u8]) -> List<Task> fails Mistake {
+  var tasks = List<Task>(), task_names = Set<Str>(), draft: Draft? = none
+  var words = List<Str>(), line: Size = 0
+  for bytes in (input.strip_prefix("\u{feff}") else input).split('\n') {
+    line += 1
+    text = bytes.cut('#').0.utf8() else fail Mistake { line, problem: :not_utf8 }
+    words.clear()
+    for word in text.words() { words.push(word) }
+
+    match words {
+      [] => {}
+      ["task", ..] => {
+        if draft.take() is some(previous) { tasks.push(previous.finish()) }
+        header = read_header(words[1..]) catch problem { fail Mistake { line, problem } }
+        if task_names.has(header.name) { fail Mistake { line, problem: :repeated_task } }
+        task_names.add(header.name)
+        draft = Draft { line, header }
+      }
+      ["block", ..] => {
+        edit task = draft else fail Mistake { line, problem: :block_before_task }
+        task.add_block(words[1..]) catch problem { fail Mistake { line, problem } }
+      }
+      else => fail Mistake { line, problem: :unknown_line }
+    }
+  }
+
+  last = take draft else fail Mistake { line, problem: :no_tasks }
+  tasks.push(last.finish())
+  tasks
+}
+
+fn read_header(words: [Str]) -> Header fails Problem {
+  if words.size % 2 == 0 { fail :bad_task }
+  var period: Int? = none, deadline: Int? = none, offset: Int? = none
+  for setting in words[1..].chunks(2) {
+    match setting {
+      ["period", value] if period is none => period = read_positive(value)
+      ["deadline", value] if deadline is none => deadline = read_positive(value)
+      ["offset", value] if offset is none => offset = read_number(value)
+      else => fail :bad_task
+    }
+  }
+
+  interval = period else fail :bad_task
+  due = deadline else interval
+  if due > interval { fail :long_deadline }
+  Header { name: read_name(words[0]), period: interval, deadline: due, offset: offset else 0 }
+}
+
+fn Draft.add_block(edit self, words: [Str]) fails Problem {
+  from words
+
+  block = if @blocks.is_empty() { read_first_block(words) } else { read_later_block(words) }
+  if @block_names.has(words[0]) { fail :repeated_block }
+  @total = Int.of(i128(@total) + block.time + block.reload) else fail :too_much_work
+  @block_names.add(words[0])
+  @blocks.push(block)
+}
+
+fn Draft.finish(take self) -> Task fails Mistake {
+  if @blocks.is_empty() { fail Mistake { line: @line, problem: :no_blocks } }
+  Header { name, period, deadline, offset } = @header
+  Task { name, period, deadline, offset, blocks: @blocks }
+}
+
+fn read_first_block(words: [Str]) -> Block fails Problem {
+  [name, time] = words else fail :bad_first_block
+  Block { name: read_name(name), time: read_positive(time) }
+}
+
+fn read_later_block(words: [Str]) -> Block fails Problem {
+  is_locked = words is [_, _, _, _, "locked"]
+  [name, time, "reload", reload] = words[..words.size - Int(is_locked)] else fail :bad_later_block
+  Block { name: read_name(name), time: read_positive(time), reload: read_number(reload), is_locked }
+}
+
+// Names are printed as they are, so they mustn't hold anything that a terminal would act on.
+fn read_name(word: Str) -> Str fails Problem {
+  if word.chars.any(char => char.is_unsafe_to_print()) { fail :bad_name }
+  word
+}
+
+fn read_number(word: Str) -> Int fails Problem { word.parse_digits(10) else fail :bad_number }
+
+fn read_positive(word: Str) -> Int fails Problem {
+  number = read_number(word)
+  if number == 0 { fail :zero }
+  number
+}

@@ -1,0 +1,109 @@
+import random
+import ./samples { random_tasks }
+
+const every_part = """
+  # A comment
+  task tone offset 3 period 20 deadline 15  # and another
+
+    block load 2
+    block shelf 4 reload 1
+    block store 1 reload 0 locked
+  task écho period 50
+    block load 9
+  """
+
+fn expect_mistake(input: [u8], line: Size, problem: Problem) {
+  found = {
+    _ = parse(input)
+    panic("the input was accepted")
+  } catch mistake {
+    mistake
+  }
+
+  expect found == Mistake { line, problem }
+}
+
+test "every part of the format" {
+  blocks: List<Block> = [
+    Block { name: "load", time: 2 },
+    Block { name: "shelf", time: 4, reload: 1 },
+    Block { name: "store", time: 1, reload: 0, is_locked: true },
+  ]
+  expect parse(every_part) == [
+    Task { name: "tone", period: 20, deadline: 15, offset: 3, blocks },
+    Task { name: "écho", period: 50, deadline: 50, blocks: [Block { name: "load", time: 9 }] },
+  ]
+}
+
+test "a byte-order mark, CR LF and tabs change nothing" {
+  expect parse("\u{feff}" + every_part.replace("\n", "\r\n").replace(" ", "\t"))
+    == parse(every_part)
+}
+
+test "mistakes in a task's line" {
+  for line in ["task", "task a", "task a period", "task a deadline 5", "task a period 5 period 5"] {
+    expect_mistake(line, 1, :bad_task)
+  }
+
+  for number in ["-1", "+1", "1.5", "5ms", "9223372036854775808"] {
+    expect_mistake("task a period {number}", 1, :bad_number)
+  }
+
+  expect_mistake("task a period 5 priority 1", 1, :bad_task)
+  expect_mistake("task a period 0", 1, :zero)
+  expect_mistake("task a period 5 deadline 0", 1, :zero)
+  expect_mistake("task a period 5 deadline 6", 1, :long_deadline)
+  expect_mistake("task a\u{1b}[2J period 5", 1, :bad_name)
+}
+
+test "mistakes in a block's line" {
+  expect_mistake("task a period 5\nblock x 1 reload 1", 2, :bad_first_block)
+  start = "task a period 5\nblock x 1\n"
+  for line in ["block", "block y 1", "block y 1 locked", "block y 1 reload 1 lock"] {
+    expect_mistake(start + line, 3, :bad_later_block)
+  }
+
+  expect_mistake(start + "block y 0 reload 1", 3, :zero)
+  expect_mistake(start + "block x 1 reload 1", 3, :repeated_block)
+  expect parse(start + "block y 1 reload 9223372036854775805").size == 1
+  expect_mistake(start + "block y 1 reload 9223372036854775806", 3, :too_much_work)
+}
+
+test "mistakes in the file as a whole" {
+  expect_mistake("", 1, :no_tasks)
+  expect_mistake("\nblock x 1", 2, :block_before_task)
+  expect_mistake("tasks a period 5", 1, :unknown_line)
+  expect_mistake([10, 255], 2, :not_utf8)
+  expect_mistake("task a period 5\n", 1, :no_blocks)
+  expect_mistake("task a period 5\ntask b period 5\nblock x 1", 1, :no_blocks)
+  expect_mistake("task a period 5\nblock x 1\ntask a period 6", 3, :repeated_task)
+}
+
+test "a task set that's written out reads back" (seed: u16) {
+  var rng = random.new(seed), text = ""
+  tasks = random_tasks(edit rng)
+  for task in tasks {
+    text.add(
+      "task {task.name} period {task.period} deadline {task.deadline} offset {task.offset}\n"
+    )
+    for at, block in task.blocks {
+      text.add("block {block.name} {block.time}")
+      if at > 0 { text.add(" reload {block.reload}") }
+      text.add(if block.is_locked { " locked\n" } else { "\n" })
+    }
+  }
+
+  expect parse(text) == tasks
+}
+
+test "damaged input is read or refused, and never panics" (position: u16, new_byte: u8?) {
+  var input = copy every_part.bytes
+  index = Int(position) % input.size
+  if new_byte is some(byte) { input[index] = byte } else { input.truncate(index) }
+  tasks = parse(input) catch mistake {
+    expect 1 <= mistake.line <= input.count(byte => byte == '\n') + 1
+    return
+  }
+
+  expect tasks.size > 0
+}
