@@ -1,0 +1,75 @@
+// Words the results for a person to read.
+import unicode { Align }
+import ./placement { Misfit }
+import ./plan { Limit, Placed, Refusal }
+import ./task_set { Task }
+
+pub fn of_plan(plan: [Placed]) -> Text {
+  "Tasks, most urgent first\n{task_table(plan)}\nChosen points\n{stretch_table(plan)}"
+}
+
+pub fn of_refusal(refusal: Refusal) -> Text {
+  match refusal {
+    :too_long(task, limit, misfits) =>
+      misfits.map(misfit => of_misfit(task, limit, misfit)).join("\n")
+    :late(task, cost) => "refused: task {task.name} may miss its deadline of {task.deadline}, even if nothing blocks it: "
+      + "it takes {cost} with its reloads, and waits for any more urgent tasks"
+  }
+}
+
+fn of_misfit(task: Task, limit: Limit, misfit: Misfit) -> Text {
+  first = task.blocks[misfit.start]
+  var needs = "it takes {misfit.length}"
+  if misfit.start < misfit.block { needs += " from the start of block {first.name}" }
+  if first.reload > 0 { needs += " with a reload of {first.reload}" }
+  "refused: block {task.blocks[misfit.block].name} of task {task.name} is too long: {needs}, "
+    + "but task {limit.set_by} tolerates only {limit.ticks}"
+}
+
+fn task_table(plan: [Placed]) -> Text {
+  var rows: List<List<Text>> = [
+    ["task", "period", "deadline", "work", "points", "reloads", "longest", "limit", "tolerates"],
+  ]
+
+  for placed in plan {
+    work = placed.task.blocks.sum(block => block.time)
+    rows.push([
+      placed.task.name,
+      "{placed.task.period}",
+      "{placed.task.deadline}",
+      "{work}",
+      "{placed.stretches.size - 1}",
+      "{placed.cost - work}",
+      "{placed.longest_stretch()}",
+      if placed.limit is some(limit) { "{limit.ticks}" } else { "-" },
+      "{placed.tolerance}",
+    ])
+  }
+
+  table_of(rows, name_columns: 1)
+}
+
+fn stretch_table(plan: [Placed]) -> Text {
+  var rows: List<List<Text>> = [["task", "point before", "runs through", "reload", "stretch"]]
+  for placed in plan {
+    for stretch in placed.stretches {
+      first = placed.task.blocks[stretch.start]
+      rows.push([
+        placed.task.name,
+        if stretch.start == 0 { "(start)" } else { first.name },
+        placed.task.blocks[stretch.end - 1].name,
+        "{first.reload}",
+        "{stretch.length}",
+      ])
+    }
+  }
+
+  table_of(rows, name_columns: 3)
+}
+
+// The first columns hold names, and the rest hold numbers.
+fn table_of(rows: [List<Text>], name_columns: Size) -> Text {
+  alignments =
+    List.filled_by(rows[0].size, at => if at < name_columns { Align.left } else { Align.right })
+  unicode.format_table(rows, alignments)
+}
