@@ -1,0 +1,195 @@
+// A simulated fixed-priority kernel for one processor.
+//
+// It jumps from one event to the next, so its cost depends on the number of jobs and not of ticks.
+// Releases wait in a heap, ready tasks are bits, and a binary search finds where a job can next
+// stop.
+import ./plan { Placed }
+import ./task_set { Span, Ticks }
+
+// Where a job may be interrupted.
+pub type Policy = chosen_points | unrestricted | no_preemption
+
+// What happened to one task's jobs.
+pub data Outcome {
+  released: Ticks = 0,
+  finished: Ticks = 0,
+  missed: Ticks = 0,
+  preemptions: Ticks = 0,
+  reload_time: Ticks = 0,
+  worst_response: Ticks = 0,  // Of the jobs that finished.
+  unfinished_age: Ticks = 0,  // How long the oldest unfinished job had waited at the end.
+}
+
+// A boundary, `at` ticks into a job's own work.
+type Stop { at: Ticks, reload: Ticks }
+
+// A task as the kernel sees it. Its jobs run in order, and a late one still runs to its end.
+type Thread {
+  period: Span,
+  deadline: Span,
+  stops: List<Stop>,  // These include the job's start and its end.
+  stops_anywhere: Bool,
+  oldest_release: Ticks = 0,
+  work_done: Ticks = 0,
+  reload_left: Ticks = 0,
+  outcome: Outcome = Outcome {},
+}
+
+// A rank is a task's place in the plan, so the lowest is the most urgent.
+type Release { time: Ticks, rank: Size }
+
+type Kernel {
+  horizon: Span,
+  now: Ticks = 0,
+  threads: List<Thread>,
+  releases: Heap<Release>,  // Each task's next one, if that's before the horizon.
+  ready: List<u64>,         // A bit for each rank that has an unfinished job.
+  running: Size? = none,    // The rank whose job is part done, and still has its data in the cache.
+}
+
+// Runs the tasks from time 0 to the horizon, and returns their outcomes in the plan's order.
+pub fn run(plan: [Placed], policy: Policy, horizon: Span) -> List<Outcome> {
+  var kernel = Kernel.new(plan, policy, horizon)
+  while kernel.now < horizon {
+    kernel.release_due_jobs()
+    kernel.dispatch()
+  }
+
+  kernel.release_due_jobs()
+  kernel.threads.map(thread => thread.outcome_at(horizon))
+}
+
+fn Kernel.new(plan: [Placed], policy: Policy, horizon: Span) -> Kernel {
+  var releases = List<Release>()
+  for rank, placed in plan {
+    if placed.task.offset < horizon { releases.push(Release { time: placed.task.offset, rank }) }
+  }
+
+  Kernel {
+    horizon,
+    threads: plan.map(placed => Thread.new(placed, policy)),
+    releases: Heap.of(releases, is_earlier),
+    ready: List.filled(plan.size.ceil_div(64), u64(0)),
+  }
+}
+
+fn is_earlier(a: Release, b: Release) -> Bool { a.time < b.time }
+
+fn Kernel.release_due_jobs(edit self) {
+  while @releases.peek() is some(Release { time, rank }) and time <= @now {
+    edit thread = @threads[rank]
+    if not thread.has_job() { thread.oldest_release = time }
+    thread.outcome.released += 1
+    @ready[rank / 64] |= u64(1) << (rank % 64)
+    if thread.period < @horizon - time {
+      @releases.replace_first(Release { time: time + thread.period, rank }, is_earlier)
+    } else {
+      @releases.pop(is_earlier)
+    }
+  }
+}
+
+// Runs the most urgent job until it ends, or can stop for the next release.
+fn Kernel.dispatch(edit self) {
+  next_release = @releases.peek()?.time else @horizon
+  rank = @most_urgent_ready() else {
+    @now = next_release
+    return
+  }
+
+  if @running is some(previous) and previous != rank { @threads[previous].interrupt() }
+  edit thread = @threads[rank]
+  ticks = min(thread.time_to_stop(next_release - @now), @horizon - @now)
+  thread.advance(ticks)
+  @now += ticks
+  @running = rank
+  if thread.time_left() == 0 {
+    thread.finish_job(@now)
+    @running = none
+    if not thread.has_job() { @ready[rank / 64] &= ~(u64(1) << (rank % 64)) }
+  }
+}
+
+fn Kernel.most_urgent_ready(self) -> Size? {
+  word = try @ready.find_where(bits => bits != 0)
+  word * 64 + @ready[word].trailing_zeros()
+}
+
+fn Thread.new(placed: Placed, policy: Policy) -> Thread {
+  blocks = placed.task.blocks
+  starts: List<Size> = match policy {
+    :chosen_points => placed.stretches.map(stretch => stretch.start)
+    :unrestricted => List.filled_by(blocks.size, at => at)
+    :no_preemption => [0]
+  }
+
+  var stops = List<Stop>(), work: Ticks = 0
+  for at, block in blocks {
+    if starts.get(stops.size) == at { stops.push(Stop { at: work, reload: block.reload }) }
+    work += block.time
+  }
+
+  stops.push(Stop { at: work, reload: 0 })
+  Thread {
+    period: placed.task.period,
+    deadline: placed.task.deadline,
+    stops,
+    stops_anywhere: policy == :unrestricted,
+  }
+}
+
+fn Thread.has_job(self) -> Bool { @outcome.finished < @outcome.released }
+
+fn Thread.time_left(self) -> Ticks { @reload_left + (@stops[@stops.size - 1].at - @work_done) }
+
+fn Thread.first_stop_from(self, work: Ticks) -> Size {
+  @stops.partition_point(stop => stop.at < work)
+}
+
+// Returns how long the job runs if the kernel asks for the processor back after `wanted` ticks.
+fn Thread.time_to_stop(self, wanted: Span) -> Span {
+  if @time_left() <= wanted { return @time_left() }
+  if @stops_anywhere { return wanted }
+
+  // A reload is part of the stretch that follows it, so the job can't stop where it resumed.
+  least_work = max(wanted - @reload_left, 1)
+  @reload_left + (@stops[@first_stop_from(@work_done + least_work)].at - @work_done)
+}
+
+fn Thread.advance(edit self, ticks: Span) {
+  reloaded = min(ticks, @reload_left)
+  @reload_left -= reloaded
+  @outcome.reload_time += reloaded
+  @work_done += ticks - reloaded
+}
+
+// The cache is lost, so a reload that was under way starts again. Inside a block, it costs as much
+// as at the dearer of the block's two ends.
+fn Thread.interrupt(edit self) {
+  at = @first_stop_from(@work_done)
+  next = @stops[at]
+  @reload_left = if next.at == @work_done {
+    next.reload
+  } else {
+    max(@stops[at - 1].reload, next.reload)
+  }
+
+  @outcome.preemptions += 1
+}
+
+fn Thread.finish_job(edit self, now: Ticks) {
+  response = now - @oldest_release
+  @outcome.worst_response = max(@outcome.worst_response, response)
+  @outcome.missed += Int(response > @deadline)
+  @outcome.finished += 1
+  @work_done = 0
+  if @has_job() { @oldest_release += @period }
+}
+
+// An unfinished job counts as missed if its deadline has come.
+fn Thread.outcome_at(self, horizon: Span) -> Outcome {
+  if not @has_job() { return @outcome }
+  age = horizon - @oldest_release
+  overdue = if age < @deadline { 0 } else { (age - @deadline) / @period + 1 }
+  Outcome { ..@outcome, missed: @outcome.missed + overdue, unfinished_age: age }
+}

@@ -1,0 +1,145 @@
+import random
+import ./plan as planner
+import ./samples { periodic, random_tasks }
+import ./task_set { Task }
+
+type PlainJob { rank: Size, release: Int, block: Size = 0, into_block: Int = 0, reload: Int = 0 }
+
+fn PlainJob.may_stop(self, placed: Placed, policy: Policy) -> Bool {
+  match policy {
+    :chosen_points => @into_block == 0 and placed.stretches.any(stretch => stretch.start == @block)
+    :unrestricted => true
+    :no_preemption => false
+  }
+}
+
+// The plain kernel keeps every job in a list, and decides afresh at each tick.
+fn run_by_ticks(plan: [Placed], policy: Policy, horizon: Int) -> List<Outcome> {
+  var outcomes = List.filled(plan.size, Outcome {}), jobs = List<PlainJob>()
+  var running: Size? = none, may_stop = true
+  for now in 0..horizon {
+    for rank, Placed { task, .. } in plan {
+      if now >= task.offset and (now - task.offset) % task.period == 0 {
+        jobs.push(PlainJob { rank, release: now })
+        outcomes[rank].released += 1
+      }
+    }
+
+    var at = jobs.find_min_by(job => (job.rank, job.release)) else continue
+    if running is some(previous) and previous != at {
+      if may_stop {
+        edit job = jobs[previous]
+        touched = plan[job.rank].task.blocks[job.block..].first_items(
+          if job.into_block == 0 { 1 } else { 2 }
+        )
+        job.reload = touched.map(block => block.reload).max() else panic("no block")
+        outcomes[job.rank].preemptions += 1
+      } else {
+        at = previous
+      }
+    }
+
+    running = at
+    edit job = jobs[at]
+    edit outcome = outcomes[job.rank]
+    task = plan[job.rank].task
+    if job.reload > 0 {
+      job.reload -= 1
+      outcome.reload_time += 1
+      may_stop = policy == :unrestricted
+      continue
+    }
+
+    job.into_block += 1
+    if job.into_block == task.blocks[job.block].time {
+      (job.block, job.into_block) = (job.block + 1, 0)
+    }
+
+    may_stop = job.may_stop(plan[job.rank], policy)
+    if job.block == task.blocks.size {
+      outcome.finished += 1
+      outcome.worst_response = max(outcome.worst_response, now + 1 - job.release)
+      if now >= job.release + task.deadline { outcome.missed += 1 }
+      _ = jobs.remove(at)
+      running = none
+    }
+  }
+
+  for job in jobs {
+    edit outcome = outcomes[job.rank]
+    outcome.unfinished_age = max(outcome.unfinished_age, horizon - job.release)
+    if job.release + plan[job.rank].task.deadline <= horizon { outcome.missed += 1 }
+  }
+
+  outcomes
+}
+
+fn random_plan(edit rng: random.Rng) -> List<Placed> {
+  loop {
+    return planner.make(random_tasks(edit rng)) catch _ { continue }
+  }
+}
+
+test "the three policies, worked by hand" {
+  fast = Task { ..periodic("fast", 10, [(0, 2)]), offset: 1 }
+  plan = planner.make([fast, periodic("slow", 40, [(0, 5), (1, 3), (2, 4)])])
+  summary = Policy.all.map(policy => run(plan, policy, 40).map(outcome => [
+    Int(outcome.preemptions),
+    outcome.reload_time,
+    outcome.missed,
+    outcome.worst_response,
+  ]))
+
+  // Slow runs 0-5 and 7-15. Unrestricted, it runs 0-1, 3-11 and 13-19. With none, it runs 0-12.
+  expect summary[0] == [[0, 0, 0, 6], [1, 1, 0, 15]]
+  expect summary[1] == [[0, 0, 0, 2], [2, 3, 0, 19]]
+  expect summary[2] == [[0, 0, 1, 13], [0, 0, 0, 12]]
+}
+
+test "a job that never gets past its reload is counted as missed" {
+  plan =
+    planner.make([periodic("fast", 10, [(0, 2)]), periodic("slow", 40, [(0, 5), (1, 3), (9, 4)])])
+  expect run(plan, :unrestricted, 100)[1]
+    == Outcome { released: 3, missed: 2, preemptions: 9, reload_time: 72, unfinished_age: 100 }
+}
+
+test "the largest times don't overflow" {
+  most = Int.max_value()
+  fast = Task { ..periodic("fast", most / 2, [(0, 1)]), offset: 1 }
+  slow = periodic("slow", most, [(0, most / 4), (most / 8, most / 4), (most / 8, most / 8)])
+  late_start = Task { ..periodic("last", most, [(0, 5)]), offset: most - 1 }
+  outcomes = run(planner.make([fast, slow, late_start]), each(Policy.all), most)
+  expect outcomes.map(outcome => Int(outcome.finished)) == [2, 1, 0]
+}
+
+test "more tasks than one word of ready bits holds" {
+  plan = planner.make(List.filled_by(150, at => periodic("t{at}", 700 + at % 9, [(0, 2), (1, 2)])))
+  policy = each(Policy.all)
+  expect run(plan, policy, 1500) == run_by_ticks(plan, policy, 1500)
+}
+
+test "the kernel matches one that goes a tick at a time" {
+  var rng = random.new(2)
+  policy = each(Policy.all)
+  for _ in 0..300 {
+    plan = random_plan(edit rng)
+    horizon = 1 + rng.below(500)
+    expect run(plan, policy, horizon) == run_by_ticks(plan, policy, horizon)
+  }
+}
+
+test "with the chosen points, no job is late or outlasts its bound" {
+  var rng = random.new(3), late_without_points = 0
+  for _ in 0..1000 {
+    plan = random_plan(edit rng)
+    bounds = planner.response_bounds(plan)
+    for rank, outcome in run(plan, :chosen_points, 3000) {
+      expect outcome.missed == 0 and outcome.finished > 0
+      expect outcome.worst_response <= bounds[rank] and outcome.unfinished_age < bounds[rank]
+    }
+
+    late_without_points += Int(run(plan, :no_preemption, 3000).any(outcome => outcome.missed > 0))
+  }
+
+  expect late_without_points > 100  // The sets are tight enough for the points to matter.
+}
