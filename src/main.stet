@@ -1,9 +1,11 @@
 import cli
 import io
 import system
+import ./comparison
 import ./parser
 import ./plan
 import ./report
+import ./task_set { Span }
 
 const refused_code: u8 = 1
 const bad_input_code: u8 = 2
@@ -14,7 +16,10 @@ const lost_output_code: u8 = 3
 //   task NAME period N [deadline N] [offset N]
 //   block NAME TIME                      a task's first block
 //   block NAME TIME reload N [locked]    each later one, with the boundary before it
-data Options { file: cli.FileOrDash? }
+data Options {
+  file: cli.FileOrDash?,
+  horizon: Span?,  // simulate N ticks, in place of one full cycle of the periods
+}
 
 Options is cli.Cli { file as "FILE" }
 
@@ -33,7 +38,8 @@ fn main() -> u8 {
     return refused_code
   }
 
-  output = report.of_plan(placed)
+  simulated = comparison.compare(placed, options.horizon)
+  output = "{report.of_plan(placed)}\n{report.of_comparison(placed, simulated)}"
   io.with_stdout(add => add(output)) catch e {
     return complain(lost_output_code, "the report is incomplete: {e}")
   }

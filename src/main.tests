@@ -11,7 +11,7 @@ const pair = """
     block x 2
   """
 
-const pair_plan = """
+const pair_report = """
   Tasks, most urgent first
   task  period  deadline  work  points  reloads  longest  limit  tolerates
   fast      10        10     2       0        0        2      -          8
@@ -23,6 +23,17 @@ const pair_plan = """
   slow  (start)       a                  0        5
   slow  b             c                  1        8
 
+  Simulation of 5 jobs in 40 ticks
+  policy         preemptions  reload time  missed deadlines
+  chosen points            0            0                 0
+  unrestricted             1            2                 0
+  no preemption            0            0                 0
+
+  Worst response times
+  task  deadline  guaranteed  chosen points  unrestricted  no preemption
+  fast        10          10              6             2              6
+  slow        40          17             14            18             14
+
   """
 
 fn with_tool(scene: fn()) {
@@ -31,10 +42,31 @@ fn with_tool(scene: fn()) {
 
 test "a task set is read from a file or from standard input" with scenarios {
   with_tool(() => {
-    expected = CommandResult { stdout: pair_plan }
+    expected = CommandResult { stdout: pair_report }
     expect run_command("pair") == expected
     expect run_command("", input: pair) == expected
     expect run_command("-", input: pair) == expected
+  })
+}
+
+test "a short horizon shows missed, unfinished and unreleased jobs" with scenarios {
+  input =
+    pair.replace("period 10", "period 10 offset 1") + "\ntask later period 99 offset 50\nblock z 1"
+  with_tool(() => {
+    expect run_command("--horizon 15", input: input).stdout.ends_with("""
+      Simulation of 3 jobs in 15 ticks (less than a full cycle)
+      policy         preemptions  reload time  missed deadlines
+      chosen points            1            1                 0
+      unrestricted             2            3                 0
+      no preemption            0            0                 1
+
+      Worst response times
+      task   deadline  guaranteed  chosen points  unrestricted  no preemption
+      fast         10          10              6             2  (1 missed) 13
+      slow         40          18             15           >15             12
+      later        99          18              -             -              -
+
+      """)
   })
 }
 
@@ -78,6 +110,7 @@ test "bad input and bad arguments exit with 2" with scenarios {
     expect run_command("", input: "\ntask a period 5")
       == CommandResult { exit_code: 2, stderr: "preempt: line 2: the task has no blocks\n" }
     expect run_command("pair --what").exit_code == 2
+    expect run_command("pair --horizon 0").exit_code == 2
   })
 }
 

@@ -1,11 +1,20 @@
 // Words the results for a person to read.
 import unicode { Align }
+import ./comparison { Comparison }
+import ./kernel { Outcome, Policy }
 import ./placement { Misfit }
-import ./plan { Limit, Placed, Refusal }
+import ./plan { Limit, Placed, Refusal, response_bounds }
 import ./task_set { Task }
 
 pub fn of_plan(plan: [Placed]) -> Text {
   "Tasks, most urgent first\n{task_table(plan)}\nChosen points\n{stretch_table(plan)}"
+}
+
+pub fn of_comparison(plan: [Placed], comparison: Comparison) -> Text {
+  jobs = comparison.runs[0].outcomes.sum(outcome => outcome.released)
+  var heading = "Simulation of {jobs.with_noun("job", "jobs")} in {comparison.horizon.with_noun("tick", "ticks")}"
+  if not comparison.covers_cycle { heading += " (less than a full cycle)" }
+  "{heading}\n{policy_table(comparison)}\nWorst response times\n{response_table(plan, comparison)}"
 }
 
 pub fn of_refusal(refusal: Refusal) -> Text {
@@ -65,6 +74,51 @@ fn stretch_table(plan: [Placed]) -> Text {
   }
 
   table_of(rows, name_columns: 3)
+}
+
+fn policy_table(comparison: Comparison) -> Text {
+  var rows: List<List<Text>> = [["policy", "preemptions", "reload time", "missed deadlines"]]
+  for run in comparison.runs {
+    rows.push([
+      title(run.policy),
+      "{run.outcomes.sum(outcome => outcome.preemptions)}",
+      "{run.outcomes.sum(outcome => outcome.reload_time)}",
+      "{run.outcomes.sum(outcome => outcome.missed)}",
+    ])
+  }
+
+  table_of(rows, name_columns: 1)
+}
+
+fn response_table(plan: [Placed], comparison: Comparison) -> Text {
+  var rows: List<List<Text>> = [["task", "deadline", "guaranteed"]]
+  for run in comparison.runs { rows[0].push(title(run.policy)) }
+  for rank, bound in response_bounds(plan) {
+    task = plan[rank].task
+    var row: List<Text> = [task.name, "{task.deadline}", "{bound}"]
+    for run in comparison.runs { row.push(worst_response(run.outcomes[rank])) }
+    rows.push(row)
+  }
+
+  table_of(rows, name_columns: 1)
+}
+
+// A job that was still waiting at the end may already be the worst.
+fn worst_response(outcome: Outcome) -> Text {
+  if outcome.released == 0 { return "-" }
+  time = if outcome.unfinished_age >= outcome.worst_response {
+    ">{outcome.unfinished_age}"
+  } else {
+    "{outcome.worst_response}"
+  }
+
+  if outcome.missed == 0 { time } else { "({outcome.missed} missed) {time}" }
+}
+
+table title(policy: Policy) -> Str {
+  :chosen_points => "chosen points"
+  :unrestricted  => "unrestricted"
+  :no_preemption => "no preemption"
 }
 
 // The first columns hold names, and the rest hold numbers.

@@ -20,6 +20,7 @@ expect_text() {
 
 expect_exit 0 "$PROGRAM" "$(dirname "$0")/../examples/mixer.tasks"
 expect_text out 'Chosen points'
+expect_text out 'Simulation of 43 jobs in 8,000 ticks'
 
 printf 'task a period 10\nblock x 4\ntask b period 90\nblock long 7\n' > in
 expect_exit 1 "$PROGRAM" < in

@@ -1,0 +1,57 @@
+// Runs the same jobs under each policy.
+import parallel
+import ./kernel { Outcome, Policy }
+import ./plan { Placed }
+import ./task_set { Span }
+
+// Periods with no common factors can take years to line up again, so unless the user gives a
+// horizon, the simulation stops short of this many jobs.
+const default_max_jobs = 10_000_000
+
+pub data Run { policy: Policy, outcomes: List<Outcome> }
+
+pub data Comparison { horizon: Span, covers_cycle: Bool, runs: List<Run> }
+
+pub fn compare(plan: [Placed], given_horizon: Span?) -> Comparison {
+  horizon = given_horizon else default_horizon(plan, default_max_jobs)
+  Comparison {
+    horizon,
+    covers_cycle: full_cycle(plan) is some(cycle) and cycle <= horizon,
+    runs: parallel.map(Policy.all, policy => Run {
+      policy,
+      outcomes: kernel.run(plan, policy, horizon),
+    }),
+  }
+}
+
+// Returns a full cycle, or if that has too many jobs, the largest power of ten that doesn't.
+fn default_horizon(plan: [Placed], max_jobs: Int) -> Span {
+  if full_cycle(plan) is some(cycle) and job_count(plan, cycle) <= max_jobs { return cycle }
+  var horizon: Span = 1
+  while horizon.checked_mul(10) is some(longer) and job_count(plan, longer) <= max_jobs {
+    horizon = longer
+  }
+
+  horizon
+}
+
+// Returns the hyperperiod, after which the releases repeat, or none if that's too large for an Int.
+// With offsets the start is unlike the rest, so it's two hyperperiods after the last task starts.
+fn full_cycle(plan: [Placed]) -> Span? {
+  var hyperperiod: Span = 1, last_start = 0
+  for Placed { task, .. } in plan {
+    hyperperiod = try hyperperiod.checked_mul(task.period / task.period.gcd(hyperperiod))
+    last_start = max(last_start, task.offset)
+  }
+
+  if last_start == 0 { hyperperiod } else { try Int.of(i128(hyperperiod) * 2 + last_start) }
+}
+
+fn job_count(plan: [Placed], horizon: Span) -> i128 {
+  var count: i128 = 0
+  for Placed { task, .. } in plan {
+    if task.offset < horizon { count += (horizon - task.offset).ceil_div(task.period) }
+  }
+
+  count
+}

@@ -1,0 +1,47 @@
+import random
+import ./plan as planner
+import ./samples { periodic, random_tasks }
+import ./task_set { Task }
+
+fn plan_of(periods: [Int], offset: Int = 0) -> List<Placed> {
+  planner.make(periods.map(period => Task { ..periodic("t", period, [(0, 1)]), offset }))
+}
+
+test "the default horizon is a full cycle" {
+  expect default_horizon(plan_of([4, 6]), 5) == 12
+  expect default_horizon(plan_of([4, 6], offset: 3), 10) == 27
+}
+
+test "a cycle with too many jobs is cut to a power of ten" {
+  expect default_horizon(plan_of([4, 6]), 4) == 1
+  expect default_horizon(plan_of([101, 103, 107]), 30) == 1000
+  expect default_horizon(plan_of([101, 103, 107]), 29) == 100
+}
+
+test "a cycle that's too long for a number is cut too" {
+  most = Int.max_value()
+  for plan in [plan_of([most, most - 1]), plan_of([most], offset: 1)] {
+    comparison = compare(plan, none)
+    expect comparison.horizon == 1_000_000_000_000_000_000 and not comparison.covers_cycle
+  }
+}
+
+test "a given horizon is used, and may not cover the cycle" {
+  expect compare(plan_of([4, 6]), 11) is Comparison { horizon: 11, covers_cycle: false, .. }
+  expect compare(plan_of([4, 6]), 12) is Comparison { horizon: 12, covers_cycle: true, .. }
+}
+
+test "each policy gets the same jobs, and only pays to reload after an interruption" {
+  var rng = random.new(4)
+  for _ in 0..300 {
+    plan = planner.make(random_tasks(edit rng)) catch _ { continue }
+    for Run { policy, outcomes } in compare(plan, 1000).runs {
+      expect outcomes.sum(outcome => outcome.released) == job_count(plan, 1000)
+      for rank, outcome in outcomes {
+        dearest = plan[rank].task.blocks.map(block => block.reload).max() else panic("no blocks")
+        expect outcome.reload_time <= outcome.preemptions * dearest
+        if policy == :no_preemption or rank == 0 { expect outcome.preemptions == 0 }
+      }
+    }
+  }
+}
