@@ -1,0 +1,27 @@
+#!/bin/sh
+# Runs large task sets through the built program, $PROGRAM. A quadratic step would take hours here.
+set -eu
+
+expect_line() {
+  grep -qE -- "$1" out || { echo "expected a line like '$1', but got: $(tail -n 12 out)"; exit 1; }
+}
+
+# A million blocks, of which a stretch holds up to 100,000. Every 50,000th boundary costs 1 and the
+# rest cost more, so the best is a point after 100,000 blocks, and then one at each cheap boundary.
+awk 'BEGIN {
+  print "task urgent period 100001\nblock only 1\ntask long period 10000100\nblock b0 1"
+  for (i = 1; i < 1000000; i++) print "block b" i " 1 reload " (i % 50000 ? 100 + i % 7 : 1)
+}' > long
+"$PROGRAM" long > out
+expect_line '^long +10000100 +10000100 +1000000 +18 +18 +100000 +100000 '
+expect_line '^chosen points +[0-9]+ +[0-9]+ +0$'
+
+# A thousand tasks whose periods never line up, so the simulation runs millions of jobs.
+awk 'BEGIN {
+  for (task = 0; task < 1000; task++) {
+    print "task t" task " period " 100003 + task * 1009 " offset " task * 37 "\nblock b0 20"
+    for (i = 1; i < 10; i++) print "block b" i " 20 reload " (task + i) % 5
+  }
+}' | "$PROGRAM" > out
+expect_line '^Simulation of [0-9],[0-9]{3},[0-9]{3} jobs in 1,000,000,000 ticks \(less than a full cycle\)$'
+expect_line '^chosen points +[0-9]+ +[0-9]+ +0$'
