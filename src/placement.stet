@@ -1,5 +1,38 @@
 // Chooses one task's preemption points. A point is the index of the block that follows it.
+part proofs/placement
+
 import ./task_set { Block, Ticks }
+
+// Whether the blocks `start..end` may run as one stretch: it begins at a permitted boundary, and
+// is within the limit with its reload.
+pub spec fn fits(blocks: [Block], limit: Int, start: Int, end: Int) -> Bool {
+  0 <= start < end <= blocks.size
+    and (start == 0 or not blocks[start].is_locked)
+    and blocks[start].reload + blocks[start..end].sum(block => block.time) <= limit
+}
+
+pub spec fn stretch_start(points: [Size], at: Int) -> Int {
+  if 0 < at <= points.size { points[at - 1] } else { 0 }
+}
+
+pub spec fn stretch_end(blocks: [Block], points: [Size], at: Int) -> Int {
+  if 0 <= at < points.size { points[at] } else { blocks.size }
+}
+
+// Whether the points cut the whole task into stretches that fit.
+pub spec fn is_allowed(blocks: [Block], limit: Int, points: [Size]) -> Bool {
+  every at in 0..=points.size {
+    fits(blocks, limit, stretch_start(points, at), stretch_end(blocks, points, at))
+  }
+}
+
+pub spec fn reload_at(blocks: [Block], point: Int) -> Int {
+  if 0 <= point < blocks.size { blocks[point].reload } else { 0 }
+}
+
+pub spec fn total_reload(blocks: [Block], points: [Size]) -> Int {
+  points.sum(point => reload_at(blocks, point))
+}
 
 // The best way to run a task from one boundary to its end.
 type Route {
@@ -19,15 +52,45 @@ type Route {
 pub fn cheapest_points(blocks: [Block], limit: Ticks) -> List<Size>? {
   require blocks.size > 0
 
+  // No stretch exceeds the limit, and no locked boundary is chosen.
+  claim if result is some(points) { is_allowed(blocks, limit, points) }
+
+  // If any points would do, it finds some that cost no more.
+  claim every other: List<Size> {
+    if is_allowed(blocks, limit, other) {
+      result is some(points) and total_reload(blocks, points) <= total_reload(blocks, other)
+    }
+  }
+
   var routes: List<Route> = [Route { start: blocks.size, work_left: 0, cost: 0, stretch_count: 0 }]
   var next_stop = List.filled(blocks.size, Size(0))
   var work_left: Ticks = 0
+  spec var best: [Int] =
+    range_list(0, blocks.size + 1).map(at => if at == blocks.size { 0 } else { -1 })
   for start, block in reverse blocks {
+    invariant work_left == work_from(blocks, start)
+    invariant best.size == blocks.size + 1
+      and best[blocks.size] == 0
+      and next_stop.size == blocks.size
+    invariant every at in 0..start { best[at] == -1 }
+    invariant is_stack(blocks, best, routes, start)
+    invariant is_solved_from(blocks, limit, best, next_stop, start)
+
     work_left += block.time
-    if block.is_locked and start > 0 { continue }
+    prove work_left == work_from(blocks, start)
+    if block.is_locked and start > 0 {
+      proof dead_end(blocks, limit, best, next_stop, routes, start)
+      continue
+    }
 
     at = routes.partition_point(route => block.reload + work_left - route.work_left > limit)
-    rest = routes.get(at) else continue
+    proof first_in_reach(blocks, limit, best, routes, start, at)
+    rest = routes.get(at) else {
+      proof dead_end(blocks, limit, best, next_stop, routes, start)
+      continue
+    }
+
+    proof solve_one(blocks, limit, best, next_stop, start, rest.start)
     next_stop[start] = rest.start
     route = Route {
       start,
@@ -36,12 +99,38 @@ pub fn cheapest_points(blocks: [Block], limit: Ticks) -> List<Size>? {
       stretch_count: rest.stretch_count + 1,
     }
 
-    while routes.last() is some(farther) and route.is_better_than(farther) { _ = routes.pop() }
-    routes.push(route)
+    spec before = routes
+    push_route(edit routes, route)
+    proof stack_after_push(blocks, best, before, routes, route)
+    spec best = best.with_item_at(start, route.cost)
+  }
+
+  prove every other: List<Size> {
+    if is_allowed(blocks, limit, other) {
+      0 <= best[0] <= blocks[0].reload + total_reload(blocks, other)
+    }
+  } by {
+    costs_at_least_best(blocks, limit, best, next_stop, other, 0)
   }
 
   if routes[routes.size - 1].start != 0 { return none }
-  follow(next_stop)
+  points = follow(next_stop)
+  proof path_costs_best(blocks, limit, best, next_stop, points, points.size)
+  points
+}
+
+// Pushes a route that's nearer than all the rest, and drops those that it makes useless.
+fn push_route(edit routes: List<Route>, route: Route) {
+  claim is_push(old routes, routes, route)
+
+  while routes.last() is some(farther) and route.is_better_than(farther) {
+    invariant routes.size <= old routes.size and routes == (old routes)[..routes.size]
+    invariant routes.size == old routes.size or route.cost <= (old routes)[routes.size].cost
+
+    _ = routes.pop()
+  }
+
+  routes.push(route)
 }
 
 fn Route.is_better_than(self, other: Route) -> Bool {
@@ -50,8 +139,14 @@ fn Route.is_better_than(self, other: Route) -> Bool {
 
 // Lists the stops on the way from the task's start to its end.
 fn follow(next_stop: [Size]) -> List<Size> {
+  claim is_path(next_stop, result)
+
   var points = List<Size>(), at = next_stop[0]
   while at < next_stop.size {
+    invariant every point in points { point < next_stop.size }
+    invariant every i in 0..points.size { points[i] == next_stop[stretch_start(points, i)] }
+    invariant at == next_stop[stretch_start(points, points.size)]
+
     points.push(at)
     at = next_stop[at]
   }

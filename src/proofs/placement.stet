@@ -1,0 +1,227 @@
+// Why the dynamic program is right. Throughout, `best[k]` is the least cost of running the task
+// from boundary k to its end, or -1 if that can't be done or hasn't been worked out yet.
+part of placement
+
+spec fn work_from(blocks: [Block], start: Int) -> Int {
+  if 0 <= start <= blocks.size { blocks[start..].sum(block => block.time) } else { 0 }
+}
+
+// The routes get nearer and dearer toward the top. Each is the cheapest of all the routes that are
+// nearer than the one below it, and the top one is the nearest that there is.
+spec fn is_stack(blocks: [Block], best: [Int], routes: [Route], from: Int) -> Bool {
+  routes.size > 0
+    and best.size == blocks.size + 1
+    and (every route in routes {
+      from <= route.start <= blocks.size
+        and route.work_left == work_from(blocks, route.start)
+        and route.cost == best[route.start]
+    })
+    and (every j in 0..routes.size {
+      every i in 0..j {
+        routes[i].start > routes[j].start and routes[i].cost <= routes[j].cost
+      }
+    })
+    and (every i in 0..routes.size {
+      every k in 0..best.size {
+        if best[k] >= 0 and (i == 0 or k < routes[i - 1].start) { routes[i].cost <= best[k] }
+      }
+    })
+    and (every k in 0..routes[routes.size - 1].start { best[k] < 0 })
+}
+
+spec fn is_push(before: [Route], after: [Route], route: Route) -> Bool {
+  kept = after.size - 1
+  0 <= kept <= before.size
+    and after[kept] == route
+    and (every i in 0..kept { after[i] == before[i] })
+    and (kept == 0 or before[kept - 1].cost <= route.cost)
+    and (kept == before.size or route.cost <= before[kept].cost)
+}
+
+// Bellman's equation at one boundary: `next_stop` achieves `best`, and no other stop beats it.
+spec fn is_solved(blocks: [Block], limit: Int, best: [Int], next: Int, start: Int) -> Bool {
+  best.size == blocks.size + 1
+    and 0 <= start < blocks.size
+    and (best[start] < 0
+      or (fits(blocks, limit, start, next)
+        and best[next] >= 0
+        and best[start] == blocks[start].reload + best[next]))
+    and (every end in start + 1..best.size {
+      if fits(blocks, limit, start, end) and best[end] >= 0 {
+        0 <= best[start] <= blocks[start].reload + best[end]
+      }
+    })
+}
+
+spec fn is_solved_from(
+  blocks: [Block],
+  limit: Int,
+  best: [Int],
+  next_stop: [Size],
+  from: Int,
+) -> Bool {
+  0 <= from
+    and next_stop.size == blocks.size
+    and best.size == blocks.size + 1
+    and best[blocks.size] == 0
+    and every start in from..blocks.size { is_solved(blocks, limit, best, next_stop[start], start) }
+}
+
+spec fn is_path(next_stop: [Size], points: [Size]) -> Bool {
+  next_stop.size > 0
+    and (every point in points { point < next_stop.size })
+    and (every at in 0..points.size { points[at] == next_stop[stretch_start(points, at)] })
+    and next_stop[stretch_start(points, points.size)] >= next_stop.size
+}
+
+proof fn work_between(blocks: [Block], start: Int, end: Int) {
+  require 0 <= start <= end <= blocks.size
+  claim work_from(blocks, start) - work_from(blocks, end)
+    == blocks[start..end].sum(block => block.time)
+  claim work_from(blocks, start) >= work_from(blocks, end)
+}
+
+// The route that the binary search finds is the cheapest of all that one stretch can reach.
+proof fn first_in_reach(
+  blocks: [Block],
+  limit: Int,
+  best: [Int],
+  routes: [Route],
+  start: Int,
+  at: Int,
+) {
+  require 0 <= start < blocks.size,
+    is_stack(blocks, best, routes, start + 1),
+    0 <= at <= routes.size
+  require start == 0 or not blocks[start].is_locked
+  require at == 0
+    or blocks[start].reload + work_from(blocks, start) - routes[at - 1].work_left > limit
+  require at == routes.size
+    or blocks[start].reload + work_from(blocks, start) - routes[at].work_left <= limit
+  claim at == routes.size or fits(blocks, limit, start, routes[at].start)
+  claim every end in start + 1..best.size {
+    if fits(blocks, limit, start, end) and best[end] >= 0 {
+      at < routes.size and routes[at].cost <= best[end]
+    }
+  }
+
+  if at < routes.size { work_between(blocks, start, routes[at].start) }
+  prove every end in start + 1..best.size {
+    if fits(blocks, limit, start, end) and at > 0 { end < routes[at - 1].start }
+  } by {
+    work_between(blocks, start, end)
+    if routes[at - 1].start <= end { work_between(blocks, routes[at - 1].start, end) }
+  }
+}
+
+proof fn dead_end(
+  blocks: [Block],
+  limit: Int,
+  best: [Int],
+  next_stop: [Size],
+  routes: [Route],
+  start: Int,
+) {
+  require 0 <= start < blocks.size,
+    is_solved_from(blocks, limit, best, next_stop, start + 1),
+    best[start] < 0
+  require is_stack(blocks, best, routes, start + 1)
+  require every end in start + 1..best.size { not fits(blocks, limit, start, end) or best[end] < 0 }
+  claim is_solved_from(blocks, limit, best, next_stop, start)
+  claim is_stack(blocks, best, routes, start)
+}
+
+proof fn solve_one(
+  blocks: [Block],
+  limit: Int,
+  best: [Int],
+  next_stop: [Size],
+  start: Int,
+  next: Size,
+) {
+  require 0 <= start < blocks.size, is_solved_from(blocks, limit, best, next_stop, start + 1)
+  require fits(blocks, limit, start, next), best[next] >= 0
+  require every end in start + 1..best.size {
+    if fits(blocks, limit, start, end) and best[end] >= 0 { best[next] <= best[end] }
+  }
+
+  claim is_solved_from(
+    blocks,
+    limit,
+    best.with_item_at(start, best[next] + blocks[start].reload),
+    next_stop.with_item_at(start, next),
+    start,
+  )
+
+  updated = best.with_item_at(start, best[next] + blocks[start].reload)
+  prove is_solved(blocks, limit, updated, next, start)
+  prove every later in start + 1..blocks.size {
+    is_solved(blocks, limit, updated, next_stop[later], later)
+  } by {
+    prove is_solved(blocks, limit, best, next_stop[later], later)
+  }
+}
+
+proof fn stack_after_push(
+  blocks: [Block],
+  best: [Int],
+  before: [Route],
+  after: [Route],
+  route: Route,
+) {
+  require is_stack(blocks, best, before, route.start + 1), is_push(before, after, route)
+  require route.work_left == work_from(blocks, route.start)
+  claim is_stack(blocks, best.with_item_at(route.start, route.cost), after, route.start)
+}
+
+// Any allowed points cost at least `best`, from their stretch `at` onward.
+proof fn costs_at_least_best(
+  blocks: [Block],
+  limit: Int,
+  best: [Int],
+  next_stop: [Size],
+  points: [Size],
+  at: Int,
+) {
+  require is_solved_from(blocks, limit, best, next_stop, 0), is_allowed(blocks, limit, points)
+  require 0 <= at <= points.size
+  decreases points.size - at
+  claim 0
+    <= best[stretch_start(points, at)]
+    <= reload_at(blocks, stretch_start(points, at)) + total_reload(blocks, points[at..])
+
+  start = stretch_start(points, at)
+  prove fits(blocks, limit, start, stretch_end(blocks, points, at))
+  prove is_solved(blocks, limit, best, next_stop[start], start)
+  if at < points.size {
+    costs_at_least_best(blocks, limit, best, next_stop, points, at + 1)
+  }
+}
+
+// The path's stretches fit as far as stretch `at`, and it's on course to cost exactly `best[0]`.
+proof fn path_costs_best(
+  blocks: [Block],
+  limit: Int,
+  best: [Int],
+  next_stop: [Size],
+  points: [Size],
+  at: Int,
+) {
+  require is_solved_from(blocks, limit, best, next_stop, 0), is_path(next_stop, points)
+  require 0 <= at <= points.size, best[0] >= 0
+  decreases at
+  claim every i in 0..=at {
+    fits(blocks, limit, stretch_start(points, i), stretch_end(blocks, points, i))
+  }
+
+  claim best[stretch_end(blocks, points, at)] >= 0
+  claim best[0]
+    == blocks[0].reload + total_reload(blocks, points[..at]) + best[stretch_end(blocks, points, at)]
+
+  if at > 0 {
+    path_costs_best(blocks, limit, best, next_stop, points, at - 1)
+  }
+
+  start = stretch_start(points, at)
+  prove is_solved(blocks, limit, best, next_stop[start], start)
+}
