@@ -158,19 +158,68 @@ fn follow(next_stop: [Size]) -> List<Size> {
 // at the block `start`, and takes `length` with its reload.
 pub data Misfit { block: Size, start: Size, length: Ticks }
 
+// Whether no stretch within the limit can hold this block, wherever it starts and ends.
+pub spec fn is_too_long(blocks: [Block], limit: Int, block: Int) -> Bool {
+  every start in 0..=block {
+    every end in block + 1..=blocks.size { not fits(blocks, limit, start, end) }
+  }
+}
+
 // Lists the blocks that are too long to fit. There are some exactly when no points will do.
 pub fn misfits(blocks: [Block], limit: Ticks) -> List<Misfit> {
+  // No block that could fit is blamed, and none that's longer than the limit is left out.
+  claim every misfit in result {
+    misfit.block < blocks.size and is_too_long(blocks, limit, misfit.block)
+  }
+
+  claim every at in 0..blocks.size {
+    if blocks[at].time > limit { result.any(misfit => misfit.block == at) }
+  }
+
+  // If it names no block, there are points that will do.
+  claim if result.is_empty() and blocks.size > 0 {
+    any points: List<Size> { is_allowed(blocks, limit, points) }
+  }
+
   var found = List<Misfit>(), start: Size = 0, length: Ticks = 0
+  spec var points: [Size] = []
   for at, block in blocks {
+    invariant if at == 0 {
+      start == 0 and points.size == 0
+    } else {
+      is_shortest(blocks, start, at, length)
+    }
+
+    invariant every misfit in found {
+      misfit.block < blocks.size and is_too_long(blocks, limit, misfit.block)
+    }
+
+    invariant every k in 0..at {
+      if blocks[k].time > limit { found.any(misfit => misfit.block == k) }
+    }
+
+    invariant points.size <= at and start == stretch_start(points, points.size)
+    invariant if found.is_empty() and at > 0 { fits(blocks, limit, start, at) }
+    invariant if found.is_empty() {
+      every i in 0..points.size { fits(blocks, limit, stretch_start(points, i), points[i]) }
+    }
+
+    proof shortest_grows(blocks, start, at, length)
     if at == 0 or (not block.is_locked and block.reload <= length) {
+      spec points = if at == 0 { points } else { points + [at] }
       start = at
       length = block.reload
     }
 
     length += block.time
-    if length > limit { found.push(Misfit { block: at, start, length }) }
+    prove is_shortest(blocks, start, at + 1, length)
+    if length > limit {
+      proof shortest_is_too_long(blocks, limit, start, at, length)
+      found.push(Misfit { block: at, start, length })
+    }
   }
 
+  prove if found.is_empty() and blocks.size > 0 { is_allowed(blocks, limit, points) }
   found
 }
 
@@ -179,6 +228,17 @@ pub data Stretch { start: Size, end: Size, length: Ticks }
 
 // Cuts the blocks at the points.
 pub fn stretches(blocks: [Block], points: [Size]) -> List<Stretch> {
+  claim result.size == points.size + 1
+  claim every at, stretch in result {
+    stretch.start == stretch_start(points, at)
+      and stretch.end == stretch_end(blocks, points, at)
+      and stretch.start < blocks.size
+      and stretch.start <= stretch.end <= blocks.size
+      and stretch.length
+        == blocks[stretch.start].reload
+          + blocks[stretch.start..stretch.end].sum(block => block.time)
+  }
+
   List.filled_by(points.size + 1, at => {
     start = if at == 0 { 0 } else { points[at - 1] }
     end = if at == points.size { blocks.size } else { points[at] }

@@ -225,3 +225,42 @@ proof fn path_costs_best(
   start = stretch_start(points, at)
   prove is_solved(blocks, limit, best, next_stop[start], start)
 }
+
+// Of the stretches that end at `end`, the one from `start` is the shortest, and takes `length`.
+spec fn is_shortest(blocks: [Block], start: Int, end: Int, length: Int) -> Bool {
+  0 <= start < end <= blocks.size
+    and (start == 0 or not blocks[start].is_locked)
+    and length == blocks[start].reload + blocks[start..end].sum(block => block.time)
+    and every other in 0..end {
+      if other == 0 or not blocks[other].is_locked {
+        length <= blocks[other].reload + blocks[other..end].sum(block => block.time)
+      }
+    }
+}
+
+proof fn shortest_grows(blocks: [Block], start: Int, at: Int, length: Int) {
+  require 0 <= at < blocks.size, at == 0 or is_shortest(blocks, start, at, length)
+  claim if at == 0 or (not blocks[at].is_locked and blocks[at].reload <= length) {
+    is_shortest(blocks, at, at + 1, blocks[at].reload + blocks[at].time)
+  } else {
+    is_shortest(blocks, start, at + 1, length + blocks[at].time)
+  }
+
+  prove every other in 0..=at {
+    blocks[other..at + 1].sum(block => block.time)
+      == blocks[other..at].sum(block => block.time) + blocks[at].time
+  }
+}
+
+proof fn shortest_is_too_long(blocks: [Block], limit: Int, start: Int, at: Int, length: Int) {
+  require is_shortest(blocks, start, at + 1, length), length > limit
+  claim is_too_long(blocks, limit, at)
+
+  prove every other in 0..=at {
+    every end in at + 1..=blocks.size { not fits(blocks, limit, other, end) }
+  } by {
+    work_between(blocks, other, end)
+    work_between(blocks, other, at + 1)
+    work_between(blocks, at + 1, end)
+  }
+}
