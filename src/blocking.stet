@@ -2,20 +2,58 @@
 //
 // The worst case is a release at the same moment as every more urgent task, just as a less urgent
 // one begins a stretch. The job is done by the first time at which all that work has been served.
+part proofs/blocking
+
 import ./task_set { Span, Ticks }
 
 // What a task asks of the processor. `cost` is a job's time with all of its reloads.
 pub data Load { cost: Span, period: Span, deadline: Span }
 
+// The work that has to be served for the job to be done by `time`.
+pub spec fn demand(task: Load, more_urgent: [Load], blocking: Int, time: Int) -> Int {
+  blocking + task.cost + more_urgent.sum(other => time.ceil_div(other.period) * other.cost)
+}
+
+// The response-time test.
+pub spec fn is_on_time(task: Load, more_urgent: [Load], blocking: Int) -> Bool {
+  any time in 1..=task.deadline { demand(task, more_urgent, blocking, time) <= time }
+}
+
+// Whether `time` is the first at which the demand is met.
+pub spec fn is_response(task: Load, more_urgent: [Load], blocking: Int, time: Int) -> Bool {
+  time >= 1
+    and demand(task, more_urgent, blocking, time) == time
+    and every earlier in 1..time { demand(task, more_urgent, blocking, earlier) > earlier }
+}
+
 // Returns the most blocking that the task can take, or none if it may be late even with none.
 pub fn tolerance(task: Load, more_urgent: [Load]) -> Ticks? {
+  claim if result is some(most) {
+    is_on_time(task, more_urgent, most) and not is_on_time(task, more_urgent, most + 1)
+  } else {
+    not is_on_time(task, more_urgent, 0)
+  }
+
   var response = try response_time(task, more_urgent, 0)
   var tolerated: Ticks = 0, most_possible = task.deadline - response
+  proof more_blocking_is_later(task, more_urgent, 0, response, most_possible + 1)
   while tolerated < most_possible {
+    invariant tolerated <= most_possible and response <= task.deadline
+    invariant is_response(task, more_urgent, tolerated, response)
+    invariant not is_on_time(task, more_urgent, most_possible + 1)
+
     blocking = most_possible - (most_possible - tolerated) / 2
+    proof more_blocking_is_later(task, more_urgent, tolerated, response, blocking)
 
     // Each further tick of blocking delays the response by at least a tick.
     if settle(task, more_urgent, blocking, response + (blocking - tolerated)) is some(later) {
+      proof more_blocking_is_later(
+        task,
+        more_urgent,
+        blocking,
+        later,
+        blocking + (task.deadline - later) + 1,
+      )
       (tolerated, response) = (blocking, later)
       most_possible = min(most_possible, blocking + (task.deadline - later))
     } else {
@@ -28,13 +66,30 @@ pub fn tolerance(task: Load, more_urgent: [Load]) -> Ticks? {
 
 // Returns a bound on the time from a job's release to its end, or none if that's past its deadline.
 pub fn response_time(task: Load, more_urgent: [Load], blocking: Ticks) -> Span? {
+  claim if result is some(time) {
+    time <= task.deadline and is_response(task, more_urgent, blocking, time)
+  } else {
+    not is_on_time(task, more_urgent, blocking)
+  }
+
+  proof demand_grows(task, more_urgent, blocking, 1, 1)
   settle(task, more_urgent, blocking, 1)
 }
 
 // Finds the first time, from `earliest` to the deadline, by which all the work so far can be done.
 fn settle(task: Load, more_urgent: [Load], blocking: Ticks, earliest: Span) -> Span? {
+  proved require is_busy_until(task, more_urgent, blocking, earliest)
+  claim if result is some(time) {
+    time <= task.deadline and is_response(task, more_urgent, blocking, time)
+  } else {
+    not is_on_time(task, more_urgent, blocking)
+  }
+
   var time = earliest
   while time <= task.deadline {
+    invariant is_busy_until(task, more_urgent, blocking, time)
+
+    proof busy_until_demand(task, more_urgent, blocking, time)
     work = try work_within(task, more_urgent, blocking, time)
     if work <= time { return time }
     time = work
@@ -45,8 +100,17 @@ fn settle(task: Load, more_urgent: [Load], blocking: Ticks, earliest: Span) -> S
 
 // Adds up the work that arrives before `time`. Returns none if it's more than the deadline allows.
 fn work_within(task: Load, more_urgent: [Load], blocking: Ticks, time: Span) -> Span? {
+  claim if result is some(work) {
+    work == demand(task, more_urgent, blocking, time)
+  } else {
+    demand(task, more_urgent, blocking, time) > task.deadline
+  }
+
   var work = i128(blocking) + task.cost
-  for other in more_urgent {
+  for at, other in more_urgent {
+    invariant work == demand(task, more_urgent[..at], blocking, time)
+
+    proof part_of_demand(task, more_urgent, blocking, time, at)
     if work > task.deadline { return none }
     work += i128((time - 1) / other.period + 1) * other.cost
   }
