@@ -226,18 +226,21 @@ pub fn misfits(blocks: [Block], limit: Ticks) -> List<Misfit> {
 // The blocks `start..end`, which run without a break. `length` includes the reload at `start`.
 pub data Stretch { start: Size, end: Size, length: Ticks }
 
+// Whether these are the stretches between the points, with their true lengths.
+pub spec fn is_cut(blocks: [Block], points: [Size], pieces: [Stretch]) -> Bool {
+  pieces.size == points.size + 1 and every at, piece in pieces {
+    piece.start == stretch_start(points, at)
+      and piece.end == stretch_end(blocks, points, at)
+      and piece.start < blocks.size
+      and piece.start <= piece.end <= blocks.size
+      and piece.length
+        == blocks[piece.start].reload + blocks[piece.start..piece.end].sum(block => block.time)
+  }
+}
+
 // Cuts the blocks at the points.
 pub fn stretches(blocks: [Block], points: [Size]) -> List<Stretch> {
-  claim result.size == points.size + 1
-  claim every at, stretch in result {
-    stretch.start == stretch_start(points, at)
-      and stretch.end == stretch_end(blocks, points, at)
-      and stretch.start < blocks.size
-      and stretch.start <= stretch.end <= blocks.size
-      and stretch.length
-        == blocks[stretch.start].reload
-          + blocks[stretch.start..stretch.end].sum(block => block.time)
-  }
+  claim is_cut(blocks, points, result)
 
   List.filled_by(points.size + 1, at => {
     start = if at == 0 { 0 } else { points[at - 1] }

@@ -13,6 +13,7 @@ pub data Limit { ticks: Ticks, set_by: Text }
 pub data Placed {
   task: Task,
   limit: Limit?,  // The most urgent task has none.
+  points: List<Size>,
   stretches: List<Stretch>,
   cost: Span,  // A job's time if it's interrupted at every point.
   tolerance: Ticks,
@@ -22,11 +23,76 @@ pub type Refusal =
   | too_long(task: Task, limit: Limit, misfits: List<Misfit>)
   | late(task: Task, cost: Span)
 
+// Whether the points keep every stretch within the limit, and no others that do so cost less.
+spec fn is_cheapest(task: Task, limit: Limit?, points: [Size]) -> Bool {
+  given = limit else return points.size == 0
+  placement.is_allowed(task.blocks, given.ticks, points) and every other: List<Size> {
+    if placement.is_allowed(task.blocks, given.ticks, other) {
+      placement.total_reload(task.blocks, points) <= placement.total_reload(task.blocks, other)
+    }
+  }
+}
+
+// Whether a task has its cheapest points, and tolerates exactly what's recorded, given their cost.
+spec fn is_well_placed(placed: Placed, more_urgent: [Load]) -> Bool {
+  is_cheapest(placed.task, placed.limit, placed.points)
+    and placement.is_cut(placed.task.blocks, placed.points, placed.stretches)
+    and placed.cost == placed.stretches.sum(stretch => stretch.length)
+    and blocking.is_on_time(placed.load(), more_urgent, placed.tolerance)
+    and not blocking.is_on_time(placed.load(), more_urgent, placed.tolerance + 1)
+}
+
+// Whether the limit is the least of these tasks' tolerances.
+spec fn is_limit_of(limit: Limit?, above: [Placed]) -> Bool {
+  given = limit else return above.size == 0
+  (every other in above { given.ticks <= other.tolerance }) and any other in above {
+    given.ticks == other.tolerance and given.set_by == other.task.name
+  }
+}
+
+// Whether a refusal for length names some blocks, and only ones that can't fit.
+spec fn is_fair(refusal: Refusal) -> Bool {
+  :too_long(task, limit, misfits) = refusal else return true
+  misfits.size > 0 and every misfit in misfits {
+    placement.is_too_long(task.blocks, limit.ticks, misfit.block)
+  }
+}
+
 // Returns the tasks with the most urgent first, or fails with the first that can't be placed.
 pub fn make(take tasks: List<Task>) -> List<Placed> fails Refusal {
+  claim if succeeds { is_permutation(result.map(placed => placed.task), old tasks) }
+  claim if succeeds {
+    every rank, placed in result {
+      is_limit_of(placed.limit, result[..rank])
+        and is_well_placed(placed, result[..rank].map(above => above.load()))
+    }
+  }
+
+  // No task can keep a more urgent one waiting for longer than that one tolerates.
+  claim if succeeds {
+    every rank, placed in result {
+      every above in result[..rank] {
+        above.task.deadline <= placed.task.deadline
+          and every stretch in placed.stretches { stretch.length <= above.tolerance }
+      }
+    }
+  }
+
+  claim if fails refusal { is_fair(refusal) }
+
   tasks.sort_by(task => task.deadline)
+  spec sorted = tasks
   var plan = List<Placed>(), more_urgent = List<Load>(), limit: Limit? = none
-  for task in take tasks {
+  for at, task in take tasks {
+    invariant plan.map(placed => placed.task) == sorted[..at]
+    invariant more_urgent == plan.map(above => above.load())
+    invariant is_limit_of(limit, plan)
+    invariant every rank, placed in plan {
+      is_limit_of(placed.limit, plan[..rank]) and is_well_placed(placed, more_urgent[..rank])
+    }
+
+    invariant every placed in plan { keeps_limit(placed) }
+
     placed = place(task, limit, more_urgent)
     limit = limit_below(placed)
     more_urgent.push(placed.load())
@@ -36,15 +102,28 @@ pub fn make(take tasks: List<Task>) -> List<Placed> fails Refusal {
   plan
 }
 
+spec fn keeps_limit(placed: Placed) -> Bool {
+  limit = placed.limit else return true
+  every stretch in placed.stretches { stretch.length <= limit.ticks }
+}
+
 fn place(take task: Task, limit: Limit?, more_urgent: [Load]) -> Placed fails Refusal {
-  stretches = placement.stretches(task.blocks, choose_points(task, limit))
+  claim if succeeds { result.task == old task and result.limit == limit }
+  claim if succeeds { is_well_placed(result, more_urgent) and keeps_limit(result) }
+  claim if fails refusal { is_fair(refusal) }
+
+  points = choose_points(task, limit)
+  stretches = placement.stretches(task.blocks, points)
   cost = stretches.sum(stretch => stretch.length)
   load = Load { cost, period: task.period, deadline: task.deadline }
   tolerance = blocking.tolerance(load, more_urgent) else fail Refusal.late(task, cost)
-  Placed { task, limit, stretches, cost, tolerance }
+  Placed { task, limit, points, stretches, cost, tolerance }
 }
 
 fn choose_points(task: Task, limit: Limit?) -> List<Size> fails Refusal {
+  claim if succeeds { is_cheapest(task, limit, result) }
+  claim if fails refusal { is_fair(refusal) }
+
   given = limit else return []
   placement.cheapest_points(task.blocks, given.ticks)
     else fail Refusal.too_long(task, given, placement.misfits(task.blocks, given.ticks))

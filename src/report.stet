@@ -47,7 +47,7 @@ fn task_table(plan: [Placed]) -> Text {
       "{placed.task.period}",
       "{placed.task.deadline}",
       "{work}",
-      "{placed.stretches.size - 1}",
+      "{placed.points.size}",
       "{placed.cost - work}",
       "{placed.longest_stretch()}",
       if placed.limit is some(limit) { "{limit.ticks}" } else { "-" },
