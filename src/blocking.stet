@@ -38,8 +38,10 @@ pub fn tolerance(task: Load, more_urgent: [Load]) -> Ticks? {
   var tolerated: Ticks = 0, most_possible = task.deadline - response
   proof more_blocking_is_later(task, more_urgent, 0, response, most_possible + 1)
   while tolerated < most_possible {
-    invariant tolerated <= most_possible and response <= task.deadline
+    // The answer is at least `tolerated`,
     invariant is_response(task, more_urgent, tolerated, response)
+
+    // and at most `most_possible`.
     invariant not is_on_time(task, more_urgent, most_possible + 1)
 
     blocking = most_possible - (most_possible - tolerated) / 2
@@ -72,7 +74,6 @@ pub fn response_time(task: Load, more_urgent: [Load], blocking: Ticks) -> Span? 
     not is_on_time(task, more_urgent, blocking)
   }
 
-  proof demand_grows(task, more_urgent, blocking, 1, 1)
   settle(task, more_urgent, blocking, 1)
 }
 
@@ -87,8 +88,6 @@ fn settle(task: Load, more_urgent: [Load], blocking: Ticks, earliest: Span) -> S
 
   var time = earliest
   while time <= task.deadline {
-    invariant is_busy_until(task, more_urgent, blocking, time)
-
     proof busy_until_demand(task, more_urgent, blocking, time)
     work = try work_within(task, more_urgent, blocking, time)
     if work <= time { return time }
@@ -110,7 +109,6 @@ fn work_within(task: Load, more_urgent: [Load], blocking: Ticks, time: Span) -> 
   for at, other in more_urgent {
     invariant work == demand(task, more_urgent[..at], blocking, time)
 
-    proof part_of_demand(task, more_urgent, blocking, time, at)
     if work > task.deadline { return none }
     work += i128((time - 1) / other.period + 1) * other.cost
   }

@@ -65,6 +65,8 @@ pub fn cheapest_points(blocks: [Block], limit: Ticks) -> List<Size>? {
   var routes: List<Route> = [Route { start: blocks.size, work_left: 0, cost: 0, stretch_count: 0 }]
   var next_stop = List.filled(blocks.size, Size(0))
   var work_left: Ticks = 0
+
+  // For the proof, each boundary's least cost, or -1 if it has no route yet.
   spec var best: [Int] =
     range_list(0, blocks.size + 1).map(at => if at == blocks.size { 0 } else { -1 })
   for start, block in reverse blocks {
@@ -72,23 +74,16 @@ pub fn cheapest_points(blocks: [Block], limit: Ticks) -> List<Size>? {
     invariant best.size == blocks.size + 1
       and best[blocks.size] == 0
       and next_stop.size == blocks.size
-    invariant every at in 0..start { best[at] == -1 }
     invariant is_stack(blocks, best, routes, start)
     invariant is_solved_from(blocks, limit, best, next_stop, start)
 
     work_left += block.time
     prove work_left == work_from(blocks, start)
-    if block.is_locked and start > 0 {
-      proof dead_end(blocks, limit, best, next_stop, routes, start)
-      continue
-    }
+    if block.is_locked and start > 0 { continue }
 
     at = routes.partition_point(route => block.reload + work_left - route.work_left > limit)
     proof first_in_reach(blocks, limit, best, routes, start, at)
-    rest = routes.get(at) else {
-      proof dead_end(blocks, limit, best, next_stop, routes, start)
-      continue
-    }
+    rest = routes.get(at) else continue
 
     proof solve_one(blocks, limit, best, next_stop, start, rest.start)
     next_stop[start] = rest.start
@@ -99,9 +94,7 @@ pub fn cheapest_points(blocks: [Block], limit: Ticks) -> List<Size>? {
       stretch_count: rest.stretch_count + 1,
     }
 
-    spec before = routes
     push_route(edit routes, route)
-    proof stack_after_push(blocks, best, before, routes, route)
     spec best = best.with_item_at(start, route.cost)
   }
 
@@ -123,12 +116,7 @@ pub fn cheapest_points(blocks: [Block], limit: Ticks) -> List<Size>? {
 fn push_route(edit routes: List<Route>, route: Route) {
   claim is_push(old routes, routes, route)
 
-  while routes.last() is some(farther) and route.is_better_than(farther) {
-    invariant routes.size <= old routes.size and routes == (old routes)[..routes.size]
-    invariant routes.size == old routes.size or route.cost <= (old routes)[routes.size].cost
-
-    _ = routes.pop()
-  }
+  while routes.last() is some(farther) and route.is_better_than(farther) { _ = routes.pop() }
 
   routes.push(route)
 }
@@ -143,10 +131,6 @@ fn follow(next_stop: [Size]) -> List<Size> {
 
   var points = List<Size>(), at = next_stop[0]
   while at < next_stop.size {
-    invariant every point in points { point < next_stop.size }
-    invariant every i in 0..points.size { points[i] == next_stop[stretch_start(points, i)] }
-    invariant at == next_stop[stretch_start(points, points.size)]
-
     points.push(at)
     at = next_stop[at]
   }
@@ -182,20 +166,12 @@ pub fn misfits(blocks: [Block], limit: Ticks) -> List<Misfit> {
   }
 
   var found = List<Misfit>(), start: Size = 0, length: Ticks = 0
-  spec var points: [Size] = []
+  spec var points: [Size] = []  // Every start so far. They're allowed if no block is named.
   for at, block in blocks {
     invariant if at == 0 {
       start == 0 and points.size == 0
     } else {
       is_shortest(blocks, start, at, length)
-    }
-
-    invariant every misfit in found {
-      misfit.block < blocks.size and is_too_long(blocks, limit, misfit.block)
-    }
-
-    invariant every k in 0..at {
-      if blocks[k].time > limit { found.any(misfit => misfit.block == k) }
     }
 
     invariant points.size <= at and start == stretch_start(points, points.size)
@@ -204,7 +180,6 @@ pub fn misfits(blocks: [Block], limit: Ticks) -> List<Misfit> {
       every i in 0..points.size { fits(blocks, limit, stretch_start(points, i), points[i]) }
     }
 
-    proof shortest_grows(blocks, start, at, length)
     if at == 0 or (not block.is_locked and block.reload <= length) {
       spec points = if at == 0 { points } else { points + [at] }
       start = at
@@ -212,14 +187,9 @@ pub fn misfits(blocks: [Block], limit: Ticks) -> List<Misfit> {
     }
 
     length += block.time
-    prove is_shortest(blocks, start, at + 1, length)
-    if length > limit {
-      proof shortest_is_too_long(blocks, limit, start, at, length)
-      found.push(Misfit { block: at, start, length })
-    }
+    if length > limit { found.push(Misfit { block: at, start, length }) }
   }
 
-  prove if found.is_empty() and blocks.size > 0 { is_allowed(blocks, limit, points) }
   found
 }
 

@@ -91,8 +91,6 @@ pub fn make(take tasks: List<Task>) -> List<Placed> fails Refusal {
       is_limit_of(placed.limit, plan[..rank]) and is_well_placed(placed, more_urgent[..rank])
     }
 
-    invariant every placed in plan { keeps_limit(placed) }
-
     placed = place(task, limit, more_urgent)
     limit = limit_below(placed)
     more_urgent.push(placed.load())

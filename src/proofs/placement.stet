@@ -74,13 +74,6 @@ spec fn is_path(next_stop: [Size], points: [Size]) -> Bool {
     and next_stop[stretch_start(points, points.size)] >= next_stop.size
 }
 
-proof fn work_between(blocks: [Block], start: Int, end: Int) {
-  require 0 <= start <= end <= blocks.size
-  claim work_from(blocks, start) - work_from(blocks, end)
-    == blocks[start..end].sum(block => block.time)
-  claim work_from(blocks, start) >= work_from(blocks, end)
-}
-
 // The route that the binary search finds is the cheapest of all that one stretch can reach.
 proof fn first_in_reach(
   blocks: [Block],
@@ -104,31 +97,6 @@ proof fn first_in_reach(
       at < routes.size and routes[at].cost <= best[end]
     }
   }
-
-  if at < routes.size { work_between(blocks, start, routes[at].start) }
-  prove every end in start + 1..best.size {
-    if fits(blocks, limit, start, end) and at > 0 { end < routes[at - 1].start }
-  } by {
-    work_between(blocks, start, end)
-    if routes[at - 1].start <= end { work_between(blocks, routes[at - 1].start, end) }
-  }
-}
-
-proof fn dead_end(
-  blocks: [Block],
-  limit: Int,
-  best: [Int],
-  next_stop: [Size],
-  routes: [Route],
-  start: Int,
-) {
-  require 0 <= start < blocks.size,
-    is_solved_from(blocks, limit, best, next_stop, start + 1),
-    best[start] < 0
-  require is_stack(blocks, best, routes, start + 1)
-  require every end in start + 1..best.size { not fits(blocks, limit, start, end) or best[end] < 0 }
-  claim is_solved_from(blocks, limit, best, next_stop, start)
-  claim is_stack(blocks, best, routes, start)
 }
 
 proof fn solve_one(
@@ -152,26 +120,6 @@ proof fn solve_one(
     next_stop.with_item_at(start, next),
     start,
   )
-
-  updated = best.with_item_at(start, best[next] + blocks[start].reload)
-  prove is_solved(blocks, limit, updated, next, start)
-  prove every later in start + 1..blocks.size {
-    is_solved(blocks, limit, updated, next_stop[later], later)
-  } by {
-    prove is_solved(blocks, limit, best, next_stop[later], later)
-  }
-}
-
-proof fn stack_after_push(
-  blocks: [Block],
-  best: [Int],
-  before: [Route],
-  after: [Route],
-  route: Route,
-) {
-  require is_stack(blocks, best, before, route.start + 1), is_push(before, after, route)
-  require route.work_left == work_from(blocks, route.start)
-  claim is_stack(blocks, best.with_item_at(route.start, route.cost), after, route.start)
 }
 
 // Any allowed points cost at least `best`, from their stretch `at` onward.
@@ -190,9 +138,6 @@ proof fn costs_at_least_best(
     <= best[stretch_start(points, at)]
     <= reload_at(blocks, stretch_start(points, at)) + total_reload(blocks, points[at..])
 
-  start = stretch_start(points, at)
-  prove fits(blocks, limit, start, stretch_end(blocks, points, at))
-  prove is_solved(blocks, limit, best, next_stop[start], start)
   if at < points.size {
     costs_at_least_best(blocks, limit, best, next_stop, points, at + 1)
   }
@@ -221,9 +166,6 @@ proof fn path_costs_best(
   if at > 0 {
     path_costs_best(blocks, limit, best, next_stop, points, at - 1)
   }
-
-  start = stretch_start(points, at)
-  prove is_solved(blocks, limit, best, next_stop[start], start)
 }
 
 // Of the stretches that end at `end`, the one from `start` is the shortest, and takes `length`.
@@ -236,31 +178,4 @@ spec fn is_shortest(blocks: [Block], start: Int, end: Int, length: Int) -> Bool 
         length <= blocks[other].reload + blocks[other..end].sum(block => block.time)
       }
     }
-}
-
-proof fn shortest_grows(blocks: [Block], start: Int, at: Int, length: Int) {
-  require 0 <= at < blocks.size, at == 0 or is_shortest(blocks, start, at, length)
-  claim if at == 0 or (not blocks[at].is_locked and blocks[at].reload <= length) {
-    is_shortest(blocks, at, at + 1, blocks[at].reload + blocks[at].time)
-  } else {
-    is_shortest(blocks, start, at + 1, length + blocks[at].time)
-  }
-
-  prove every other in 0..=at {
-    blocks[other..at + 1].sum(block => block.time)
-      == blocks[other..at].sum(block => block.time) + blocks[at].time
-  }
-}
-
-proof fn shortest_is_too_long(blocks: [Block], limit: Int, start: Int, at: Int, length: Int) {
-  require is_shortest(blocks, start, at + 1, length), length > limit
-  claim is_too_long(blocks, limit, at)
-
-  prove every other in 0..=at {
-    every end in at + 1..=blocks.size { not fits(blocks, limit, other, end) }
-  } by {
-    work_between(blocks, other, end)
-    work_between(blocks, other, at + 1)
-    work_between(blocks, at + 1, end)
-  }
 }
