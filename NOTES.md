@@ -21,3 +21,24 @@
    counted.
 6. If a task set is accepted, no job misses its deadline when the kernel runs the chosen points.
 7. The three policies are compared on the same jobs, and a reload is only paid after an interruption.
+
+## Other rules
+- Of two tasks with the same deadline, the one that's first in the input is more urgent.
+- The most urgent task has no limit, and gets no points.
+- Of equally cheap choices, one with the fewest points is taken.
+- A block is also too long if it can't fit after its reload, nor joined to the blocks before it.
+- A set is also refused if a task may be late with no blocking at all.
+- A refusal is about the most urgent task that fails, since the limits below it aren't known. It goes
+  to standard error, and nothing is simulated.
+- A job that's released just as the running one reaches a point interrupts it there.
+- Unrestricted preemption ignores locks. If it interrupts a reload, the reload starts again.
+- A late job runs to its end, and its task's later jobs wait behind it.
+- The simulation stops at the horizon. An unfinished job has missed if its deadline has come. If it
+  has already waited as long as the worst finished one, the report shows `>` and its wait. A task
+  with no jobs yet shows `-`.
+- The default horizon is a full cycle: the hyperperiod, or with offsets, the last offset and two
+  hyperperiods. If that has over 10 million jobs or overflows, it's the largest power of ten that
+  doesn't. The report says when the horizon is less than a full cycle.
+- Task names are unique, and so are a task's block names. A name is one word, with no `#` or control
+  characters.
+- Each number, and the sum of a task's times and reloads, is below 2^63.
