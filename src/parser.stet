@@ -3,7 +3,7 @@
 //   task NAME period N [deadline N] [offset N]
 //   block NAME TIME                       a task's first block
 //   block NAME TIME reload N [locked]     each later one, with the boundary before it
-import ./task_set { Block, Task }
+import ./task_set { Block, Span, Task, Ticks }
 
 pub table Problem   | message: Str {
   not_utf8          | "the line isn't UTF-8"
@@ -25,7 +25,7 @@ pub table Problem   | message: Str {
 
 pub data Mistake { line: Size, problem: Problem }
 
-type Header { name: Str, period: Int, deadline: Int, offset: Int }
+type Header { name: Str, period: Span, deadline: Span, offset: Ticks } where deadline <= period
 
 // A task whose blocks are still being read.
 type Draft {
@@ -33,10 +33,16 @@ type Draft {
   header: Header,
   blocks: List<Block> = [],
   block_names: Set<Str> = Set(),
-  total: Int = 0,
+  total: Ticks = 0,
 }
+  claim if @blocks.size > 0 { @blocks[0].reload == 0 and not @blocks[0].is_locked }
+  claim @total == @blocks.sum(block => block.time + block.reload)
 
 pub fn parse(input: [u8]) -> List<Task> fails Mistake {
+  // Whatever the input is, each task keeps the rules of its type, or the input is refused.
+  claim never panics
+  claim terminates
+
   var tasks = List<Task>(), task_names = Set<Str>(), draft: Draft? = none
   var words = List<Str>(), line: Size = 0
   for bytes in (input.strip_prefix("\u{feff}") else input).split('\n') {
@@ -69,7 +75,7 @@ pub fn parse(input: [u8]) -> List<Task> fails Mistake {
 
 fn read_header(words: [Str]) -> Header fails Problem {
   if words.size % 2 == 0 { fail :bad_task }
-  var period: Int? = none, deadline: Int? = none, offset: Int? = none
+  var period: Span? = none, deadline: Span? = none, offset: Ticks? = none
   for setting in words[1..].chunks(2) {
     match setting {
       ["period", value] if period is none => period = read_positive(value)
@@ -118,9 +124,9 @@ fn read_name(word: Str) -> Str fails Problem {
   word
 }
 
-fn read_number(word: Str) -> Int fails Problem { word.parse_digits(10) else fail :bad_number }
+fn read_number(word: Str) -> Ticks fails Problem { word.parse_digits(10) else fail :bad_number }
 
-fn read_positive(word: Str) -> Int fails Problem {
+fn read_positive(word: Str) -> Span fails Problem {
   number = read_number(word)
   if number == 0 { fail :zero }
   number

@@ -58,6 +58,7 @@ test "mistakes in a task's line" {
 
 test "mistakes in a block's line" {
   expect_mistake("task a period 5\nblock x 1 reload 1", 2, :bad_first_block)
+  expect_mistake("task a period 5\nblock x 1 locked", 2, :bad_first_block)
   start = "task a period 5\nblock x 1\n"
   for line in ["block", "block y 1", "block y 1 locked", "block y 1 reload 1 lock"] {
     expect_mistake(start + line, 3, :bad_later_block)

@@ -3,8 +3,7 @@
 pub type Ticks = Int where it >= 0
 pub type Span = Int where it >= 1
 
-// A piece of a task's code, with the boundary just before it. A task's first block has no such
-// boundary, so its reload is 0.
+// A piece of a task's code, with the boundary just before it.
 pub data Block {
   name: Text,
   time: Span,
@@ -12,9 +11,15 @@ pub data Block {
   is_locked: Bool = false,  // The boundary may not be chosen as a preemption point.
 }
 
-pub type Chain = List<Block> where it.size > 0
+// A task's first block has no boundary before it, so there's nothing to reload or to lock. The
+// times and reloads add up to an Int, so no choice of points can overflow.
+pub type Chain = List<Block>
+  where it.size > 0
+    and it[0].reload == 0
+    and not it[0].is_locked
+    and it.sum(block => i128(block.time) + block.reload) <= Int.max_value()
 
 // A job is released at `offset`, and again after each period. It's due `deadline` after its
-// release. The blocks' times and reloads have to add up to an Int, which the parser checks.
+// release.
 pub data Task { name: Text, period: Span, deadline: Span, offset: Ticks = 0, blocks: Chain }
   where deadline <= period

@@ -1,0 +1,15 @@
+import ./samples { chain }
+
+test "a chain has a first block, with no boundary before it" {
+  expect Chain.of(chain([(0, 1), (1, 1)])) is not none
+  expect Chain.of(chain([])) is none
+  expect Chain.of(chain([(1, 1), (1, 1)])) is none
+  expect Chain.of([Block { name: "b", time: 1, is_locked: true }]) is none
+}
+
+test "a chain's times and reloads add up to an Int" {
+  most = Int.max_value()
+  expect Chain.of(chain([(0, 1), (most - 2, 1)])) is not none
+  expect Chain.of(chain([(0, 1), (most - 1, 1)])) is none
+  expect Chain.of(chain([(0, most), (most, most)])) is none
+}
