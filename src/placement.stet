@@ -149,12 +149,62 @@ pub spec fn is_too_long(blocks: [Block], limit: Int, block: Int) -> Bool {
   }
 }
 
+// Of the stretches that end at `end`, the one from `start` is the shortest, and takes `length`.
+pub spec fn is_shortest(blocks: [Block], start: Int, end: Int, length: Int) -> Bool {
+  0 <= start < end <= blocks.size
+    and (start == 0 or not blocks[start].is_locked)
+    and length == blocks[start].reload + blocks[start..end].sum(block => block.time)
+    and every other in 0..end {
+      if other == 0 or not blocks[other].is_locked {
+        length <= blocks[other].reload + blocks[other..end].sum(block => block.time)
+      }
+    }
+}
+
+// Whether these are just the blocks that are too long, in order, each with its shortest stretch.
+pub spec fn are_misfits(blocks: [Block], limit: Int, found: [Misfit]) -> Bool {
+  (every misfit in found {
+    is_too_long(blocks, limit, misfit.block)
+      and is_shortest(blocks, misfit.start, misfit.block + 1, misfit.length)
+      and misfit.length > limit
+  })
+    and (every at in 0..blocks.size {
+      if is_too_long(blocks, limit, at) { found.any(misfit => misfit.block == at) }
+    })
+    and (every i in 1..found.size { found[i - 1].block < found[i].block })
+}
+
+// Whether a stretch within the limit holds this block, and ends where the task may be interrupted.
+pub spec fn has_room(blocks: [Block], limit: Int, block: Int) -> Bool {
+  any start in 0..=block {
+    any end in block + 1..=blocks.size {
+      fits(blocks, limit, start, end) and (end == blocks.size or not blocks[end].is_locked)
+    }
+  }
+}
+
+// A block may also lack room because later ones are locked to it. It's the later one that's named,
+// but the stretch that's quoted covers both, so no block that lacks room goes unmentioned.
+pub proof fn misfits_cover(blocks: [Block], limit: Int, found: [Misfit], block: Int) {
+  require are_misfits(blocks, limit, found), 0 <= block < blocks.size
+  require not has_room(blocks, limit, block)
+  decreases blocks.size - block
+  claim any misfit in found { misfit.start <= block <= misfit.block }
+
+  if block + 1 < blocks.size and blocks[block + 1].is_locked {
+    misfits_cover(blocks, limit, found, block + 1)
+  } else {
+    prove is_too_long(blocks, limit, block) by {
+      prove every start in 0..=block { not fits(blocks, limit, start, block + 1) }
+    }
+  }
+}
+
 // Lists the blocks that are too long to fit. There are some exactly when no points will do.
 pub fn misfits(blocks: [Block], limit: Ticks) -> List<Misfit> {
-  // No block that could fit is blamed, and none that's longer than the limit is left out.
-  claim every misfit in result {
-    misfit.block < blocks.size and is_too_long(blocks, limit, misfit.block)
-  }
+  // No block that could fit is blamed, and none that can't is left out, whether that's for its own
+  // time, a reload or a lock.
+  claim are_misfits(blocks, limit, result)
 
   claim every at in 0..blocks.size {
     if blocks[at].time > limit { result.any(misfit => misfit.block == at) }
@@ -174,6 +224,17 @@ pub fn misfits(blocks: [Block], limit: Ticks) -> List<Misfit> {
       is_shortest(blocks, start, at, length)
     }
 
+    invariant every misfit in found {
+      misfit.block < at
+        and is_too_long(blocks, limit, misfit.block)
+        and is_shortest(blocks, misfit.start, misfit.block + 1, misfit.length)
+        and misfit.length > limit
+    }
+
+    invariant every done in 0..at {
+      if is_too_long(blocks, limit, done) { found.any(misfit => misfit.block == done) }
+    }
+
     invariant points.size <= at and start == stretch_start(points, points.size)
     invariant if found.is_empty() and at > 0 { fits(blocks, limit, start, at) }
     invariant if found.is_empty() {
@@ -187,6 +248,8 @@ pub fn misfits(blocks: [Block], limit: Ticks) -> List<Misfit> {
     }
 
     length += block.time
+    prove is_shortest(blocks, start, at + 1, length)
+    prove fits(blocks, limit, start, at + 1) == (length <= limit)
     if length > limit { found.push(Misfit { block: at, start, length }) }
   }
 

@@ -50,12 +50,10 @@ spec fn is_limit_of(limit: Limit?, above: [Placed]) -> Bool {
   }
 }
 
-// Whether a refusal for length names some blocks, and only ones that can't fit.
+// Whether a refusal for length names some blocks, and just the ones that can't fit.
 spec fn is_fair(refusal: Refusal) -> Bool {
   :too_long(task, limit, misfits) = refusal else return true
-  misfits.size > 0 and every misfit in misfits {
-    placement.is_too_long(task.blocks, limit.ticks, misfit.block)
-  }
+  misfits.size > 0 and placement.are_misfits(task.blocks, limit.ticks, misfits)
 }
 
 // Returns the tasks with the most urgent first, or fails with the first that can't be placed.

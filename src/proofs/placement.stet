@@ -167,15 +167,3 @@ proof fn path_costs_best(
     path_costs_best(blocks, limit, best, next_stop, points, at - 1)
   }
 }
-
-// Of the stretches that end at `end`, the one from `start` is the shortest, and takes `length`.
-spec fn is_shortest(blocks: [Block], start: Int, end: Int, length: Int) -> Bool {
-  0 <= start < end <= blocks.size
-    and (start == 0 or not blocks[start].is_locked)
-    and length == blocks[start].reload + blocks[start..end].sum(block => block.time)
-    and every other in 0..end {
-      if other == 0 or not blocks[other].is_locked {
-        length <= blocks[other].reload + blocks[other..end].sum(block => block.time)
-      }
-    }
-}
