@@ -33,13 +33,27 @@ spec fn is_cheapest(task: Task, limit: Limit?, points: [Size]) -> Bool {
   }
 }
 
+// A job's time if it's interrupted at each of these points.
+spec fn cost_with(task: Task, points: [Size]) -> Int {
+  task.blocks.sum(block => block.time) + placement.total_reload(task.blocks, points)
+}
+
+// The claims don't use `Placed.load`, so that a slip there can't change them too.
+spec fn load_of(task: Task, cost: Span) -> Load {
+  Load { cost, period: task.period, deadline: task.deadline }
+}
+
+spec fn loads_of(plan: [Placed]) -> [Load] { plan.map(placed => load_of(placed.task, placed.cost)) }
+
 // Whether a task has its cheapest points, and tolerates exactly what's recorded, given their cost.
 spec fn is_well_placed(placed: Placed, more_urgent: [Load]) -> Bool {
+  load = load_of(placed.task, placed.cost)
   is_cheapest(placed.task, placed.limit, placed.points)
     and placement.is_cut(placed.task.blocks, placed.points, placed.stretches)
     and placed.cost == placed.stretches.sum(stretch => stretch.length)
-    and blocking.is_on_time(placed.load(), more_urgent, placed.tolerance)
-    and not blocking.is_on_time(placed.load(), more_urgent, placed.tolerance + 1)
+    and placed.cost == cost_with(placed.task, placed.points)
+    and blocking.is_on_time(load, more_urgent, placed.tolerance)
+    and not blocking.is_on_time(load, more_urgent, placed.tolerance + 1)
 }
 
 // Whether the limit is the least of these tasks' tolerances.
@@ -50,6 +64,16 @@ spec fn is_limit_of(limit: Limit?, above: [Placed]) -> Bool {
   }
 }
 
+// Whether each task has its true limit, and is well placed below those before it.
+spec fn is_plan(plan: [Placed]) -> Bool {
+  every rank, placed in plan {
+    is_limit_of(placed.limit, plan[..rank]) and is_well_placed(placed, loads_of(plan[..rank]))
+  }
+}
+
+// The tasks in order of deadline. Those that tie stay in the input's order.
+spec fn by_urgency(tasks: [Task]) -> [Task] { tasks.sorted_by(task => task.deadline) }
+
 // Whether a refusal for length names some blocks, and just the ones that can't fit.
 spec fn is_fair(refusal: Refusal) -> Bool {
   :too_long(task, limit, misfits) = refusal else return true
@@ -59,12 +83,8 @@ spec fn is_fair(refusal: Refusal) -> Bool {
 // Returns the tasks with the most urgent first, or fails with the first that can't be placed.
 pub fn make(take tasks: List<Task>) -> List<Placed> fails Refusal {
   claim if succeeds { is_permutation(result.map(placed => placed.task), old tasks) }
-  claim if succeeds {
-    every rank, placed in result {
-      is_limit_of(placed.limit, result[..rank])
-        and is_well_placed(placed, result[..rank].map(above => above.load()))
-    }
-  }
+  claim if succeeds { result.map(placed => placed.task) == by_urgency(old tasks) }
+  claim if succeeds { is_plan(result) }
 
   // No task can keep a more urgent one waiting for longer than that one tolerates.
   claim if succeeds {
@@ -80,14 +100,16 @@ pub fn make(take tasks: List<Task>) -> List<Placed> fails Refusal {
 
   tasks.sort_by(task => task.deadline)
   spec sorted = tasks
+  prove sorted == by_urgency(old tasks) by {
+    stable_sorts_agree(sorted, by_urgency(old tasks), old tasks, (a, b) => a.deadline < b.deadline)
+  }
+
   var plan = List<Placed>(), more_urgent = List<Load>(), limit: Limit? = none
   for at, task in take tasks {
     invariant plan.map(placed => placed.task) == sorted[..at]
-    invariant more_urgent == plan.map(above => above.load())
+    invariant more_urgent == loads_of(plan)
     invariant is_limit_of(limit, plan)
-    invariant every rank, placed in plan {
-      is_limit_of(placed.limit, plan[..rank]) and is_well_placed(placed, more_urgent[..rank])
-    }
+    invariant is_plan(plan)
 
     placed = place(task, limit, more_urgent)
     limit = limit_below(placed)
@@ -110,6 +132,7 @@ fn place(take task: Task, limit: Limit?, more_urgent: [Load]) -> Placed fails Re
 
   points = choose_points(task, limit)
   stretches = placement.stretches(task.blocks, points)
+  proof placement.stretches_add_up(task.blocks, points, stretches, points.size)
   cost = stretches.sum(stretch => stretch.length)
   load = Load { cost, period: task.period, deadline: task.deadline }
   tolerance = blocking.tolerance(load, more_urgent) else fail Refusal.late(task, cost)

@@ -167,3 +167,15 @@ proof fn path_costs_best(
     path_costs_best(blocks, limit, best, next_stop, points, at - 1)
   }
 }
+
+// The stretches as far as stretch `at` take their blocks' time, and a reload at each point.
+pub proof fn stretches_add_up(blocks: [Block], points: [Size], pieces: [Stretch], at: Int) {
+  require is_cut(blocks, points, pieces), 0 <= at <= points.size
+  decreases at
+  claim pieces[..at + 1].sum(piece => piece.length)
+    == blocks[0].reload
+      + blocks[..pieces[at].end].sum(block => block.time)
+      + total_reload(blocks, points[..at])
+
+  if at > 0 { stretches_add_up(blocks, points, pieces, at - 1) }
+}
