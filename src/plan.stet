@@ -74,10 +74,30 @@ spec fn is_plan(plan: [Placed]) -> Bool {
 // The tasks in order of deadline. Those that tie stay in the input's order.
 spec fn by_urgency(tasks: [Task]) -> [Task] { tasks.sorted_by(task => task.deadline) }
 
-// Whether a refusal for length names some blocks, and just the ones that can't fit.
-spec fn is_fair(refusal: Refusal) -> Bool {
-  :too_long(task, limit, misfits) = refusal else return true
-  misfits.size > 0 and placement.are_misfits(task.blocks, limit.ticks, misfits)
+// Whether the refusal is about this task, and is true of it under this limit. One for length names
+// just the blocks that can't fit. One for lateness quotes the least cost, which fails the test.
+spec fn is_fair(refusal: Refusal, task: Task, limit: Limit?, more_urgent: [Load]) -> Bool {
+  match refusal {
+    :too_long(named, quoted, misfits) => named == task
+      and limit == quoted
+      and misfits.size > 0
+      and placement.are_misfits(task.blocks, quoted.ticks, misfits)
+    :late(named, cost) => named == task
+      and not blocking.is_on_time(load_of(task, cost), more_urgent, 0)
+      and any points: List<Size> {
+        is_cheapest(task, limit, points) and cost == cost_with(task, points)
+      }
+  }
+}
+
+// Whether `above` places the first of the ranked tasks, and the refusal is fair to the next one,
+// under the limit that they set.
+spec fn stops_at(refusal: Refusal, ranked: [Task], above: [Placed], limit: Limit?) -> Bool {
+  above.size < ranked.size
+    and above.map(placed => placed.task) == ranked[..above.size]
+    and is_plan(above)
+    and is_limit_of(limit, above)
+    and is_fair(refusal, ranked[above.size], limit, loads_of(above))
 }
 
 // Returns the tasks with the most urgent first, or fails with the first that can't be placed.
@@ -96,7 +116,12 @@ pub fn make(take tasks: List<Task>) -> List<Placed> fails Refusal {
     }
   }
 
-  claim if fails refusal { is_fair(refusal) }
+  // A refusal is about the most urgent task that fails, under its true limit.
+  claim if fails refusal {
+    any above: List<Placed> {
+      any limit: Limit? { stops_at(refusal, by_urgency(old tasks), above, limit) }
+    }
+  }
 
   tasks.sort_by(task => task.deadline)
   spec sorted = tasks
@@ -128,7 +153,7 @@ spec fn keeps_limit(placed: Placed) -> Bool {
 fn place(take task: Task, limit: Limit?, more_urgent: [Load]) -> Placed fails Refusal {
   claim if succeeds { result.task == old task and result.limit == limit }
   claim if succeeds { is_well_placed(result, more_urgent) and keeps_limit(result) }
-  claim if fails refusal { is_fair(refusal) }
+  claim if fails refusal { is_fair(refusal, old task, limit, more_urgent) }
 
   points = choose_points(task, limit)
   stretches = placement.stretches(task.blocks, points)
@@ -141,7 +166,9 @@ fn place(take task: Task, limit: Limit?, more_urgent: [Load]) -> Placed fails Re
 
 fn choose_points(task: Task, limit: Limit?) -> List<Size> fails Refusal {
   claim if succeeds { is_cheapest(task, limit, result) }
-  claim if fails refusal { is_fair(refusal) }
+  claim if fails refusal {
+    refusal is :too_long(_, _, _) and is_fair(refusal, task, limit, [])
+  }
 
   given = limit else return []
   placement.cheapest_points(task.blocks, given.ticks)

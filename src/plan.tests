@@ -46,6 +46,25 @@ test "a task that its reloads make late refuses the set" {
   )
 }
 
+test "of two tasks that fail, the more urgent is named, whichever way each fails" {
+  urgent = periodic("a", 10, [(0, 4)])
+  expect make([
+    periodic("long", 99, [(0, 7)]),
+    periodic("late", 11, [(0, 4), (0, 4)]),
+    urgent,
+  ]) fails :late(Task { name: "late", .. }, 8)
+  expect make([
+    periodic("late", 51, List.filled(9, (0, 6))),
+    periodic("long", 50, [(0, 7)]),
+    urgent,
+  ]) fails :too_long(Task { name: "long", .. }, _, _)
+}
+
+test "a refusal quotes the least tolerance above, and not the nearest" {
+  tasks = [periodic("a", 10, [(0, 4)]), periodic("b", 50, [(0, 1)]), periodic("c", 99, [(0, 7)])]
+  expect make(tasks) fails :too_long(Task { name: "c", .. }, Limit { ticks: 6, set_by: "a" }, _)
+}
+
 test "each limit is the least tolerance above it, and each stretch is within it" {
   var rng = random.new(1), accepted = 0
   for _ in 0..1000 {
