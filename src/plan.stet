@@ -2,6 +2,8 @@
 //
 // One pass is enough. A task's limit depends only on the tasks above it, and its cheapest points
 // leave the most slack both to itself and to the tasks below.
+part proofs/plan
+
 import ./blocking { Load }
 import ./placement { Misfit, Stretch }
 import ./task_set { Span, Task, Ticks }
@@ -71,6 +73,36 @@ spec fn is_plan(plan: [Placed]) -> Bool {
   }
 }
 
+// Whether the task is cut at permitted points, and its stretches and cost are the true ones.
+spec fn is_priced(placed: Placed) -> Bool {
+  placement.is_cut(placed.task.blocks, placed.points, placed.stretches)
+    and placed.cost == cost_with(placed.task, placed.points)
+    and every stretch in placed.stretches {
+      stretch.start < stretch.end and not placed.task.blocks[stretch.start].is_locked
+    }
+}
+
+// Whether this task passes the response-time test when it's blocked for `ticks`.
+spec fn can_wait(plan: [Placed], rank: Int, ticks: Int) -> Bool {
+  0 <= rank < plan.size
+    and blocking.is_on_time(
+      load_of(plan[rank].task, plan[rank].cost),
+      loads_of(plan[..rank]),
+      ticks,
+    )
+}
+
+// Whether every task passes the response-time test, whichever less urgent stretch blocks it. This
+// is what the user needs, so it says nothing of limits, tolerances or the cheapest points.
+pub spec fn is_safe(plan: [Placed]) -> Bool {
+  (every rank, placed in plan { is_priced(placed) and can_wait(plan, rank, 0) })
+    and every rank, placed in plan {
+      every above in 0..rank {
+        every stretch in placed.stretches { can_wait(plan, above, stretch.length) }
+      }
+    }
+}
+
 // The tasks in order of deadline. Those that tie stay in the input's order.
 spec fn by_urgency(tasks: [Task]) -> [Task] { tasks.sorted_by(task => task.deadline) }
 
@@ -104,7 +136,7 @@ spec fn stops_at(refusal: Refusal, ranked: [Task], above: [Placed], limit: Limit
 pub fn make(take tasks: List<Task>) -> List<Placed> fails Refusal {
   claim if succeeds { is_permutation(result.map(placed => placed.task), old tasks) }
   claim if succeeds { result.map(placed => placed.task) == by_urgency(old tasks) }
-  claim if succeeds { is_plan(result) }
+  claim if succeeds { is_plan(result) and is_safe(result) }
 
   // No task can keep a more urgent one waiting for longer than that one tolerates.
   claim if succeeds {
@@ -142,6 +174,7 @@ pub fn make(take tasks: List<Task>) -> List<Placed> fails Refusal {
     plan.push(placed)
   }
 
+  proof plan_is_safe(plan)
   plan
 }
 
@@ -186,22 +219,57 @@ fn Placed.load(self) -> Load {
 }
 
 pub fn Placed.longest_stretch(self) -> Ticks {
+  claim every stretch in @stretches { stretch.length <= result }
+  claim result == 0 or any stretch in @stretches { stretch.length == result }
+
   var longest: Ticks = 0
   for stretch in @stretches { longest = max(longest, stretch.length) }
   longest
 }
 
+// Whether this is the longest stretch of the tasks from `rank` on, or 0 if there are none.
+spec fn is_longest_from(plan: [Placed], rank: Int, longest: Int) -> Bool {
+  0 <= rank
+    and (every below in rank..plan.size {
+      every stretch in plan[below].stretches { stretch.length <= longest }
+    })
+    and (longest == 0 or any below in rank..plan.size {
+      any stretch in plan[below].stretches { stretch.length == longest }
+    })
+}
+
+// Whether this is the task's response time after the longest stretch below it, and is in time.
+spec fn is_guarantee(plan: [Placed], rank: Int, bound: Int) -> Bool {
+  0 <= rank < plan.size and bound <= plan[rank].task.deadline and any longest: Ticks {
+    is_longest_from(plan, rank + 1, longest)
+      and blocking.is_response(
+        load_of(plan[rank].task, plan[rank].cost),
+        loads_of(plan[..rank]),
+        longest,
+        bound,
+      )
+  }
+}
+
 // Bounds each task's response time, given the longest stretch of the tasks below it.
 pub fn response_bounds(plan: [Placed]) -> List<Span> {
+  proved require is_safe(plan)
+  claim result.size == plan.size and every rank, bound in result { is_guarantee(plan, rank, bound) }
+  claim never panics
+
   loads = plan.map(placed => placed.load())
-  var bounds = List<Span>(), longest_below: Ticks = 0
+  var bounds = List.filled(plan.size, Span(1)), longest_below: Ticks = 0
   for rank, placed in reverse plan {
-    bound = blocking.response_time(loads[rank], loads[..rank], longest_below)
+    invariant is_longest_from(plan, rank, longest_below)
+    invariant bounds.size == plan.size
+    invariant every done in rank..plan.size { is_guarantee(plan, done, bounds[done]) }
+
+    prove loads[..rank] == loads_of(plan[..rank])
+    prove can_wait(plan, rank, longest_below)
+    bounds[rank] = blocking.response_time(loads[rank], loads[..rank], longest_below)
       else panic("a stretch is longer than a more urgent task tolerates")
-    bounds.push(bound)
     longest_below = max(longest_below, placed.longest_stretch())
   }
 
-  bounds.reverse()
   bounds
 }

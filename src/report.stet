@@ -3,7 +3,7 @@ import unicode { Align }
 import ./comparison { Comparison }
 import ./kernel { Outcome, Policy }
 import ./placement { Misfit }
-import ./plan { Limit, Placed, Refusal, response_bounds }
+import ./plan { Limit, Placed, Refusal, is_safe, response_bounds }
 import ./task_set { Task }
 
 pub fn of_plan(plan: [Placed]) -> Text {
@@ -11,6 +11,8 @@ pub fn of_plan(plan: [Placed]) -> Text {
 }
 
 pub fn of_comparison(plan: [Placed], comparison: Comparison) -> Text {
+  proved require is_safe(plan)
+
   jobs = comparison.runs[0].outcomes.sum(outcome => outcome.released)
   var heading = "Simulation of {jobs.with_noun("job", "jobs")} in {comparison.horizon.with_noun("tick", "ticks")}"
   if not comparison.covers_cycle { heading += " (less than a full cycle)" }
@@ -91,6 +93,8 @@ fn policy_table(comparison: Comparison) -> Text {
 }
 
 fn response_table(plan: [Placed], comparison: Comparison) -> Text {
+  proved require is_safe(plan)
+
   var rows: List<List<Text>> = [["task", "deadline", "guaranteed"]]
   for run in comparison.runs { rows[0].push(title(run.policy)) }
   for rank, bound in response_bounds(plan) {
