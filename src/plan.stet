@@ -103,6 +103,13 @@ pub spec fn is_safe(plan: [Placed]) -> Bool {
     }
 }
 
+// Whether `other` begins with the same tasks, and each costs at least as much there.
+spec fn costs_no_more(plan: [Placed], other: [Placed]) -> Bool {
+  plan.size <= other.size and every rank, placed in plan {
+    placed.task == other[rank].task and placed.cost <= other[rank].cost
+  }
+}
+
 // The tasks in order of deadline. Those that tie stay in the input's order.
 spec fn by_urgency(tasks: [Task]) -> [Task] { tasks.sorted_by(task => task.deadline) }
 
@@ -155,6 +162,14 @@ pub fn make(take tasks: List<Task>) -> List<Placed> fails Refusal {
     }
   }
 
+  // Going a task at a time loses nothing. If any points for the whole set would be safe, it's
+  // accepted, and no task pays more than it would with those.
+  claim every other: List<Placed> {
+    if other.map(placed => placed.task) == by_urgency(old tasks) and is_safe(other) {
+      succeeds and costs_no_more(result, other)
+    }
+  }
+
   tasks.sort_by(task => task.deadline)
   spec sorted = tasks
   prove sorted == by_urgency(old tasks) by {
@@ -167,6 +182,19 @@ pub fn make(take tasks: List<Task>) -> List<Placed> fails Refusal {
     invariant more_urgent == loads_of(plan)
     invariant is_limit_of(limit, plan)
     invariant is_plan(plan)
+    invariant every other: List<Placed> {
+      if other.map(placed => placed.task) == sorted and is_safe(other) {
+        costs_no_more(plan, other)
+      }
+    }
+
+    prove every other: List<Placed> {
+      if other.map(placed => placed.task) == sorted and is_safe(other) {
+        would_do(task, limit, more_urgent, other[at].points, other[at].cost)
+      }
+    } by {
+      safe_points_would_do(plan, limit, other)
+    }
 
     placed = place(task, limit, more_urgent)
     limit = limit_below(placed)
@@ -187,6 +215,11 @@ fn place(take task: Task, limit: Limit?, more_urgent: [Load]) -> Placed fails Re
   claim if succeeds { result.task == old task and result.limit == limit }
   claim if succeeds { is_well_placed(result, more_urgent) and keeps_limit(result) }
   claim if fails refusal { is_fair(refusal, old task, limit, more_urgent) }
+  claim every points: List<Size> {
+    every cost: Span {
+      if would_do(old task, limit, more_urgent, points, cost) { succeeds and result.cost <= cost }
+    }
+  }
 
   points = choose_points(task, limit)
   stretches = placement.stretches(task.blocks, points)

@@ -28,3 +28,17 @@ proof fn more_blocking_is_later(
 
   busy_until_demand(task, more_urgent, more, response)
 }
+
+// A task that's on time still is if those above it do less work.
+pub proof fn less_work_is_on_time(task: Load, more_urgent: [Load], blocking: Int, heavier: [Load]) {
+  require more_urgent.size == heavier.size, is_on_time(task, heavier, blocking)
+  require every at, other in more_urgent {
+    other.period == heavier[at].period and other.cost <= heavier[at].cost
+  }
+
+  claim is_on_time(task, more_urgent, blocking)
+
+  prove every time in 1..=task.deadline {
+    demand(task, more_urgent, blocking, time) <= demand(task, heavier, blocking, time)
+  }
+}

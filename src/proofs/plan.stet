@@ -16,3 +16,61 @@ proof fn plan_is_safe(plan: [Placed]) {
     }
   }
 }
+
+// Whether these points keep the limit, and pass the response-time test at their cost.
+spec fn would_do(
+  task: Task,
+  limit: Limit?,
+  more_urgent: [Load],
+  points: [Size],
+  cost: Span,
+) -> Bool {
+  (if limit is some(given) { placement.is_allowed(task.blocks, given.ticks, points) })
+    and cost == cost_with(task, points)
+    and blocking.is_on_time(load_of(task, cost), more_urgent, 0)
+}
+
+// A safe plan whose tasks so far cost no less can't tolerate more, so its next task would do here.
+proof fn safe_points_would_do(plan: [Placed], limit: Limit?, other: [Placed]) {
+  require is_plan(plan), is_limit_of(limit, plan)
+  require is_safe(other), plan.size < other.size, costs_no_more(plan, other)
+  claim would_do(
+    other[plan.size].task,
+    limit,
+    loads_of(plan),
+    other[plan.size].points,
+    other[plan.size].cost,
+  )
+
+  next = other[plan.size]
+  prove can_wait(other, plan.size, 0)
+  blocking.less_work_is_on_time(
+    load_of(next.task, next.cost),
+    loads_of(plan),
+    0,
+    loads_of(other[..plan.size]),
+  )
+  prove every rank, above in plan {
+    every stretch in next.stretches { stretch.length <= above.tolerance }
+  } by {
+    tolerates_no_more(plan, other, rank, stretch.length)
+  }
+
+  prove is_priced(next)
+}
+
+proof fn tolerates_no_more(plan: [Placed], other: [Placed], rank: Int, ticks: Int) {
+  require is_plan(plan),
+    costs_no_more(plan, other),
+    0 <= rank < plan.size,
+    can_wait(other, rank, ticks)
+  claim ticks <= plan[rank].tolerance
+
+  blocking.less_work_is_on_time(
+    load_of(other[rank].task, other[rank].cost),
+    loads_of(plan[..rank]),
+    ticks,
+    loads_of(other[..rank]),
+  )
+  prove can_wait(plan, rank, ticks)
+}
