@@ -104,6 +104,8 @@ fn Draft.add_block(edit self, words: [Str]) fails Problem {
 fn Draft.finish(take self) -> Task fails Mistake {
   if @blocks.is_empty() { fail Mistake { line: @line, problem: :no_blocks } }
   Header { name, period, deadline, offset } = @header
+
+  // allow(slow-guard): it's one pass for each task, and `parse` is proved never to fail it.
   Task { name, period, deadline, offset, blocks: @blocks }
 }
 

@@ -34,6 +34,9 @@ pub spec fn total_reload(blocks: [Block], points: [Size]) -> Int {
   points.sum(point => reload_at(blocks, point))
 }
 
+// A job's time if it were interrupted at every boundary. Nothing that's added up here is more.
+pub spec fn most_time(blocks: [Block]) -> Int { blocks.sum(block => block.time + block.reload) }
+
 // The best way to run a task from one boundary to its end.
 type Route {
   start: Size,
@@ -51,6 +54,9 @@ type Route {
 // first that's in reach.
 pub fn cheapest_points(blocks: [Block], limit: Ticks) -> List<Size>? {
   require blocks.size > 0
+  proved require most_time(blocks) <= Int.max_value()
+  claim never panics
+  claim terminates
 
   // No stretch exceeds the limit, and no locked boundary is chosen.
   claim if result is some(points) { is_allowed(blocks, limit, points) }
@@ -63,7 +69,7 @@ pub fn cheapest_points(blocks: [Block], limit: Ticks) -> List<Size>? {
   }
 
   var routes: List<Route> = [Route { start: blocks.size, work_left: 0, cost: 0, stretch_count: 0 }]
-  var next_stop = List.filled(blocks.size, Size(0))
+  var next_stop = List.filled(blocks.size, Size(blocks.size))
   var work_left: Ticks = 0
 
   // For the proof, each boundary's least cost, or -1 if it has no route yet.
@@ -76,7 +82,13 @@ pub fn cheapest_points(blocks: [Block], limit: Ticks) -> List<Size>? {
       and next_stop.size == blocks.size
     invariant is_stack(blocks, best, routes, start)
     invariant is_solved_from(blocks, limit, best, next_stop, start)
+    invariant every route in routes {
+      route.cost <= most_time(blocks[start..]) and route.stretch_count <= blocks.size - start
+    }
 
+    invariant every stop, next in next_stop { stop < next }
+
+    prove work_left + block.time + block.reload <= most_time(blocks[start..]) <= most_time(blocks)
     work_left += block.time
     prove work_left == work_from(blocks, start)
     if block.is_locked and start > 0 { continue }
@@ -127,10 +139,14 @@ fn Route.is_better_than(self, other: Route) -> Bool {
 
 // Lists the stops on the way from the task's start to its end.
 fn follow(next_stop: [Size]) -> List<Size> {
+  proved require next_stop.size > 0 and every stop, next in next_stop { stop < next }
   claim is_path(next_stop, result)
 
   var points = List<Size>(), at = next_stop[0]
   while at < next_stop.size {
+    invariant points.size < at
+    decreases next_stop.size - at
+
     points.push(at)
     at = next_stop[at]
   }
@@ -202,6 +218,9 @@ pub proof fn misfits_cover(blocks: [Block], limit: Int, found: [Misfit], block: 
 
 // Lists the blocks that are too long to fit. There are some exactly when no points will do.
 pub fn misfits(blocks: [Block], limit: Ticks) -> List<Misfit> {
+  proved require most_time(blocks) <= Int.max_value()
+  claim never panics
+
   // No block that could fit is blamed, and none that can't is left out, whether that's for its own
   // time, a reload or a lock.
   claim are_misfits(blocks, limit, result)
@@ -235,12 +254,14 @@ pub fn misfits(blocks: [Block], limit: Ticks) -> List<Misfit> {
       if is_too_long(blocks, limit, done) { found.any(misfit => misfit.block == done) }
     }
 
+    invariant length <= most_time(blocks[..at]) and found.size <= at
     invariant points.size <= at and start == stretch_start(points, points.size)
     invariant if found.is_empty() and at > 0 { fits(blocks, limit, start, at) }
     invariant if found.is_empty() {
       every i in 0..points.size { fits(blocks, limit, stretch_start(points, i), points[i]) }
     }
 
+    prove most_time(blocks[..at]) + block.time + block.reload <= most_time(blocks)
     if at == 0 or (not block.is_locked and block.reload <= length) {
       spec points = if at == 0 { points } else { points + [at] }
       start = at
@@ -273,7 +294,9 @@ pub spec fn is_cut(blocks: [Block], points: [Size], pieces: [Stretch]) -> Bool {
 
 // Cuts the blocks at the points.
 pub fn stretches(blocks: [Block], points: [Size]) -> List<Stretch> {
+  proved require is_allowed(blocks, Int.max_value(), points)
   claim is_cut(blocks, points, result)
+  claim never panics
 
   List.filled_by(points.size + 1, at => {
     start = if at == 0 { 0 } else { points[at - 1] }

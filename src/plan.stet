@@ -170,6 +170,10 @@ pub fn make(take tasks: List<Task>) -> List<Placed> fails Refusal {
     }
   }
 
+  // Every set gets a plan or a refusal.
+  claim never panics
+  claim terminates
+
   tasks.sort_by(task => task.deadline)
   spec sorted = tasks
   prove sorted == by_urgency(old tasks) by {
@@ -222,8 +226,9 @@ fn place(take task: Task, limit: Limit?, more_urgent: [Load]) -> Placed fails Re
   }
 
   points = choose_points(task, limit)
+  prove placement.is_allowed(task.blocks, Int.max_value(), points)
   stretches = placement.stretches(task.blocks, points)
-  proof placement.stretches_add_up(task.blocks, points, stretches, points.size)
+  proof cost_is_exact(task, points, stretches)
   cost = stretches.sum(stretch => stretch.length)
   load = Load { cost, period: task.period, deadline: task.deadline }
   tolerance = blocking.tolerance(load, more_urgent) else fail Refusal.late(task, cost)

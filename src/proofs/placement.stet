@@ -179,3 +179,16 @@ pub proof fn stretches_add_up(blocks: [Block], points: [Size], pieces: [Stretch]
 
   if at > 0 { stretches_add_up(blocks, points, pieces, at - 1) }
 }
+
+// Allowed points are all different, so those before `at` cost no more than the boundaries so far.
+pub proof fn reloads_are_bounded(blocks: [Block], limit: Int, points: [Size], at: Int) {
+  require is_allowed(blocks, limit, points), 0 <= at <= points.size
+  decreases at
+  claim at < stretch_end(blocks, points, at) <= blocks.size
+  claim total_reload(blocks, points[..at])
+    <= blocks[..stretch_end(blocks, points, at)].sum(block => block.reload)
+
+  prove fits(blocks, limit, stretch_start(points, at), stretch_end(blocks, points, at))
+
+  if at > 0 { reloads_are_bounded(blocks, limit, points, at - 1) }
+}

@@ -74,3 +74,19 @@ proof fn tolerates_no_more(plan: [Placed], other: [Placed], rank: Int, ticks: In
   )
   prove can_wait(plan, rank, ticks)
 }
+
+// The stretches add up to the task's cost, and the sum doesn't overflow on the way.
+proof fn cost_is_exact(task: Task, points: [Size], stretches: [Stretch]) {
+  require placement.is_allowed(task.blocks, Int.max_value(), points)
+  require placement.is_cut(task.blocks, points, stretches)
+  claim stretches.sum(stretch => stretch.length) == cost_with(task, points)
+  claim every at in 0..=stretches.size {
+    0 <= stretches[..at].sum(stretch => stretch.length) <= Int.max_value()
+  }
+
+  placement.stretches_add_up(task.blocks, points, stretches, points.size)
+  placement.reloads_are_bounded(task.blocks, Int.max_value(), points, points.size)
+  prove placement.most_time(task.blocks)
+    == task.blocks.sum(block => block.time) + task.blocks.sum(block => block.reload)
+  prove stretches.sum(stretch => stretch.length) <= Int.max_value()
+}
