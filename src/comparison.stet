@@ -13,6 +13,10 @@ pub data Run { policy: Policy, outcomes: List<Outcome> }
 pub data Comparison { horizon: Span, covers_cycle: Bool, runs: List<Run> }
 
 pub fn compare(plan: [Placed], given_horizon: Span?) -> Comparison {
+  // Each policy is run once, on the same jobs.
+  claim result.runs.map(run => run.policy) == Policy.all
+  claim every run in result.runs { kernel.is_fair_run(plan, result.horizon, run.outcomes) }
+
   horizon = given_horizon else default_horizon(plan, default_max_jobs)
   Comparison {
     horizon,

@@ -3,8 +3,10 @@
 // It jumps from one event to the next, so its cost depends on the number of jobs and not of ticks.
 // Releases wait in a heap, ready tasks are bits, and a binary search finds where a job can next
 // stop.
+part proofs/kernel
+
 import ./plan { Placed }
-import ./task_set { Span, Ticks }
+import ./task_set { Span, Task, Ticks }
 
 // Where a job may be interrupted.
 pub type Policy = chosen_points | unrestricted | no_preemption
@@ -27,6 +29,7 @@ type Stop { at: Ticks, reload: Ticks }
 type Thread {
   period: Span,
   deadline: Span,
+  offset: Ticks,
   stops: List<Stop>,  // These include the job's start and its end.
   stops_anywhere: Bool,
   oldest_release: Ticks = 0,
@@ -34,6 +37,7 @@ type Thread {
   reload_left: Ticks = 0,
   outcome: Outcome = Outcome {},
 }
+  claim if @outcome.preemptions == 0 { @reload_left == 0 and @outcome.reload_time == 0 }
 
 // A rank is a task's place in the plan, so the lowest is the most urgent.
 type Release { time: Ticks, rank: Size }
@@ -47,21 +51,57 @@ type Kernel {
   running: Size? = none,    // The rank whose job is part done, and still has its data in the cache.
 }
 
+// How many of the task's jobs are released before the horizon.
+pub spec fn jobs_before(task: Task, horizon: Int) -> Int {
+  if task.offset < horizon { (horizon - task.offset).ceil_div(task.period) } else { 0 }
+}
+
+// Whether these outcomes count each task's jobs, and no reloads for one that's never interrupted.
+pub spec fn is_fair_run(plan: [Placed], horizon: Int, outcomes: [Outcome]) -> Bool {
+  outcomes.size == plan.size and every rank, outcome in outcomes {
+    outcome.released == jobs_before(plan[rank].task, horizon)
+      and (outcome.preemptions > 0 or outcome.reload_time == 0)
+  }
+}
+
 // Runs the tasks from time 0 to the horizon, and returns their outcomes in the plan's order.
 pub fn run(plan: [Placed], policy: Policy, horizon: Span) -> List<Outcome> {
+  claim is_fair_run(plan, horizon, result)
+
   var kernel = Kernel.new(plan, policy, horizon)
   while kernel.now < horizon {
+    invariant is_running(kernel, plan, horizon)
+
     kernel.release_due_jobs()
     kernel.dispatch()
   }
 
   kernel.release_due_jobs()
+  prove every rank, thread in kernel.threads {
+    thread.outcome.released == jobs_before(plan[rank].task, horizon)
+  } by {
+    all_are_released(kernel, plan, horizon, rank)
+  }
+
   kernel.threads.map(thread => thread.outcome_at(horizon))
 }
 
 fn Kernel.new(plan: [Placed], policy: Policy, horizon: Span) -> Kernel {
+  claim is_running(result, plan, horizon)
+
   var releases = List<Release>()
   for rank, placed in plan {
+    invariant every release in releases {
+      release.rank < rank
+        and release.time == plan[release.rank].task.offset
+        and release.time < horizon
+    }
+
+    invariant every other in 0..plan.size {
+      releases.count(release => release.rank == other)
+        == Int(other < rank and plan[other].task.offset < horizon)
+    }
+
     if placed.task.offset < horizon { releases.push(Release { time: placed.task.offset, rank }) }
   }
 
@@ -76,7 +116,16 @@ fn Kernel.new(plan: [Placed], policy: Policy, horizon: Span) -> Kernel {
 fn is_earlier(a: Release, b: Release) -> Bool { a.time < b.time }
 
 fn Kernel.release_due_jobs(edit self) {
+  proved require is_queued(@releases.items(), @threads, @horizon)
+  claim is_queued(@releases.items(), @threads, @horizon) and has_same_tasks(@threads, old @threads)
+  claim every release in @releases.items() { release.time > @now }
+
   while @releases.peek() is some(Release { time, rank }) and time <= @now {
+    invariant is_queued(@releases.items(), @threads, @horizon)
+      and has_same_tasks(@threads, old @threads)
+
+    spec releases = @releases.items()
+    spec threads = @threads
     edit thread = @threads[rank]
     if not thread.has_job() { thread.oldest_release = time }
     thread.outcome.released += 1
@@ -86,11 +135,18 @@ fn Kernel.release_due_jobs(edit self) {
     } else {
       @releases.pop(is_earlier)
     }
+
+    proof first_is_released(releases, threads, @releases.items(), @threads, @horizon)
   }
 }
 
 // Runs the most urgent job until it ends, or can stop for the next release.
 fn Kernel.dispatch(edit self) {
+  claim has_same_tasks(@threads, old @threads)
+  claim every rank, thread in @threads {
+    thread.outcome.released == (old @threads)[rank].outcome.released
+  }
+
   next_release = @releases.peek()?.time else @horizon
   rank = @most_urgent_ready() else {
     @now = next_release
@@ -116,6 +172,9 @@ fn Kernel.most_urgent_ready(self) -> Size? {
 }
 
 fn Thread.new(placed: Placed, policy: Policy) -> Thread {
+  claim result.period == placed.task.period and result.offset == placed.task.offset
+  claim result.outcome.released == 0
+
   blocks = placed.task.blocks
   starts: List<Size> = match policy {
     :chosen_points => placed.stretches.map(stretch => stretch.start)
@@ -133,6 +192,7 @@ fn Thread.new(placed: Placed, policy: Policy) -> Thread {
   Thread {
     period: placed.task.period,
     deadline: placed.task.deadline,
+    offset: placed.task.offset,
     stops,
     stops_anywhere: policy == :unrestricted,
   }
