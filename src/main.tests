@@ -1,5 +1,8 @@
 // These tests run the real main on a simulated machine.
+import random
 import server/scenarios { CommandResult, run_command, start_command }
+import ./samples { random_tasks, text_of }
+import ./task_set { Task }
 
 // The numbers in this set's report were worked out by hand.
 const pair = """
@@ -35,6 +38,9 @@ const pair_report = """
   slow        40          17             14            18             14
 
   """
+
+const mixer: Str = embed "../examples/mixer.tasks"
+const readme: Str = embed "../README.md"
 
 fn with_tool(scene: fn()) {
   scenarios.run(main, autostart: false, files: [("pair", pair)], scene)
@@ -100,6 +106,90 @@ test "a task that may be late is named" with scenarios {
   with_tool(() => {
     expect run_command("", input: pair.replace("40", "16"))
       == CommandResult { exit_code: 1, stderr }
+  })
+}
+
+// Returns the words of each row of the table under this heading.
+fn table_rows(output: Str, heading: Str) -> List<List<Text>> {
+  section = output.split_text("\n\n").first_where(text => text.starts_with(heading))
+    else panic("no such heading")
+  section.lines()[2..].map(line => line.words().map(word => "{word}"))
+}
+
+fn number(word: Str) -> Int { word.to_int() else panic("not a number") }
+
+// Follows a task's printed stretches through its blocks, and returns their true lengths.
+fn printed_stretches(output: Str, task: Task) -> List<Int> {
+  var lengths = List<Int>(), start = 0
+  for row in table_rows(output, "Chosen points").filter(row => row[0] == task.name) {
+    first = task.blocks[start]
+    last = task.blocks.find_where(block => block.name == row[2]) else panic("no such block")
+    length = first.reload + task.blocks[start..last + 1].sum(block => block.time)
+    expect row[1] == if start == 0 { "(start)" } else { first.name }
+    expect not first.is_locked and number(row[3]) == first.reload and number(row[4]) == length
+    lengths.push(length)
+    start = last + 1
+  }
+
+  expect start == task.blocks.size
+  lengths
+}
+
+// The proofs stop at the plan, so this checks the rules on what's printed, from the input alone.
+fn expect_true_report(output: Str, tasks: [Task]) {
+  rows = table_rows(output, "Tasks")
+  responses = table_rows(output, "Worst response times")
+  expect rows.size == tasks.size and responses.size == tasks.size
+  expect table_rows(output, "Simulation")[0] is ["chosen", "points", _, _, "0"]
+
+  var limit: Int? = none
+  for rank, task in tasks.sorted_by(task => task.deadline) {
+    lengths = printed_stretches(output, task)
+    work = task.blocks.sum(block => block.time)
+    longest = lengths.max() else panic("no stretches")
+    numbers = [
+      Int(task.period),
+      task.deadline,
+      work,
+      lengths.size - 1,
+      lengths.sum() - work,
+      longest,
+    ]
+    expect rows[rank][0] == task.name and rows[rank][1..7].map(word => number(word)) == numbers
+    expect rows[rank][7].to_int() == limit and longest <= (limit else longest)
+    tolerated = number(rows[rank][8])
+    limit = min(tolerated, limit else tolerated)
+
+    expect responses[rank][..2] == [task.name, "{task.deadline}"]
+    worst = number(responses[rank][3].trim_prefix(">"))
+    expect work <= worst <= number(responses[rank][2]) <= task.deadline
+  }
+}
+
+test "what's printed keeps the rules, and a refusal prints no plan" (seed: u16) with scenarios {
+  var rng = random.new(seed)
+  tasks = random_tasks(edit rng)
+  with_tool(() => {
+    answer = run_command("--horizon 500", input: text_of(tasks))
+    is_accepted = (plan.make(tasks) catch _ { [] }).size > 0
+    if is_accepted {
+      expect answer.exit_code == 0 and answer.stderr == ""
+      expect_true_report(answer.stdout, tasks)
+    } else {
+      expect answer.exit_code == 1
+        and answer.stdout == ""
+        and answer.stderr.starts_with("refused: ")
+    }
+  })
+}
+
+test "the README shows the example's true report" with scenarios {
+  with_tool(() => {
+    output = run_command("", input: mixer).stdout
+    expect output.starts_with("Tasks")
+    expect readme.contains(
+      output.lines().map(line => if line == "" { "" } else { "    {line}" }).join("\n")
+    )
   })
 }
 

@@ -1,5 +1,5 @@
 import random
-import ./samples { random_tasks }
+import ./samples { random_tasks, text_of }
 
 const every_part = """
   # A comment
@@ -81,20 +81,9 @@ test "mistakes in the file as a whole" {
 }
 
 test "a task set that's written out reads back" (seed: u16) {
-  var rng = random.new(seed), text = ""
+  var rng = random.new(seed)
   tasks = random_tasks(edit rng)
-  for task in tasks {
-    text.add(
-      "task {task.name} period {task.period} deadline {task.deadline} offset {task.offset}\n"
-    )
-    for at, block in task.blocks {
-      text.add("block {block.name} {block.time}")
-      if at > 0 { text.add(" reload {block.reload}") }
-      text.add(if block.is_locked { " locked\n" } else { "\n" })
-    }
-  }
-
-  expect parse(text) == tasks
+  expect parse(text_of(tasks)) == tasks
 }
 
 test "damaged input is read or refused, and never panics" (position: u16, new_byte: u8?) {

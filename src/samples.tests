@@ -55,3 +55,20 @@ pub fn random_tasks(edit rng: random.Rng) -> List<Task> {
   rng.shuffle(edit tasks)
   tasks
 }
+
+// Writes the tasks in the input's format.
+pub fn text_of(tasks: [Task]) -> Text {
+  var text = ""
+  for task in tasks {
+    text.add(
+      "task {task.name} period {task.period} deadline {task.deadline} offset {task.offset}\n"
+    )
+    for at, block in task.blocks {
+      text.add("block {block.name} {block.time}")
+      if at > 0 { text.add(" reload {block.reload}") }
+      text.add(if block.is_locked { " locked\n" } else { "\n" })
+    }
+  }
+
+  text
+}
