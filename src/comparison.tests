@@ -3,6 +3,9 @@ import ./plan as planner
 import ./samples { periodic, random_tasks }
 import ./task_set { Task }
 
+type SmallPeriod = Int where 4 <= it <= 12
+type SmallOffset = Int where 0 <= it <= 30
+
 fn plan_of(periods: [Int], offset: Int = 0) -> List<Placed> {
   planner.make(periods.map(period => Task { ..periodic("t", period, [(0, 1)]), offset }))
 }
@@ -24,6 +27,29 @@ test "a cycle that's too long for a number is cut too" {
     comparison = compare(plan, none)
     expect comparison.horizon == 1_000_000_000_000_000_000 and not comparison.covers_cycle
   }
+}
+
+test "the default horizon matches one that's found by counting" (
+  timings: [(SmallPeriod, SmallOffset); 3],
+  max_jobs: u8,
+) {
+  tasks = timings.map(((period, offset)) => Task { ..periodic("t", period, [(0, 1)]), offset })
+  var hyperperiod = 1
+  while tasks.any(task => hyperperiod % task.period != 0) { hyperperiod += 1 }
+  last_offset = tasks.map(task => Int(task.offset)).max() else panic("no tasks")
+  cycle = if last_offset == 0 { hyperperiod } else { last_offset + 2 * hyperperiod }
+  expected = [cycle, 10_000, 1000, 100, 10].first_where(horizon => {
+    var jobs = 0
+    for task in tasks {
+      for time in 0..horizon {
+        jobs += Int(time >= task.offset and (time - task.offset) % task.period == 0)
+      }
+    }
+
+    jobs <= max_jobs
+  }) else 1
+
+  expect default_horizon(planner.make(tasks), max_jobs) == expected
 }
 
 test "a given horizon is used, and may not cover the cycle" {

@@ -128,6 +128,17 @@ test "the kernel matches one that goes a tick at a time" {
   }
 }
 
+// The seed is generated, so a longer search tries new plans.
+test "the kernel matches at every horizon, wherever that cuts a job" (seed: u16) {
+  var rng = random.new(seed)
+  plan = random_plan(edit rng)
+  for policy in Policy.all {
+    for horizon in 1..=60 {
+      expect run(plan, policy, horizon) == run_by_ticks(plan, policy, horizon)
+    }
+  }
+}
+
 test "with the chosen points, no job is late or outlasts its bound" {
   var rng = random.new(3), late_without_points = 0
   for _ in 0..1000 {

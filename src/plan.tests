@@ -29,6 +29,13 @@ test "tasks with the same deadline keep their order" {
   expect plan.map(placed => placed.task.name) == ["z", "a"]
 }
 
+test "of two tasks that tolerate the same, the more urgent is said to set the limit" {
+  plan =
+    make([periodic("a", 10, [(0, 4)]), periodic("b", 20, [(0, 6)]), periodic("c", 99, [(0, 1)])])
+  expect plan[0].tolerance == 6 and plan[1].tolerance == 6
+  expect plan[2].limit == Limit { ticks: 6, set_by: "a" }
+}
+
 test "a block that's too long refuses the set" {
   expect make([periodic("a", 10, [(0, 4)]), periodic("b", 99, [(0, 1), (0, 7)])]) fails :too_long(
     Task { name: "b", .. },
