@@ -6,6 +6,7 @@
 part proofs/kernel
 
 import ./plan { Placed }
+import ./rank_set { RankSet }
 import ./task_set { Span, Task, Ticks }
 
 // Where a job may be interrupted.
@@ -47,7 +48,7 @@ type Kernel {
   now: Ticks = 0,
   threads: List<Thread>,
   releases: Heap<Release>,  // Each task's next one, if that's before the horizon.
-  ready: List<u64>,         // A bit for each rank that has an unfinished job.
+  ready: RankSet,           // The ranks that have an unfinished job.
   running: Size? = none,    // The rank whose job is part done, and still has its data in the cache.
 }
 
@@ -109,7 +110,7 @@ fn Kernel.new(plan: [Placed], policy: Policy, horizon: Span) -> Kernel {
     horizon,
     threads: plan.map(placed => Thread.new(placed, policy)),
     releases: Heap.of(releases, is_earlier),
-    ready: List.filled(plan.size.ceil_div(64), u64(0)),
+    ready: RankSet(plan.size),
   }
 }
 
@@ -129,7 +130,7 @@ fn Kernel.release_due_jobs(edit self) {
     edit thread = @threads[rank]
     if not thread.has_job() { thread.oldest_release = time }
     thread.outcome.released += 1
-    @ready[rank / 64] |= u64(1) << (rank % 64)
+    @ready.add(rank)
     if thread.period < @horizon - time {
       @releases.replace_first(Release { time: time + thread.period, rank }, is_earlier)
     } else {
@@ -148,7 +149,7 @@ fn Kernel.dispatch(edit self) {
   }
 
   next_release = @releases.peek()?.time else @horizon
-  rank = @most_urgent_ready() else {
+  rank = @ready.lowest() else {
     @now = next_release
     return
   }
@@ -162,13 +163,8 @@ fn Kernel.dispatch(edit self) {
   if thread.time_left() == 0 {
     thread.finish_job(@now)
     @running = none
-    if not thread.has_job() { @ready[rank / 64] &= ~(u64(1) << (rank % 64)) }
+    if not thread.has_job() { @ready.remove(rank) }
   }
-}
-
-fn Kernel.most_urgent_ready(self) -> Size? {
-  word = try @ready.find_where(bits => bits != 0)
-  word * 64 + @ready[word].trailing_zeros()
 }
 
 fn Thread.new(placed: Placed, policy: Policy) -> Thread {
