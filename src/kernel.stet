@@ -71,7 +71,7 @@ pub fn run(plan: [Placed], policy: Policy, horizon: Span) -> List<Outcome> {
 
   var kernel = Kernel.new(plan, policy, horizon)
   while kernel.now < horizon {
-    invariant is_running(kernel, plan, horizon)
+    invariant is_running(kernel, plan, horizon) and tracks_jobs(kernel)
 
     kernel.release_due_jobs()
     kernel.dispatch()
@@ -88,7 +88,7 @@ pub fn run(plan: [Placed], policy: Policy, horizon: Span) -> List<Outcome> {
 }
 
 fn Kernel.new(plan: [Placed], policy: Policy, horizon: Span) -> Kernel {
-  claim is_running(result, plan, horizon)
+  claim is_running(result, plan, horizon) and tracks_jobs(result)
 
   var releases = List<Release>()
   for rank, placed in plan {
@@ -117,13 +117,15 @@ fn Kernel.new(plan: [Placed], policy: Policy, horizon: Span) -> Kernel {
 fn is_earlier(a: Release, b: Release) -> Bool { a.time < b.time }
 
 fn Kernel.release_due_jobs(edit self) {
-  proved require is_queued(@releases.items(), @threads, @horizon)
+  proved require is_queued(@releases.items(), @threads, @horizon) and tracks_jobs(self)
+  claim tracks_jobs(self)
   claim is_queued(@releases.items(), @threads, @horizon) and has_same_tasks(@threads, old @threads)
   claim every release in @releases.items() { release.time > @now }
 
   while @releases.peek() is some(Release { time, rank }) and time <= @now {
     invariant is_queued(@releases.items(), @threads, @horizon)
       and has_same_tasks(@threads, old @threads)
+    invariant tracks_jobs(self)
 
     spec releases = @releases.items()
     spec threads = @threads
@@ -143,6 +145,8 @@ fn Kernel.release_due_jobs(edit self) {
 
 // Runs the most urgent job until it ends, or can stop for the next release.
 fn Kernel.dispatch(edit self) {
+  proved require tracks_jobs(self) and @now < next_event(self)
+  claim tracks_jobs(self)
   claim has_same_tasks(@threads, old @threads)
   claim every rank, thread in @threads {
     thread.outcome.released == (old @threads)[rank].outcome.released
@@ -169,7 +173,7 @@ fn Kernel.dispatch(edit self) {
 
 fn Thread.new(placed: Placed, policy: Policy) -> Thread {
   claim result.period == placed.task.period and result.offset == placed.task.offset
-  claim result.outcome.released == 0
+  claim result.outcome == Outcome {}
 
   blocks = placed.task.blocks
   starts: List<Size> = match policy {

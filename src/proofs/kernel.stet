@@ -93,3 +93,28 @@ proof fn first_is_released(
         - Int(rank == first.rank and next >= horizon)
   }
 }
+
+// When the task's oldest unfinished job is released, which may be in the future.
+spec fn waits_from(thread: Thread) -> Int {
+  thread.offset + thread.outcome.finished * thread.period
+}
+
+spec fn is_waiting(thread: Thread) -> Bool { thread.outcome.finished < thread.outcome.released }
+
+spec fn next_event(kernel: Kernel) -> Int {
+  if kernel.releases.items().size > 0 { kernel.releases.items()[0].time } else { kernel.horizon }
+}
+
+// No job is released early or finished twice, and the oldest one's release is the true one.
+spec fn tracks_job(thread: Thread, now: Int) -> Bool {
+  thread.outcome.finished <= thread.outcome.released
+    and (if is_waiting(thread) { thread.oldest_release == waits_from(thread) })
+    and (thread.outcome.released == 0 or next_release_of(thread) - thread.period <= now)
+}
+
+// The ready ranks are just those with an unfinished job.
+spec fn tracks_jobs(kernel: Kernel) -> Bool {
+  (every thread in kernel.threads { tracks_job(thread, kernel.now) }) and every rank: Size {
+    kernel.ready.has(rank) == (rank < kernel.threads.size and is_waiting(kernel.threads[rank]))
+  }
+}
