@@ -3,11 +3,12 @@
 // It jumps from one event to the next, so its cost depends on the number of jobs and not of ticks.
 // Releases wait in a heap, ready tasks are bits, and a binary search finds where a job can next
 // stop.
-part proofs/kernel
+part proofs/kernel, proofs/stops
 
-import ./plan { Placed }
+import ./placement
+import ./plan { Placed, is_priced }
 import ./rank_set { RankSet }
-import ./task_set { Span, Task, Ticks }
+import ./task_set { Block, Span, Task, Ticks }
 
 // Where a job may be interrupted.
 pub type Policy = chosen_points | unrestricted | no_preemption
@@ -174,6 +175,9 @@ fn Kernel.dispatch(edit self) {
 fn Thread.new(placed: Placed, policy: Policy) -> Thread {
   claim result.period == placed.task.period and result.offset == placed.task.offset
   claim result.outcome == Outcome {}
+  claim if policy == :chosen_points and is_priced(placed) {
+    runs_as_placed(result, placed) and is_at_stop(result) and result.work_done == 0
+  }
 
   blocks = placed.task.blocks
   starts: List<Size> = match policy {
@@ -184,8 +188,19 @@ fn Thread.new(placed: Placed, policy: Policy) -> Thread {
 
   var stops = List<Stop>(), work: Ticks = 0
   for at, block in blocks {
+    invariant work == work_before(blocks, at)
+    invariant if policy == :chosen_points and is_priced(placed) {
+      has_stops_before(stops, placed, at)
+    }
+
     if starts.get(stops.size) == at { stops.push(Stop { at: work, reload: block.reload }) }
     work += block.time
+  }
+
+  prove if policy == :chosen_points and is_priced(placed) {
+    follows_stretches(stops + [Stop { at: work, reload: 0 }], placed)
+  } by {
+    last_stop_completes(stops, placed, work)
   }
 
   stops.push(Stop { at: work, reload: 0 })
@@ -208,6 +223,13 @@ fn Thread.first_stop_from(self, work: Ticks) -> Size {
 
 // Returns how long the job runs if the kernel asks for the processor back after `wanted` ticks.
 fn Thread.time_to_stop(self, wanted: Span) -> Span {
+  // It runs to a later stop, and overruns by no more than one stretch.
+  claim if is_at_stop(self) {
+    result > @reload_left
+      and (any stop in @stops { stop.at == @work_done + result - @reload_left })
+      and is_within_a_stretch(@stops, result - wanted)
+  }
+
   if @time_left() <= wanted { return @time_left() }
   if @stops_anywhere { return wanted }
 
@@ -226,6 +248,8 @@ fn Thread.advance(edit self, ticks: Span) {
 // The cache is lost, so a reload that was under way starts again. Inside a block, it costs as much
 // as at the dearer of the block's two ends.
 fn Thread.interrupt(edit self) {
+  claim if is_at_stop(old self) { is_at_stop(self) }
+
   at = @first_stop_from(@work_done)
   next = @stops[at]
   @reload_left = if next.at == @work_done {

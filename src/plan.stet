@@ -74,7 +74,7 @@ spec fn is_plan(plan: [Placed]) -> Bool {
 }
 
 // Whether the task is cut at permitted points, and its stretches and cost are the true ones.
-spec fn is_priced(placed: Placed) -> Bool {
+pub spec fn is_priced(placed: Placed) -> Bool {
   placement.is_cut(placed.task.blocks, placed.points, placed.stretches)
     and placed.cost == cost_with(placed.task, placed.points)
     and every stretch in placed.stretches {
