@@ -3,7 +3,7 @@
 // It jumps from one event to the next, so its cost depends on the number of jobs and not of ticks.
 // Releases wait in a heap, ready tasks are bits, and a binary search finds where a job can next
 // stop.
-part proofs/kernel, proofs/stops
+part proofs/kernel, proofs/stops, proofs/turns
 
 import ./placement
 import ./plan { Placed, is_priced }
@@ -153,6 +153,10 @@ fn Kernel.dispatch(edit self) {
     thread.outcome.released == (old @threads)[rank].outcome.released
   }
 
+  claim if are_at_stops(old @threads) and old @now < @horizon {
+    is_turn(old self, self) and (@now >= @horizon or are_at_stops(@threads))
+  }
+
   next_release = @releases.peek()?.time else @horizon
   rank = @ready.lowest() else {
     @now = next_release
@@ -160,8 +164,17 @@ fn Kernel.dispatch(edit self) {
   }
 
   if @running is some(previous) and previous != rank { @threads[previous].interrupt() }
+  spec before = @threads[rank]
+  prove rank == first_waiting(old @threads)
+  prove if are_at_stops(old @threads) { are_at_stops(@threads) }
   edit thread = @threads[rank]
   ticks = min(thread.time_to_stop(next_release - @now), @horizon - @now)
+  prove if is_at_stop(before) {
+    pays_its_way(before, before.time_to_stop(next_release - @now))
+  } by {
+    stop_is_progress(before, before.time_to_stop(next_release - @now))
+  }
+
   thread.advance(ticks)
   @now += ticks
   @running = rank
