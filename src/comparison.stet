@@ -1,7 +1,7 @@
 // Runs the same jobs under each policy.
 import parallel
 import ./kernel { Outcome, Policy }
-import ./plan { Placed }
+import ./plan { Placed, is_safe, response_bounds }
 import ./task_set { Span }
 
 // Periods with no common factors can take years to line up again, so unless the user gives a
@@ -16,6 +16,13 @@ pub fn compare(plan: [Placed], given_horizon: Span?) -> Comparison {
   // Each policy is run once, on the same jobs.
   claim result.runs.map(run => run.policy) == Policy.all
   claim every run in result.runs { kernel.is_fair_run(plan, result.horizon, run.outcomes) }
+
+  // With the chosen points, no job is late or outlasts its guarantee.
+  claim every run in result.runs {
+    if run.policy == :chosen_points and is_safe(plan) {
+      kernel.keeps_bounds(plan, response_bounds(plan), result.horizon, run.outcomes)
+    }
+  }
 
   horizon = given_horizon else default_horizon(plan, default_max_jobs)
   Comparison {

@@ -3,10 +3,13 @@
 // It jumps from one event to the next, so its cost depends on the number of jobs and not of ticks.
 // Releases wait in a heap, ready tasks are bits, and a binary search finds where a job can next
 // stop.
-part proofs/kernel, proofs/stops, proofs/turns
+part proofs/kernel, proofs/stops, proofs/turns, proofs/deadlines
 
+import ./blocking
 import ./placement
-import ./plan { Placed, is_priced }
+import ./plan {
+  Placed, is_guarantee, is_longest_from, is_priced, is_safe, load_of, loads_of, response_bounds,
+}
 import ./rank_set { RankSet }
 import ./task_set { Block, Span, Task, Ticks }
 
@@ -66,19 +69,49 @@ pub spec fn is_fair_run(plan: [Placed], horizon: Int, outcomes: [Outcome]) -> Bo
   }
 }
 
+// Whether no job was late or took longer than its task's bound, and each that's that old has ended.
+pub spec fn keeps_bounds(
+  plan: [Placed],
+  bounds: [Span],
+  horizon: Int,
+  outcomes: [Outcome],
+) -> Bool {
+  outcomes.size == plan.size and bounds.size == plan.size and every rank, outcome in outcomes {
+    task = plan[rank].task
+    outcome.missed == 0
+      and outcome.worst_response <= bounds[rank] <= task.deadline
+      and outcome.unfinished_age < bounds[rank]
+      and task.offset + outcome.finished * task.period + bounds[rank] > horizon
+  }
+}
+
 // Runs the tasks from time 0 to the horizon, and returns their outcomes in the plan's order.
 pub fn run(plan: [Placed], policy: Policy, horizon: Span) -> List<Outcome> {
   claim is_fair_run(plan, horizon, result)
-
-  var kernel = Kernel.new(plan, policy, horizon)
-  while kernel.now < horizon {
-    invariant is_running(kernel, plan, horizon) and tracks_jobs(kernel)
-
-    kernel.release_due_jobs()
-    kernel.dispatch()
+  claim if policy == :chosen_points and is_safe(plan) {
+    keeps_bounds(plan, response_bounds(plan), horizon, result)
   }
 
+  spec is_planned = policy == :chosen_points and is_safe(plan)
+  spec bounds: [Span] = if is_planned { response_bounds(plan) } else { [] }
+  var kernel = Kernel.new(plan, policy, horizon)
+  proof starts_on_course(kernel, plan, bounds)
+  while kernel.now < horizon {
+    invariant is_running(kernel, plan, horizon) and tracks_jobs(kernel)
+    invariant kernel.now <= horizon
+    invariant if is_planned { is_on_course(kernel, plan, bounds) }
+
+    spec earlier = kernel
+    kernel.release_due_jobs()
+    proof releases_keep_course(earlier, kernel, plan, bounds)
+    spec before = kernel
+    kernel.dispatch()
+    proof turn_keeps_course(before, kernel, plan, bounds)
+  }
+
+  spec last = kernel
   kernel.release_due_jobs()
+  proof releases_keep_course(last, kernel, plan, bounds)
   prove every rank, thread in kernel.threads {
     thread.outcome.released == jobs_before(plan[rank].task, horizon)
   } by {
@@ -90,6 +123,7 @@ pub fn run(plan: [Placed], policy: Policy, horizon: Span) -> List<Outcome> {
 
 fn Kernel.new(plan: [Placed], policy: Policy, horizon: Span) -> Kernel {
   claim is_running(result, plan, horizon) and tracks_jobs(result)
+  claim if policy == :chosen_points and is_safe(plan) { is_at_start(result, plan) }
 
   var releases = List<Release>()
   for rank, placed in plan {
@@ -122,11 +156,12 @@ fn Kernel.release_due_jobs(edit self) {
   claim tracks_jobs(self)
   claim is_queued(@releases.items(), @threads, @horizon) and has_same_tasks(@threads, old @threads)
   claim every release in @releases.items() { release.time > @now }
+  claim only_releases(old @threads, @threads)
 
   while @releases.peek() is some(Release { time, rank }) and time <= @now {
     invariant is_queued(@releases.items(), @threads, @horizon)
       and has_same_tasks(@threads, old @threads)
-    invariant tracks_jobs(self)
+    invariant tracks_jobs(self) and only_releases(old @threads, @threads)
 
     spec releases = @releases.items()
     spec threads = @threads

@@ -41,11 +41,13 @@ spec fn cost_with(task: Task, points: [Size]) -> Int {
 }
 
 // The claims don't use `Placed.load`, so that a slip there can't change them too.
-spec fn load_of(task: Task, cost: Span) -> Load {
+pub spec fn load_of(task: Task, cost: Span) -> Load {
   Load { cost, period: task.period, deadline: task.deadline }
 }
 
-spec fn loads_of(plan: [Placed]) -> [Load] { plan.map(placed => load_of(placed.task, placed.cost)) }
+pub spec fn loads_of(plan: [Placed]) -> [Load] {
+  plan.map(placed => load_of(placed.task, placed.cost))
+}
 
 // Whether a task has its cheapest points, and tolerates exactly what's recorded, given their cost.
 spec fn is_well_placed(placed: Placed, more_urgent: [Load]) -> Bool {
@@ -266,7 +268,7 @@ pub fn Placed.longest_stretch(self) -> Ticks {
 }
 
 // Whether this is the longest stretch of the tasks from `rank` on, or 0 if there are none.
-spec fn is_longest_from(plan: [Placed], rank: Int, longest: Int) -> Bool {
+pub spec fn is_longest_from(plan: [Placed], rank: Int, longest: Int) -> Bool {
   0 <= rank
     and (every below in rank..plan.size {
       every stretch in plan[below].stretches { stretch.length <= longest }
@@ -277,7 +279,7 @@ spec fn is_longest_from(plan: [Placed], rank: Int, longest: Int) -> Bool {
 }
 
 // Whether this is the task's response time after the longest stretch below it, and is in time.
-spec fn is_guarantee(plan: [Placed], rank: Int, bound: Int) -> Bool {
+pub spec fn is_guarantee(plan: [Placed], rank: Int, bound: Int) -> Bool {
   0 <= rank < plan.size and bound <= plan[rank].task.deadline and any longest: Ticks {
     is_longest_from(plan, rank + 1, longest)
       and blocking.is_response(
@@ -294,6 +296,7 @@ pub fn response_bounds(plan: [Placed]) -> List<Span> {
   proved require is_safe(plan)
   claim result.size == plan.size and every rank, bound in result { is_guarantee(plan, rank, bound) }
   claim never panics
+  claim terminates
 
   loads = plan.map(placed => placed.load())
   var bounds = List.filled(plan.size, Span(1)), longest_below: Ticks = 0

@@ -31,6 +31,12 @@ spec fn stands_still(before: Thread, after: Thread) -> Bool {
     and after.work_done == before.work_done
 }
 
+spec fn only_releases(before: [Thread], after: [Thread]) -> Bool {
+  after.size == before.size and every rank, thread in before {
+    stands_still(thread, after[rank]) and is_at_stop(after[rank]) == is_at_stop(thread)
+  }
+}
+
 // The job ran until `end`, and owes that much less, unless it ended or the horizon cut it short.
 spec fn has_run(before: Thread, after: Thread, ticks: Int, end: Int, horizon: Int) -> Bool {
   response = end - waits_from(before)
