@@ -237,6 +237,8 @@ fn Thread.new(placed: Placed, policy: Policy) -> Thread {
   var stops = List<Stop>(), work: Ticks = 0
   for at, block in blocks {
     invariant work == work_before(blocks, at)
+
+    // Each stretch that has begun has its stop.
     invariant if policy == :chosen_points and is_priced(placed) {
       has_stops_before(stops, placed, at)
     }

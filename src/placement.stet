@@ -144,7 +144,6 @@ fn follow(next_stop: [Size]) -> List<Size> {
 
   var points = List<Size>(), at = next_stop[0]
   while at < next_stop.size {
-    invariant points.size < at
     decreases next_stop.size - at
 
     points.push(at)
@@ -209,10 +208,6 @@ pub proof fn misfits_cover(blocks: [Block], limit: Int, found: [Misfit], block: 
 
   if block + 1 < blocks.size and blocks[block + 1].is_locked {
     misfits_cover(blocks, limit, found, block + 1)
-  } else {
-    prove is_too_long(blocks, limit, block) by {
-      prove every start in 0..=block { not fits(blocks, limit, start, block + 1) }
-    }
   }
 }
 
@@ -243,13 +238,6 @@ pub fn misfits(blocks: [Block], limit: Ticks) -> List<Misfit> {
       is_shortest(blocks, start, at, length)
     }
 
-    invariant every misfit in found {
-      misfit.block < at
-        and is_too_long(blocks, limit, misfit.block)
-        and is_shortest(blocks, misfit.start, misfit.block + 1, misfit.length)
-        and misfit.length > limit
-    }
-
     invariant every done in 0..at {
       if is_too_long(blocks, limit, done) { found.any(misfit => misfit.block == done) }
     }
@@ -270,7 +258,6 @@ pub fn misfits(blocks: [Block], limit: Ticks) -> List<Misfit> {
 
     length += block.time
     prove is_shortest(blocks, start, at + 1, length)
-    prove fits(blocks, limit, start, at + 1) == (length <= limit)
     if length > limit { found.push(Misfit { block: at, start, length }) }
   }
 

@@ -187,6 +187,8 @@ pub fn make(take tasks: List<Task>) -> List<Placed> fails Refusal {
     invariant plan.map(placed => placed.task) == sorted[..at]
     invariant more_urgent == loads_of(plan)
     invariant is_limit_of(limit, plan)
+
+    // The tasks so far are well placed, and no safe choice is cheaper for any of them.
     invariant is_plan(plan)
     invariant every other: List<Placed> {
       if other.map(placed => placed.task) == sorted and is_safe(other) {
@@ -302,10 +304,10 @@ pub fn response_bounds(plan: [Placed]) -> List<Span> {
   var bounds = List.filled(plan.size, Span(1)), longest_below: Ticks = 0
   for rank, placed in reverse plan {
     invariant is_longest_from(plan, rank, longest_below)
-    invariant bounds.size == plan.size
-    invariant every done in rank..plan.size { is_guarantee(plan, done, bounds[done]) }
 
     prove loads[..rank] == loads_of(plan[..rank])
+
+    // This is why the panic can't happen: a safe plan lets the task wait for any stretch below it.
     prove can_wait(plan, rank, longest_below)
     bounds[rank] = blocking.response_time(loads[rank], loads[..rank], longest_below)
       else panic("a stretch is longer than a more urgent task tolerates")

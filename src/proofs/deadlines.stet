@@ -93,21 +93,13 @@ spec fn is_up_to_date(kernel: Kernel) -> Bool {
   }
 }
 
-proof fn owes_at_most_a_job(thread: Thread) {
-  require is_at_stop(thread)
-  claim 1 <= time_owed(thread) <= most_left(thread.stops, 0)
-}
-
 proof fn work_is_within_demand(thread: Thread, start: Int, bound: Int) {
   require is_at_stop(thread), waits_from(thread) >= start, bound >= 1
   claim work_until(thread, start + bound)
     <= bound.ceil_div(thread.period) * most_left(thread.stops, 0)
-
-  owes_at_most_a_job(thread)
-  prove (start + bound - waits_from(thread) - 1) / thread.period + 1
-    <= bound.ceil_div(thread.period)
 }
 
+// If none of the level's jobs is released before `start`, a window from there has time for them.
 proof fn window_opens(
   kernel: Kernel,
   plan: [Placed],
@@ -129,11 +121,11 @@ proof fn window_opens(
     work_is_within_demand(threads[above], start, bound)
   }
 
-  prove bound.ceil_div(plan[rank].task.period) == 1
   prove threads[..rank].sum(thread => work_until(thread, start + bound))
     <= loads.sum(other => bound.ceil_div(other.period) * other.cost)
   prove level_work(threads, rank, start + bound) <= bound - longest
-  prove longest < bound
+
+  // The new window runs for one bound from `start`.
   prove is_inside(Window { end: start + bound }, kernel, rank, bound)
 }
 
@@ -144,7 +136,6 @@ proof fn starts_on_course(kernel: Kernel, plan: [Placed], bounds: [Span]) {
 
   if not is_at_start(kernel, plan) or not are_guarantees(plan, bounds) { return }
   prove every rank, bound in bounds { keeps_up(kernel, rank, bound) } by {
-    prove any longest: Ticks { has_time(plan, rank, longest, bound) }
     prove every longest: Ticks {
       if has_time(plan, rank, longest, bound) { keeps_up(kernel, rank, bound) }
     } by {
@@ -166,9 +157,6 @@ proof fn releases_keep_course(before: Kernel, after: Kernel, plan: [Placed], bou
       prove every at in 0..=rank {
         work_until(after.threads[at], window.end) == work_until(before.threads[at], window.end)
       }
-
-      prove level_work(after.threads, rank, window.end)
-        == level_work(before.threads, rank, window.end)
     }
   }
 }
@@ -195,7 +183,6 @@ proof fn idle_level_keeps_up(
   claim keeps_up(after, rank, bound)
 
   start = next_event(before)
-  prove is_clear_until(after.threads, rank, start)
   prove after.now <= start + longest
   prove longest < bound
   if after.now < after.horizon { window_opens(after, plan, rank, longest, bound, start) }
@@ -213,16 +200,6 @@ proof fn running_pays_off(
   claim ticks <= work_until(before, end)
   claim if has_same_results(before, after) { ticks < work_until(before, end) }
   claim if now < horizon { work_until(after, end) <= work_until(before, end) - ticks }
-
-  owes_at_most_a_job(before)
-  if not has_same_results(before, after) {
-    prove waits_from(after) == waits_from(before) + before.period
-    prove time_owed(after) == most_left(before.stops, 0)
-    prove if waits_from(after) < end {
-      (end - waits_from(after) - 1) / before.period
-        == (end - waits_from(before) - 1) / before.period - 1
-    }
-  }
 }
 
 proof fn level_holds_each(threads: [Thread], rank: Int, end: Int) {
@@ -231,10 +208,6 @@ proof fn level_holds_each(threads: [Thread], rank: Int, end: Int) {
     Int(waits_from(threads[above]) < end)
       <= work_until(threads[above], end)
       <= level_work(threads, rank, end)
-  }
-
-  prove every thread in threads { work_until(thread, end) >= Int(waits_from(thread) < end) } by {
-    owes_at_most_a_job(thread)
   }
 }
 
@@ -265,7 +238,6 @@ proof fn busy_level_keeps_up(
     end,
   )
   level_holds_each(before.threads, rank, end)
-  prove after.now <= end
   prove waits_from(after.threads[rank]) >= waits_from(before.threads[rank])
   prove if first != rank and waits_from(before.threads[rank]) < end {
     work_until(before.threads[first], end) + work_until(before.threads[rank], end)
@@ -279,9 +251,9 @@ proof fn busy_level_keeps_up(
     }
 
     prove level_work(after.threads, rank, end) <= level_work(before.threads, rank, end) - ticks
-    if after.now < end {
-      prove is_inside(window, after, rank, bound)
-    } else {
+
+    // A window that's used up has no work left, so the next one can open at once.
+    if after.now >= end {
       level_holds_each(after.threads, rank, end)
       window_opens(after, plan, rank, longest, bound, end)
     }
@@ -293,9 +265,6 @@ proof fn is_released_in_time(kernel: Kernel) {
   require kernel.now < kernel.horizon,
     every release in kernel.releases.items() { release.time > kernel.now }
   claim is_up_to_date(kernel)
-
-  prove every release in kernel.releases.items() { release.time >= next_event(kernel) }
-  prove every thread in kernel.threads { next_release_of(thread) >= next_event(kernel) }
 }
 
 proof fn turn_keeps_course(before: Kernel, after: Kernel, plan: [Placed], bounds: [Span]) {
@@ -312,7 +281,6 @@ proof fn turn_keeps_course(before: Kernel, after: Kernel, plan: [Placed], bounds
   is_released_in_time(before)
   prove runs_plan(after, plan)
   prove every rank, bound in bounds { keeps_up(after, rank, bound) } by {
-    prove any longest: Ticks { has_time(plan, rank, longest, bound) }
     prove every longest: Ticks {
       if has_time(plan, rank, longest, bound) { keeps_up(after, rank, bound) }
     } by {

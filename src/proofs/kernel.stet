@@ -38,9 +38,6 @@ proof fn all_are_released(kernel: Kernel, plan: [Placed], horizon: Int, rank: In
   require is_running(kernel, plan, horizon), 0 <= rank < plan.size
   require every release in kernel.releases.items() { release.time >= horizon }
   claim kernel.threads[rank].outcome.released == jobs_before(plan[rank].task, horizon)
-
-  prove kernel.releases.items().size == 0
-  prove next_release_of(kernel.threads[rank]) >= horizon
 }
 
 // The heap's first release is counted, and gives way to its task's next one, if there is one.
@@ -71,12 +68,7 @@ proof fn first_is_released(
 
   first = old_releases[0]
   next = first.time + threads[first.rank].period
-  prove next_release_of(threads[first.rank]) == next
-  prove every rank, thread in threads {
-    rank == first.rank or next_release_of(thread) == next_release_of(old_threads[rank])
-  }
 
-  prove old_releases.count(release => release.rank == first.rank) == 1
   prove old_releases[1..].count(release => release.rank == first.rank) == 0
   prove every release in old_releases[1..] { release.rank != first.rank }
   prove every release in releases {

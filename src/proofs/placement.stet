@@ -188,7 +188,5 @@ pub proof fn reloads_are_bounded(blocks: [Block], limit: Int, points: [Size], at
   claim total_reload(blocks, points[..at])
     <= blocks[..stretch_end(blocks, points, at)].sum(block => block.reload)
 
-  prove fits(blocks, limit, stretch_start(points, at), stretch_end(blocks, points, at))
-
   if at > 0 { reloads_are_bounded(blocks, limit, points, at - 1) }
 }

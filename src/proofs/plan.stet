@@ -43,7 +43,6 @@ proof fn safe_points_would_do(plan: [Placed], limit: Limit?, other: [Placed]) {
   )
 
   next = other[plan.size]
-  prove can_wait(other, plan.size, 0)
   blocking.less_work_is_on_time(
     load_of(next.task, next.cost),
     loads_of(plan),
@@ -55,8 +54,6 @@ proof fn safe_points_would_do(plan: [Placed], limit: Limit?, other: [Placed]) {
   } by {
     tolerates_no_more(plan, other, rank, stretch.length)
   }
-
-  prove is_priced(next)
 }
 
 proof fn tolerates_no_more(plan: [Placed], other: [Placed], rank: Int, ticks: Int) {
@@ -72,7 +69,6 @@ proof fn tolerates_no_more(plan: [Placed], other: [Placed], rank: Int, ticks: In
     ticks,
     loads_of(other[..rank]),
   )
-  prove can_wait(plan, rank, ticks)
 }
 
 // The stretches add up to the task's cost, and the sum doesn't overflow on the way.
@@ -86,7 +82,4 @@ proof fn cost_is_exact(task: Task, points: [Size], stretches: [Stretch]) {
 
   placement.stretches_add_up(task.blocks, points, stretches, points.size)
   placement.reloads_are_bounded(task.blocks, Int.max_value(), points, points.size)
-  prove placement.most_time(task.blocks)
-    == task.blocks.sum(block => block.time) + task.blocks.sum(block => block.reload)
-  prove stretches.sum(stretch => stretch.length) <= Int.max_value()
 }

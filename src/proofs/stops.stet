@@ -75,10 +75,6 @@ proof fn last_stop_completes(stops: [Stop], placed: Placed, work: Ticks) {
   all = stops + [Stop { at: work, reload: 0 }]
   blocks = placed.task.blocks
   prove stops.size == placed.stretches.size
-  prove every at, stretch in placed.stretches {
-    all[at].at == work_before(blocks, stretch.start)
-      and all[at + 1].at == work_before(blocks, stretch.end)
-  }
 
   prove every at, stretch in placed.stretches {
     all[at].at < all[at + 1].at and stretch_length(all, at) == stretch.length
