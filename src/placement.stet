@@ -68,11 +68,18 @@ pub fn cheapest_points(blocks: [Block], limit: Ticks) -> List<Size>? {
     }
   }
 
+  // Any others that cost the same are at least as many.
+  claim every other: List<Size> {
+    if is_allowed(blocks, limit, other) and result is some(points) {
+      total_reload(blocks, points) < total_reload(blocks, other) or points.size <= other.size
+    }
+  }
+
   var routes: List<Route> = [Route { start: blocks.size, work_left: 0, cost: 0, stretch_count: 0 }]
   var next_stop = List.filled(blocks.size, Size(blocks.size))
   var work_left: Ticks = 0
 
-  // For the proof, each boundary's least cost, or -1 if it has no route yet.
+  // For the proof, each boundary's least score, or -1 if it has no route yet.
   spec var best: [Int] =
     range_list(0, blocks.size + 1).map(at => if at == blocks.size { 0 } else { -1 })
   for start, block in reverse blocks {
@@ -107,12 +114,12 @@ pub fn cheapest_points(blocks: [Block], limit: Ticks) -> List<Size>? {
     }
 
     push_route(edit routes, route)
-    spec best = best.with_item_at(start, route.cost)
+    spec best = best.with_item_at(start, score_of(route))
   }
 
   prove every other: List<Size> {
     if is_allowed(blocks, limit, other) {
-      0 <= best[0] <= blocks[0].reload + total_reload(blocks, other)
+      0 <= best[0] <= stretch_score(blocks, 0) + total_score(blocks, other)
     }
   } by {
     costs_at_least_best(blocks, limit, best, next_stop, other, 0)

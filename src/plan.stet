@@ -25,12 +25,15 @@ pub type Refusal =
   | too_long(task: Task, limit: Limit, misfits: List<Misfit>)
   | late(task: Task, cost: Span)
 
-// Whether the points keep every stretch within the limit, and no others that do so cost less.
+// Whether the points keep every stretch within the limit, and no others that do so cost less, or
+// cost the same and are fewer.
 spec fn is_cheapest(task: Task, limit: Limit?, points: [Size]) -> Bool {
   given = limit else return points.size == 0
   placement.is_allowed(task.blocks, given.ticks, points) and every other: List<Size> {
     if placement.is_allowed(task.blocks, given.ticks, other) {
-      placement.total_reload(task.blocks, points) <= placement.total_reload(task.blocks, other)
+      cost = placement.total_reload(task.blocks, points)
+      other_cost = placement.total_reload(task.blocks, other)
+      cost < other_cost or (cost == other_cost and points.size <= other.size)
     }
   }
 }

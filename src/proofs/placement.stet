@@ -1,6 +1,17 @@
-// Why the dynamic program is right. Throughout, `best[k]` is the least cost of running the task
+// Why the dynamic program is right. Throughout, `best[k]` is the least score of running the task
 // from boundary k to its end, or -1 if that can't be done or hasn't been worked out yet.
 part of placement
+
+// A score puts cost first and the number of stretches second, as no count can reach 2^57.
+spec fn score(cost: Int, stretch_count: Int) -> Int { cost * (1 << 57) + stretch_count }
+
+spec fn score_of(route: Route) -> Int { score(route.cost, route.stretch_count) }
+
+spec fn stretch_score(blocks: [Block], start: Int) -> Int { score(reload_at(blocks, start), 1) }
+
+spec fn total_score(blocks: [Block], points: [Size]) -> Int {
+  score(total_reload(blocks, points), points.size)
+}
 
 spec fn work_from(blocks: [Block], start: Int) -> Int {
   if 0 <= start <= blocks.size { blocks[start..].sum(block => block.time) } else { 0 }
@@ -14,16 +25,16 @@ spec fn is_stack(blocks: [Block], best: [Int], routes: [Route], from: Int) -> Bo
     and (every route in routes {
       from <= route.start <= blocks.size
         and route.work_left == work_from(blocks, route.start)
-        and route.cost == best[route.start]
+        and score_of(route) == best[route.start]
     })
     and (every j in 0..routes.size {
       every i in 0..j {
-        routes[i].start > routes[j].start and routes[i].cost <= routes[j].cost
+        routes[i].start > routes[j].start and score_of(routes[i]) <= score_of(routes[j])
       }
     })
     and (every i in 0..routes.size {
       every k in 0..best.size {
-        if best[k] >= 0 and (i == 0 or k < routes[i - 1].start) { routes[i].cost <= best[k] }
+        if best[k] >= 0 and (i == 0 or k < routes[i - 1].start) { score_of(routes[i]) <= best[k] }
       }
     })
     and (every k in 0..routes[routes.size - 1].start { best[k] < 0 })
@@ -34,8 +45,8 @@ spec fn is_push(before: [Route], after: [Route], route: Route) -> Bool {
   0 <= kept <= before.size
     and after[kept] == route
     and (every i in 0..kept { after[i] == before[i] })
-    and (kept == 0 or before[kept - 1].cost <= route.cost)
-    and (kept == before.size or route.cost <= before[kept].cost)
+    and (kept == 0 or score_of(before[kept - 1]) <= score_of(route))
+    and (kept == before.size or score_of(route) <= score_of(before[kept]))
 }
 
 // Bellman's equation at one boundary: `next_stop` achieves `best`, and no other stop beats it.
@@ -45,10 +56,10 @@ spec fn is_solved(blocks: [Block], limit: Int, best: [Int], next: Int, start: In
     and (best[start] < 0
       or (fits(blocks, limit, start, next)
         and best[next] >= 0
-        and best[start] == blocks[start].reload + best[next]))
+        and best[start] == stretch_score(blocks, start) + best[next]))
     and (every end in start + 1..best.size {
       if fits(blocks, limit, start, end) and best[end] >= 0 {
-        0 <= best[start] <= blocks[start].reload + best[end]
+        0 <= best[start] <= stretch_score(blocks, start) + best[end]
       }
     })
 }
@@ -94,7 +105,7 @@ proof fn first_in_reach(
   claim at == routes.size or fits(blocks, limit, start, routes[at].start)
   claim every end in start + 1..best.size {
     if fits(blocks, limit, start, end) and best[end] >= 0 {
-      at < routes.size and routes[at].cost <= best[end]
+      at < routes.size and score_of(routes[at]) <= best[end]
     }
   }
 }
@@ -116,7 +127,7 @@ proof fn solve_one(
   claim is_solved_from(
     blocks,
     limit,
-    best.with_item_at(start, best[next] + blocks[start].reload),
+    best.with_item_at(start, best[next] + stretch_score(blocks, start)),
     next_stop.with_item_at(start, next),
     start,
   )
@@ -136,7 +147,7 @@ proof fn costs_at_least_best(
   decreases points.size - at
   claim 0
     <= best[stretch_start(points, at)]
-    <= reload_at(blocks, stretch_start(points, at)) + total_reload(blocks, points[at..])
+    <= stretch_score(blocks, stretch_start(points, at)) + total_score(blocks, points[at..])
 
   if at < points.size {
     costs_at_least_best(blocks, limit, best, next_stop, points, at + 1)
@@ -161,7 +172,9 @@ proof fn path_costs_best(
 
   claim best[stretch_end(blocks, points, at)] >= 0
   claim best[0]
-    == blocks[0].reload + total_reload(blocks, points[..at]) + best[stretch_end(blocks, points, at)]
+    == stretch_score(blocks, 0)
+      + total_score(blocks, points[..at])
+      + best[stretch_end(blocks, points, at)]
 
   if at > 0 {
     path_costs_best(blocks, limit, best, next_stop, points, at - 1)
