@@ -106,6 +106,8 @@ test "a task that may be late is named" with scenarios {
   with_tool(() => {
     expect run_command("", input: pair.replace("40", "16"))
       == CommandResult { exit_code: 1, stderr }
+    expect run_command("", input: pair.replace("40", "40 deadline 16"))
+      == CommandResult { exit_code: 1, stderr }
   })
 }
 

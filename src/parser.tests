@@ -49,6 +49,8 @@ test "mistakes in a task's line" {
     expect_mistake("task a period {number}", 1, :bad_number)
   }
 
+  expect_mistake("task a period 5 deadline 4 deadline 3", 1, :bad_task)
+  expect_mistake("task a period 5 offset 0 offset 1", 1, :bad_task)
   expect_mistake("task a period 5 priority 1", 1, :bad_task)
   expect_mistake("task a period 0", 1, :zero)
   expect_mistake("task a period 5 deadline 0", 1, :zero)
@@ -64,6 +66,8 @@ test "mistakes in a block's line" {
     expect_mistake(start + line, 3, :bad_later_block)
   }
 
+  expect_mistake("task a period 5\nblock x\u{1b}[2J 1", 2, :bad_name)
+  expect_mistake(start + "block y\u{1b}[2J 1 reload 1", 3, :bad_name)
   expect_mistake(start + "block y 0 reload 1", 3, :zero)
   expect_mistake(start + "block x 1 reload 1", 3, :repeated_block)
   expect parse(start + "block y 1 reload 9223372036854775805").size == 1

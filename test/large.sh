@@ -25,3 +25,9 @@ awk 'BEGIN {
 }' | "$PROGRAM" > out
 expect_line '^Simulation of [0-9],[0-9]{3},[0-9]{3} jobs in 1,000,000,000 ticks \(less than a full cycle\)$'
 expect_line '^chosen points +[0-9]+ +[0-9]+ +0$'
+
+# The default horizon is a full cycle if that has ten million jobs, but not if it has one more.
+printf 'task a period 2\nblock x 1\ntask b period 19999998\nblock y 1\n' | "$PROGRAM" > out
+expect_line '^Simulation of 10,000,000 jobs in 19,999,998 ticks$'
+printf 'task a period 2\nblock x 1\ntask b period 20000000\nblock y 1\n' | "$PROGRAM" > out
+expect_line '^Simulation of 5,000,001 jobs in 10,000,000 ticks \(less than a full cycle\)$'
