@@ -21,12 +21,15 @@
    counted.
 6. If a task set is accepted, no job misses its deadline when the kernel runs the chosen points.
 7. The three policies are compared on the same jobs, and a reload is only paid after an interruption.
+8. A set is refused only if no permitted points would let every task pass the response-time test.
 
 ## Other rules
 - Of two tasks with the same deadline, the one that's first in the input is more urgent.
 - The most urgent task has no limit, and gets no points.
 - Of equally cheap choices, one with the fewest points is taken.
 - A block is also too long if it can't fit after its reload, nor joined to the blocks before it.
+- Of blocks that are locked together, only those that would end past the limit are named.
+- Of two tasks that tolerate the same, a refusal says that the more urgent one sets the limit.
 - A set is also refused if a task may be late with no blocking at all.
 - A refusal is about the most urgent task that fails, since the limits below it aren't known. It goes
   to standard error, and nothing is simulated.

@@ -71,26 +71,48 @@ couldn't be written.
 
 ## What's proved
 
-These hold for any tasks, once they've been read, whenever the planner gives an answer.
+Reading any input ends without a panic. Each task that's read has a first block with no reload or
+lock, and times and reloads that can't overflow. Planning those tasks also ends without a panic, in a
+plan or a refusal.
 
+**A plan**
+- Every task is planned once, in order of deadline, with ties in the input's order.
 - No stretch, with its reload, exceeds the task's limit, and no locked boundary is chosen.
-- No other permitted points within that limit have a lower total cost.
-- A refusal for length names at least one block, and only blocks that no stretch could hold. The
-  search for them misses no block of that task that's longer than the limit.
-- Every task is planned once, in order of deadline. Its limit is the least tolerance of the tasks
-  above it, and each tolerance is the most blocking that passes the response-time test, with reloads
-  counted.
+- No other permitted points within that limit cost less, or cost the same and are fewer.
+- A task's limit is the least tolerance of the tasks above it. Each tolerance is the most blocking
+  that passes the response-time test, with reloads counted.
+- No other points for the whole set that pass the test cost any task less.
+- `guaranteed` is the test's response time after the longest stretch of any task below. It's within
+  the deadline, and working it out can't panic.
+
+**A refusal**
+- A set is refused only if no permitted points at all would let every task pass the test. The test is
+  cautious, so such a set might still meet its deadlines.
+- It's about the most urgent task of the input that fails, under the limit that those above it set.
+- One for length names every block of that task that no stretch could finish within the limit, for
+  its own time, a reload or a lock. It names at least one, and no others, and gives each one's
+  shortest stretch. A block that only lacks room because later ones are locked to it isn't named, but
+  lies in the stretch that's given for one of them.
+- One for lateness gives the task's time with its cheapest points, which fails the test even with no
+  blocking.
+
+**The simulation,** whenever it ends without a panic
+- With the chosen points, no job misses its deadline or takes longer than `guaranteed`, at any
+  offsets and any horizon.
+- Each policy releases the same jobs, which are all that come before the horizon. A task that's never
+  interrupted pays no reloads.
 
 ## What's only tested
 
-- That passing the response-time test means no deadline is missed, and that `guaranteed` holds. A
-  thousand random plans are run on the kernel, and the test is compared with the worst case played a
-  tick at a time.
-- That the kernel is right. It's compared with one that goes a tick at a time, under each policy.
-- That ties go to the fewest points, that a refusal for lateness is deserved, the lengths that a
-  refusal quotes, the default horizon, reading the input and printing the report.
+- That the kernel makes each job take its full time, and charges the right reload for each
+  interruption. The proof only shows that jobs take no longer than planned. The kernel's results are
+  compared with those of one that goes a tick at a time, under each policy.
+- That the tasks that are read are the ones that were written, and that bad input is refused.
+- That what's printed matches the plan or the refusal, and the exit codes. The proofs stop before the
+  text, so generated reports are read back and checked against their input.
+- The default horizon, and which of two tasks that tolerate the same is said to set a limit.
 
-Overflow and indexes are checked at run time.
+In the simulation and the report, overflow and indexes are checked at run time.
 
 ## Speed
 
