@@ -206,6 +206,14 @@ test "bad input and bad arguments exit with 2" with scenarios {
   })
 }
 
+test "a comment that ends with a lone CR doesn't hide the block after it" with scenarios {
+  input = "task a period 10\nblock x 4\ntask b period 90\nblock y 1 # note\rblock fft 7 reload 0\n"
+  stderr = "preempt: line 4: the line has a line break in it that isn't LF or CR LF\n"
+  with_tool(() => {
+    expect run_command("", input: input) == CommandResult { exit_code: 2, stderr }
+  })
+}
+
 test "the help gives the format" with scenarios {
   with_tool(() => {
     expect run_command("--help").stdout.contains("block NAME TIME reload N")
