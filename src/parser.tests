@@ -12,15 +12,13 @@ const every_part = """
     block load 9
   """
 
-fn expect_mistake(input: [u8], line: Size, problem: Problem) {
-  found = {
-    _ = parse(input)
-    panic("the input was accepted")
-  } catch mistake {
-    mistake
-  }
+fn mistake_in(input: [u8]) -> Mistake {
+  _ = parse(input) catch mistake { return mistake }
+  panic("the input was accepted")
+}
 
-  expect found == Mistake { line, problem }
+fn expect_mistake(input: [u8], line: Size, problem: Problem) {
+  expect mistake_in(input) == Mistake { line, problem }
 }
 
 test "every part of the format" {
@@ -88,6 +86,32 @@ test "a task set that's written out reads back" (seed: u16) {
   var rng = random.new(seed)
   tasks = random_tasks(edit rng)
   expect parse(text_of(tasks)) == tasks
+}
+
+// Unicode's line breaks, apart from LF and CR LF.
+const odd_endings: List<Text> = ["\r", "\u{b}", "\u{c}", "\u{85}", "\u{2028}", "\u{2029}"]
+const plain_endings: List<Text> = ["\n", "\r\n", "\r\r\n", "\n\u{c}"]
+const comments: List<Text> = ["", "#", " # block z 9 reload 0", "\t# Å, … and ‧ aren't breaks"]
+
+fn pick(edit rng: random.Rng, texts: [Text]) -> Text { texts[rng.below(texts.size)] }
+
+test "no line is lost, whatever comments it has and however it ends" (seed: u64) {
+  var rng = random.new(seed)
+  tasks = random_tasks(edit rng)
+  var input = "", first_odd_line: Size? = none
+  for at, line in text_of(tasks).lines() {
+    is_odd = rng.below(16) == 0
+    if is_odd and first_odd_line is none { first_odd_line = at + 1 }
+    input.add(line + pick(edit rng, comments))
+    input.add(pick(edit rng, if is_odd { odd_endings } else { plain_endings }))
+  }
+
+  input.add("# The end")
+  if first_odd_line is some(line) {
+    expect mistake_in(input).line == line
+  } else {
+    expect parse(input) == tasks
+  }
 }
 
 test "damaged input is read or refused, and never panics" (position: u16, new_byte: u8?) {
