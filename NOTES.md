@@ -42,6 +42,8 @@
 - The default horizon is a full cycle: the hyperperiod, or with offsets, the last offset and two
   hyperperiods. If that has over 10 million jobs or overflows, it's the largest power of ten that
   doesn't. The report says when the horizon is less than a full cycle.
+- A line ends with LF or CR LF. Any other line break inside a line, such as a lone CR, is bad input,
+  even in a comment.
 - Task names are unique, and so are a task's block names. A name is one word, with no `#` or control
   characters.
 - Each number, and the sum of a task's times and reloads, is below 2^63.

@@ -7,6 +7,7 @@ import ./task_set { Block, Span, Task, Ticks }
 
 pub table Problem   | message: Str {
   not_utf8          | "the line isn't UTF-8"
+  odd_line_break    | "the line has a line break in it that isn't LF or CR LF"
   unknown_line      | "expected a line that starts with 'task' or 'block'"
   bad_task          | "expected 'task NAME period N [deadline N] [offset N]'"
   bad_first_block   | "expected 'block NAME TIME', as a task's first block has no boundary before it"
@@ -47,6 +48,7 @@ pub fn parse(input: [u8]) -> List<Task> fails Mistake {
   var words = List<Str>(), line: Size = 0
   for bytes in (input.strip_prefix("\u{feff}") else input).split('\n') {
     line += 1
+    if has_odd_line_break(bytes) { fail Mistake { line, problem: :odd_line_break } }
     text = bytes.cut('#').0.utf8() else fail Mistake { line, problem: :not_utf8 }
     words.clear()
     for word in text.words() { words.push(word) }
@@ -71,6 +73,14 @@ pub fn parse(input: [u8]) -> List<Task> fails Mistake {
   last = take draft else fail Mistake { line, problem: :no_tasks }
   tasks.push(last.finish())
   tasks
+}
+
+// An editor may show what follows one of these as a new line, which a comment would silently hide.
+const odd_line_breaks: List<Text> = ["\r", "\u{b}", "\u{c}", "\u{85}", "\u{2028}", "\u{2029}"]
+
+fn has_odd_line_break(line: [u8]) -> Bool {
+  inside = line.trim()
+  odd_line_breaks.any(line_break => inside.contains(line_break))
 }
 
 fn read_header(words: [Str]) -> Header fails Problem {
