@@ -1,6 +1,7 @@
 // These tests run the real main on a simulated machine.
 import random
 import server/scenarios { CommandResult, run_command, start_command }
+import ./plan { Placed, Refusal }
 import ./samples { random_tasks, text_of }
 import ./task_set { Task }
 
@@ -168,20 +169,51 @@ fn expect_true_report(output: Str, tasks: [Task]) {
   }
 }
 
+// The input alone only bounds these two columns, so they're compared with the proved numbers.
+fn expect_proved_numbers(output: Str, planned: [Placed]) {
+  expect table_rows(output, "Tasks").map(row => number(row[8]))
+    == planned.map(placed => Int(placed.tolerance))
+  expect table_rows(output, "Worst response times").map(row => number(row[2]))
+    == plan.response_bounds(planned).map(bound => Int(bound))
+}
+
+// Checks that each line has the names and numbers of the proved refusal, and no others.
+fn expect_true_refusal(message: Str, refusal: Refusal) {
+  expected: List<List<Text>> = match refusal {
+    :late(task, cost) => [[task.name, "{task.deadline}", "{cost}"]]
+    :too_long(task, limit, misfits) => misfits.map(misfit => {
+      first = task.blocks[misfit.start]
+      var facts: List<Text> = [task.blocks[misfit.block].name, task.name, "{misfit.length}"]
+      if misfit.start < misfit.block { facts.push(first.name) }
+      if first.reload > 0 { facts.push("{first.reload}") }
+      facts + [limit.set_by, "{limit.ticks}"]
+    })
+  }
+
+  // Every generated name has a digit in it.
+  expect expected == message.lines().map(
+    line => line.words()
+      .map(word => "{word.trim_suffix(",")}")
+      .filter(word => word.bytes.any(byte => byte.is_digit()))
+  )
+}
+
 test "what's printed keeps the rules, and a refusal prints no plan" (seed: u16) with scenarios {
   var rng = random.new(seed)
   tasks = random_tasks(edit rng)
   with_tool(() => {
     answer = run_command("--horizon 500", input: text_of(tasks))
-    is_accepted = (plan.make(tasks) catch _ { [] }).size > 0
-    if is_accepted {
-      expect answer.exit_code == 0 and answer.stderr == ""
-      expect_true_report(answer.stdout, tasks)
-    } else {
+    planned = plan.make(tasks) catch refusal {
       expect answer.exit_code == 1
         and answer.stdout == ""
         and answer.stderr.starts_with("refused: ")
+      expect_true_refusal(answer.stderr, refusal)
+      return
     }
+
+    expect answer.exit_code == 0 and answer.stderr == ""
+    expect_true_report(answer.stdout, tasks)
+    expect_proved_numbers(answer.stdout, planned)
   })
 }
 
