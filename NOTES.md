@@ -1,6 +1,13 @@
 # Notes
 
 ## Open questions about the spec
+- **Should a refusal go on past the first task that fails?** The spec says that a block too long to
+  fit is named, but only that task's blocks are. If it fails for lateness, no block is. The exact
+  limits below it aren't known, but they can only be lower, so blocks there that don't fit the last
+  known limit could be named too. As it is, a user mends one task, and runs it again to see the next.
+- **Should the planner ever give up?** It searches until it has the exact tolerance, which can take
+  hours for a few dozen tasks that leave the processor almost no idle time (see Speed in README.md).
+  A limit on the search would end that, but could refuse a set that passes the test, against rule 8.
 - **Which scheduler?** The spec only says "more urgent". This is one processor with fixed
   priorities, where the shorter deadline is more urgent. Earliest-deadline-first would give other
   limits.
@@ -9,13 +16,16 @@
   a set that would in fact meet its deadlines. It needs each deadline to be at most the period.
 - **What does an interruption inside a block cost?** The spec only prices boundaries, but
   unrestricted preemption strikes anywhere. It's charged the dearer of the boundaries on either side
-  of the block. That affects the comparison, and never the chosen points.
+  of the block. So a task of one block is interrupted for free, which flatters that policy. The
+  input could give a cost for each block instead. That affects the comparison, and never the chosen
+  points.
 - **What's a "permitted" boundary?** Any that the input doesn't mark `locked`.
 
 ## Rules that must always hold
 1. No stretch between chosen points, including its reload cost, exceeds the blocking limit.
 2. The chosen points have the lowest total cost for that task and limit.
-3. A block too long to fit is named, and the task set is refused. No block that could fit is blamed.
+3. A set with a block too long to fit is refused, and the block is named unless a more urgent task
+   fails first. No block that could fit is blamed.
 4. A locked boundary is never chosen.
 5. A task's limit is the most blocking that every more urgent task tolerates, with their own reloads
    counted.

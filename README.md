@@ -73,7 +73,7 @@ couldn't be written.
 
 Reading any input ends without a panic. Each task that's read has a first block with no reload or
 lock, and times and reloads that can't overflow. Planning those tasks also ends without a panic, in a
-plan or a refusal.
+plan or a refusal, though not always soon (see Speed).
 
 **A plan**
 - Every task is planned once, in order of deadline, with ties in the input's order.
@@ -89,6 +89,7 @@ plan or a refusal.
 - A set is refused only if no permitted points at all would let every task pass the test. The test is
   cautious, so such a set might still meet its deadlines.
 - It's about the most urgent task of the input that fails, under the limit that those above it set.
+  Less urgent tasks aren't looked at, and may have blocks that are too long as well.
 - One for length names every block of that task that no stretch could finish within the limit, for
   its own time, a reload or a lock. It names at least one, and no others, and gives each one's
   shortest stretch. A block that only lacks room because later ones are locked to it isn't named, but
@@ -105,11 +106,12 @@ plan or a refusal.
 ## What's only tested
 
 - That the kernel makes each job take its full time, and charges the right reload for each
-  interruption. The proof only shows that jobs take no longer than planned. The kernel's results are
+  interruption. The proof only shows that with the chosen points, jobs take no longer than planned.
+  It says nothing of the other two policies' response times or misses. The kernel's results are
   compared with those of one that goes a tick at a time, under each policy.
 - That the tasks that are read are the ones that were written, and that bad input is refused.
 - That what's printed matches the plan or the refusal, and the exit codes. The proofs stop before the
-  text, so generated reports are read back and checked against their input.
+  text, so generated reports and refusals are read back and checked.
 - The default horizon, and which of two tasks that tolerate the same is said to set a limit.
 
 In the simulation and the report, overflow and indexes are checked at run time.
@@ -118,5 +120,8 @@ In the simulation and the report, overflow and indexes are checked at run time.
 
 Choosing points takes O(n log n) for n blocks. A million blocks take about half a second and 125 MB,
 and a thousand tasks with 4.5 million simulated jobs about a second. The exact response-time test is
-the slow part on extreme sets: 10,000 tasks took 44 s, and a load of 99.9999999% with periods a
-billion times apart took 18 s.
+the slow part on extreme sets: 10,000 tasks took 44 s.
+
+That test also slows down without limit as the load nears 100%, if the periods are far apart. Tasks
+of one tick each, with periods of 2, 4, 8 and so on, took half a second for 24 tasks (a load of
+99.99999%), and two minutes for 32. Each further task doubles that.
