@@ -112,6 +112,136 @@ test "a task that may be late is named" with scenarios {
   })
 }
 
+fn expect_refused(input: Str, message: Str) {
+  expect run_command("", input: input) == CommandResult { exit_code: 1, stderr: "{message}\n" }
+}
+
+test "a block that's too long is named below the first task that fails" with scenarios {
+  input = """
+    task a period 10
+      block x 4
+    task b period 90
+      block fft 7
+    task c period 100
+      block fir 8
+    """
+  message = """
+    refused: block fft of task b is too long: it takes 7, but task a tolerates only 6
+    refused: block fir of task c is too long: it takes 8, but task a tolerates only 6
+    """
+  with_tool(() => expect_refused(input, message))
+}
+
+test "a block that's too long is named below a late task" with scenarios {
+  input = """
+    task a period 10
+      block x 4
+    task b period 12
+      block p 4
+      block q 4 reload 1
+    task c period 100
+      block fir 8
+    """
+  message = """
+    refused: task b may miss its deadline of 12, even if nothing blocks it: it takes 9 with its reloads, and waits for any more urgent tasks
+    refused: block fir of task c is too long: it takes 8, but task a tolerates only 6
+    """
+  with_tool(() => expect_refused(input, message))
+}
+
+test "tasks are named in order of urgency, past one whose blocks all fit" with scenarios {
+  input = """
+    task e period 300
+      block u 4
+      block v 3 reload 0 locked
+    task d period 400 deadline 300
+      block s 6
+      block t 4 reload 3
+    task c period 200
+      block fits 6
+    task b period 90
+      block fft 7
+    task a period 10
+      block x 4
+    """
+  message = """
+    refused: block fft of task b is too long: it takes 7, but task a tolerates only 6
+    refused: block v of task e is too long: it takes 7 from the start of block u, but task a tolerates only 6
+    refused: block t of task d is too long: it takes 7 with a reload of 3, but task a tolerates only 6
+    """
+  with_tool(() => expect_refused(input, message))
+}
+
+test "the tasks below are held to the failing task's limit, whichever task sets it" with scenarios {
+  input = """
+    task a period 10
+      block x 4
+    task b period 12
+      block y 3
+    task c period 100
+      block fft 4
+    task d period 200
+      block fir 5
+      block out 2 reload 1
+    """
+  message = """
+    refused: block fft of task c is too long: it takes 4, but task b tolerates only 3
+    refused: block fir of task d is too long: it takes 5, but task b tolerates only 3
+    """
+  with_tool(() => expect_refused(input, message))
+}
+
+test "no task below the first that fails is called late, or lowers the limit" with scenarios {
+  input = """
+    task a period 10
+      block x 4
+    task b period 20
+      block fft 7
+    task c period 21
+      block p 6
+      block q 6 reload 0
+      block r 6 reload 0
+      block s 6 reload 0
+    task d period 100
+      block fir 9
+    """
+  message = """
+    refused: block fft of task b is too long: it takes 7, but task a tolerates only 6
+    refused: block fir of task d is too long: it takes 9, but task a tolerates only 6
+    """
+  with_tool(() => expect_refused(input, message))
+}
+
+test "if the most urgent task is late, there's no limit for a block to exceed" with scenarios {
+  input = """
+    task a period 10
+      block x 14
+    task c period 100
+      block fir 80
+    """
+  message = """
+    refused: task a may miss its deadline of 10, even if nothing blocks it: it takes 14 with its reloads, and waits for any more urgent tasks
+    """
+  with_tool(() => expect_refused(input, message))
+}
+
+test "the mixer with a deadline of 130 has ten blocks named, in three tasks" with scenarios {
+  input = mixer.replace("deadline 200", "deadline 130")
+  message = """
+    refused: block low of task equalizer is too long: it takes 73 with a reload of 28, but task monitors tolerates only 70
+    refused: block comb-2 of task reverb is too long: it takes 95 with a reload of 40, but task monitors tolerates only 70
+    refused: block comb-4 of task reverb is too long: it takes 95 with a reload of 40, but task monitors tolerates only 70
+    refused: block allpass-2 of task reverb is too long: it takes 85 with a reload of 35, but task monitors tolerates only 70
+    refused: block swap of task reverb is too long: it takes 80 from the start of block damp with a reload of 15, but task monitors tolerates only 70
+    refused: block blend of task reverb is too long: it takes 80 with a reload of 20, but task monitors tolerates only 70
+    refused: block fft-1 of task meters is too long: it takes 90 with a reload of 30, but task monitors tolerates only 70
+    refused: block fft-2 of task meters is too long: it takes 105 with a reload of 45, but task monitors tolerates only 70
+    refused: block fft-3 of task meters is too long: it takes 78 with a reload of 18, but task monitors tolerates only 70
+    refused: block draw of task meters is too long: it takes 84 with a reload of 4, but task monitors tolerates only 70
+    """
+  with_tool(() => expect_refused(input, message))
+}
+
 // Returns the words of each row of the table under this heading.
 fn table_rows(output: Str, heading: Str) -> List<List<Text>> {
   section = output.split_text("\n\n").first_where(text => text.starts_with(heading))
