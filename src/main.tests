@@ -1,7 +1,7 @@
 // These tests run the real main on a simulated machine.
 import random
 import server/scenarios { CommandResult, run_command, start_command }
-import ./plan { Placed, Refusal }
+import ./plan { Placed, Reason, Refusal }
 import ./samples { random_tasks, text_of }
 import ./task_set { Task }
 
@@ -307,9 +307,9 @@ fn expect_proved_numbers(output: Str, planned: [Placed]) {
     == plan.response_bounds(planned).map(bound => Int(bound))
 }
 
-// Checks that each line has the names and numbers of the proved refusal, and no others.
-fn expect_true_refusal(message: Str, refusal: Refusal) {
-  expected: List<List<Text>> = match refusal {
+// Returns the names and numbers that each of a reason's lines should have.
+fn facts_of(reason: Reason) -> List<List<Text>> {
+  match reason {
     :late(task, cost) => [[task.name, "{task.deadline}", "{cost}"]]
     :too_long(task, limit, misfits) => misfits.map(misfit => {
       first = task.blocks[misfit.start]
@@ -319,6 +319,11 @@ fn expect_true_refusal(message: Str, refusal: Refusal) {
       facts + [limit.set_by, "{limit.ticks}"]
     })
   }
+}
+
+// Checks that each line has the names and numbers of the proved refusal, and no others.
+fn expect_true_refusal(message: Str, refusal: Refusal) {
+  expected = facts_of(refusal.first) + refusal.below.flat_map(reason => facts_of(reason))
 
   // Every generated name has a digit in it.
   expect expected == message.lines().map(

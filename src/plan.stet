@@ -21,9 +21,15 @@ pub data Placed {
   tolerance: Ticks,
 }
 
-pub type Refusal =
+// What's wrong with one task.
+pub type Reason =
   | too_long(task: Task, limit: Limit, misfits: List<Misfit>)
   | late(task: Task, cost: Span)
+
+pub data Refusal {
+  first: Reason,        // The most urgent task that fails.
+  below: List<Reason>,  // Each less urgent one with blocks too long for that task's limit.
+}
 
 // Whether the points keep every stretch within the limit, and no others that do so cost less, or
 // cost the same and are fewer.
@@ -118,10 +124,10 @@ spec fn costs_no_more(plan: [Placed], other: [Placed]) -> Bool {
 // The tasks in order of deadline. Those that tie stay in the input's order.
 spec fn by_urgency(tasks: [Task]) -> [Task] { tasks.sorted_by(task => task.deadline) }
 
-// Whether the refusal is about this task, and is true of it under this limit. One for length names
+// Whether the reason is about this task, and is true of it under this limit. One for length names
 // just the blocks that can't fit. One for lateness quotes the least cost, which fails the test.
-spec fn is_fair(refusal: Refusal, task: Task, limit: Limit?, more_urgent: [Load]) -> Bool {
-  match refusal {
+spec fn is_fair(reason: Reason, task: Task, limit: Limit?, more_urgent: [Load]) -> Bool {
+  match reason {
     :too_long(named, quoted, misfits) => named == task
       and limit == quoted
       and misfits.size > 0
@@ -134,17 +140,32 @@ spec fn is_fair(refusal: Refusal, task: Task, limit: Limit?, more_urgent: [Load]
   }
 }
 
-// Whether `above` places the first of the ranked tasks, and the refusal is fair to the next one,
-// under the limit that they set.
+spec fn has_misfit(task: Task, limit: Limit) -> Bool {
+  any at in 0..task.blocks.size { placement.is_too_long(task.blocks, limit.ticks, at) }
+}
+
+// Whether there's a reason for just those tasks that have a block too long for the limit, in their
+// order, and each is a fair one for length.
+spec fn names_misfits(reasons: [Reason], tasks: [Task], limit: Limit?) -> Bool {
+  given = limit else return reasons.size == 0
+  blamed = tasks.filter(task => has_misfit(task, given))
+  reasons.size == blamed.size and every at, reason in reasons {
+    reason is :too_long(_, _, _) and is_fair(reason, blamed[at], limit, [])
+  }
+}
+
+// Whether `above` places the first of the ranked tasks, and under the limit that they set, the
+// refusal is fair to the next one, and names the blocks that are too long in all the rest.
 spec fn stops_at(refusal: Refusal, ranked: [Task], above: [Placed], limit: Limit?) -> Bool {
   above.size < ranked.size
     and above.map(placed => placed.task) == ranked[..above.size]
     and is_plan(above)
     and is_limit_of(limit, above)
-    and is_fair(refusal, ranked[above.size], limit, loads_of(above))
+    and is_fair(refusal.first, ranked[above.size], limit, loads_of(above))
+    and names_misfits(refusal.below, ranked[above.size + 1..], limit)
 }
 
-// Returns the tasks with the most urgent first, or fails with the first that can't be placed.
+// Returns the tasks with the most urgent first, or fails if one can't be placed.
 pub fn make(take tasks: List<Task>) -> List<Placed> fails Refusal {
   claim if succeeds { is_permutation(result.map(placed => placed.task), old tasks) }
   claim if succeeds { result.map(placed => placed.task) == by_urgency(old tasks) }
@@ -160,7 +181,8 @@ pub fn make(take tasks: List<Task>) -> List<Placed> fails Refusal {
     }
   }
 
-  // A refusal is about the most urgent task that fails, under its true limit.
+  // A refusal begins with the most urgent task that fails, under its true limit. It goes on to name
+  // just the blocks of less urgent tasks that are too long for that limit.
   claim if fails refusal {
     any above: List<Placed> {
       any limit: Limit? { stops_at(refusal, by_urgency(old tasks), above, limit) }
@@ -186,8 +208,12 @@ pub fn make(take tasks: List<Task>) -> List<Placed> fails Refusal {
   }
 
   var plan = List<Placed>(), more_urgent = List<Load>(), limit: Limit? = none
-  for at, task in take tasks {
-    invariant plan.map(placed => placed.task) == sorted[..at]
+  var waiting = Deque.of(tasks)
+  while waiting.pop_front() is some(task) {
+    decreases waiting.size
+    invariant plan.size + waiting.size == sorted.size
+    invariant plan.map(placed => placed.task) == sorted[..plan.size]
+    invariant every i in 0..waiting.size { waiting[i] == sorted[plan.size + i] }
     invariant more_urgent == loads_of(plan)
     invariant is_limit_of(limit, plan)
 
@@ -201,13 +227,16 @@ pub fn make(take tasks: List<Task>) -> List<Placed> fails Refusal {
 
     prove every other: List<Placed> {
       if other.map(placed => placed.task) == sorted and is_safe(other) {
-        would_do(task, limit, more_urgent, other[at].points, other[at].cost)
+        would_do(task, limit, more_urgent, other[plan.size].points, other[plan.size].cost)
       }
     } by {
       safe_points_would_do(plan, limit, other)
     }
 
-    placed = place(task, limit, more_urgent)
+    placed = place(task, limit, more_urgent) catch first {
+      fail Refusal { first, below: too_long_among(waiting.into_list(), limit) }
+    }
+
     limit = limit_below(placed)
     more_urgent.push(placed.load())
     plan.push(placed)
@@ -222,10 +251,10 @@ spec fn keeps_limit(placed: Placed) -> Bool {
   every stretch in placed.stretches { stretch.length <= limit.ticks }
 }
 
-fn place(take task: Task, limit: Limit?, more_urgent: [Load]) -> Placed fails Refusal {
+fn place(take task: Task, limit: Limit?, more_urgent: [Load]) -> Placed fails Reason {
   claim if succeeds { result.task == old task and result.limit == limit }
   claim if succeeds { is_well_placed(result, more_urgent) and keeps_limit(result) }
-  claim if fails refusal { is_fair(refusal, old task, limit, more_urgent) }
+  claim if fails reason { is_fair(reason, old task, limit, more_urgent) }
   claim every points: List<Size> {
     every cost: Span {
       if would_do(old task, limit, more_urgent, points, cost) { succeeds and result.cost <= cost }
@@ -238,19 +267,36 @@ fn place(take task: Task, limit: Limit?, more_urgent: [Load]) -> Placed fails Re
   proof cost_is_exact(task, points, stretches)
   cost = stretches.sum(stretch => stretch.length)
   load = Load { cost, period: task.period, deadline: task.deadline }
-  tolerance = blocking.tolerance(load, more_urgent) else fail Refusal.late(task, cost)
+  tolerance = blocking.tolerance(load, more_urgent) else fail Reason.late(task, cost)
   Placed { task, limit, points, stretches, cost, tolerance }
 }
 
-fn choose_points(task: Task, limit: Limit?) -> List<Size> fails Refusal {
+fn choose_points(task: Task, limit: Limit?) -> List<Size> fails Reason {
   claim if succeeds { is_cheapest(task, limit, result) }
-  claim if fails refusal {
-    refusal is :too_long(_, _, _) and is_fair(refusal, task, limit, [])
+  claim if fails reason {
+    reason is :too_long(_, _, _) and is_fair(reason, task, limit, [])
   }
 
   given = limit else return []
   placement.cheapest_points(task.blocks, given.ticks)
-    else fail Refusal.too_long(task, given, placement.misfits(task.blocks, given.ticks))
+    else fail Reason.too_long(task, given, placement.misfits(task.blocks, given.ticks))
+}
+
+// Holds the tasks below one that failed to its limit. Their own can't be known until it's mended,
+// but are no higher, so a block that's too long for this one can't fit.
+fn too_long_among(take tasks: List<Task>, limit: Limit?) -> List<Reason> {
+  claim names_misfits(result, old tasks, limit)
+
+  given = limit else return []
+  var reasons = List<Reason>()
+  for at, task in take tasks {
+    invariant names_misfits(reasons, (old tasks)[..at], limit)
+
+    misfits = placement.misfits(task.blocks, given.ticks)
+    if not misfits.is_empty() { reasons.push(:too_long(task, given, misfits)) }
+  }
+
+  reasons
 }
 
 // Returns the limit for the next less urgent task.

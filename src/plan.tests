@@ -37,39 +37,47 @@ test "of two tasks that tolerate the same, the more urgent is said to set the li
 }
 
 test "a block that's too long refuses the set" {
-  expect make([periodic("a", 10, [(0, 4)]), periodic("b", 99, [(0, 1), (0, 7)])]) fails :too_long(
-    Task { name: "b", .. },
-    Limit { ticks: 6, set_by: "a" },
-    [Misfit { block: 1, .. }],
-  )
+  expect make([periodic("a", 10, [(0, 4)]), periodic("b", 99, [(0, 1), (0, 7)])]) fails Refusal {
+    first: :too_long(Task { name: "b", .. }, Limit { ticks: 6, set_by: "a" }, [
+      Misfit { block: 1, .. },
+    ]),
+    below: [],
+  }
 }
 
 test "a task that its reloads make late refuses the set" {
   urgent = periodic("a", 10, [(0, 4)])
   expect make([urgent, periodic("b", 20, [(0, 4), (2, 4), (0, 2)])])[1].tolerance == 0
-  expect make([urgent, periodic("b", 20, [(0, 4), (2, 4), (1, 2)])]) fails :late(
-    Task { name: "b", .. },
-    13,
-  )
+  expect make([urgent, periodic("b", 20, [(0, 4), (2, 4), (1, 2)])]) fails Refusal {
+    first: :late(Task { name: "b", .. }, 13),
+    below: [],
+  }
 }
 
-test "of two tasks that fail, the more urgent is named, whichever way each fails" {
+test "of two tasks that fail, the more urgent comes first, whichever way each fails" {
   urgent = periodic("a", 10, [(0, 4)])
   expect make([
     periodic("long", 99, [(0, 7)]),
     periodic("late", 11, [(0, 4), (0, 4)]),
     urgent,
-  ]) fails :late(Task { name: "late", .. }, 8)
+  ]) fails Refusal {
+    first: :late(Task { name: "late", .. }, 8),
+    below: [:too_long(Task { name: "long", .. }, _, _)],
+  }
+
   expect make([
     periodic("late", 51, List.filled(9, (0, 6))),
     periodic("long", 50, [(0, 7)]),
     urgent,
-  ]) fails :too_long(Task { name: "long", .. }, _, _)
+  ]) fails Refusal { first: :too_long(Task { name: "long", .. }, _, _), below: [] }
 }
 
 test "a refusal quotes the least tolerance above, and not the nearest" {
   tasks = [periodic("a", 10, [(0, 4)]), periodic("b", 50, [(0, 1)]), periodic("c", 99, [(0, 7)])]
-  expect make(tasks) fails :too_long(Task { name: "c", .. }, Limit { ticks: 6, set_by: "a" }, _)
+  expect make(tasks) fails Refusal {
+    first: :too_long(Task { name: "c", .. }, Limit { ticks: 6, set_by: "a" }, _),
+    below: [],
+  }
 }
 
 test "each limit is the least tolerance above it, and each stretch is within it" {

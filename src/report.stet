@@ -3,7 +3,7 @@ import unicode { Align }
 import ./comparison { Comparison }
 import ./kernel { Outcome, Policy }
 import ./placement { Misfit }
-import ./plan { Limit, Placed, Refusal, is_safe, response_bounds }
+import ./plan { Limit, Placed, Reason, Refusal, is_safe, response_bounds }
 import ./task_set { Task }
 
 pub fn of_plan(plan: [Placed]) -> Text {
@@ -20,7 +20,13 @@ pub fn of_comparison(plan: [Placed], comparison: Comparison) -> Text {
 }
 
 pub fn of_refusal(refusal: Refusal) -> Text {
-  match refusal {
+  var text = of_reason(refusal.first)
+  for reason in refusal.below { text.add("\n{of_reason(reason)}") }
+  text
+}
+
+fn of_reason(reason: Reason) -> Text {
+  match reason {
     :too_long(task, limit, misfits) =>
       misfits.map(misfit => of_misfit(task, limit, misfit)).join("\n")
     :late(task, cost) => "refused: task {task.name} may miss its deadline of {task.deadline}, even if nothing blocks it: "
