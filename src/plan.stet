@@ -165,6 +165,18 @@ spec fn stops_at(refusal: Refusal, ranked: [Task], above: [Placed], limit: Limit
     and names_misfits(refusal.below, ranked[above.size + 1..], limit)
 }
 
+// Nobody is sent to rewrite a block for nothing. Though the limits further down aren't known, the
+// shortest stretch of each block that's named there would make a more urgent task fail the test.
+pub proof fn blame_is_deserved(refusal: Refusal, ranked: [Task], above: [Placed], limit: Limit?) {
+  require stops_at(refusal, ranked, above, limit)
+  claim every reason in refusal.below {
+    reason is :too_long(task, _, misfits) and every misfit in misfits {
+      placement.is_shortest(task.blocks, misfit.start, misfit.block + 1, misfit.length)
+        and any rank in 0..above.size { not can_wait(above, rank, misfit.length) }
+    }
+  }
+}
+
 // Returns the tasks with the most urgent first, or fails if one can't be placed.
 pub fn make(take tasks: List<Task>) -> List<Placed> fails Refusal {
   claim if succeeds { is_permutation(result.map(placed => placed.task), old tasks) }

@@ -31,3 +31,20 @@ printf 'task a period 2\nblock x 1\ntask b period 19999998\nblock y 1\n' | "$PRO
 expect_line '^Simulation of 10,000,000 jobs in 19,999,998 ticks$'
 printf 'task a period 2\nblock x 1\ntask b period 20000000\nblock y 1\n' | "$PROGRAM" > out
 expect_line '^Simulation of 5,000,001 jobs in 10,000,000 ticks \(less than a full cycle\)$'
+
+# A million blocks in 100,000 tasks, of which every other task has one block that's too long.
+awk 'BEGIN {
+  print "task urgent period 10\nblock only 4"
+  for (task = 0; task < 100000; task++) {
+    print "task t" task " period " 1000 + task "\nblock b0 " (task % 2 ? 6 : 7)
+    for (i = 1; i < 10; i++) print "block b" i " 5 reload 1"
+  }
+}' > many
+awk 'BEGIN {
+  for (task = 0; task < 100000; task += 2)
+    print "refused: block b0 of task t" task " is too long: it takes 7, but task urgent tolerates only 6"
+}' > expected
+code=0
+"$PROGRAM" many > out 2> err || code=$?
+[ "$code" = 1 ] && [ ! -s out ] || { echo "expected only a refusal, but got exit code $code"; exit 1; }
+cmp expected err
