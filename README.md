@@ -61,10 +61,22 @@ with the shorter deadline is more urgent.
 - `limit` is the least that any more urgent task `tolerates`.
 - `guaranteed` bounds the response time with the chosen points, whatever the offsets are.
 
+The comparison flatters unrestricted preemption. The input only prices boundaries, so an interruption
+inside a block costs the dearer of those on either side, which is nothing in a task of one block.
+
 A set that can't be placed is refused:
 
-    $ printf 'task a period 10\nblock x 4\ntask b period 90\nblock fft 7\n' | tmp/preempt
+    $ printf 'task a period 10\nblock x 4\ntask b period 90\nblock fft 7\ntask c period 100\nblock fir 8\n' | tmp/preempt
     refused: block fft of task b is too long: it takes 7, but task a tolerates only 6
+    refused: block fir of task c is too long: it takes 8, but task a tolerates only 6
+
+A refusal begins with the most urgent task that fails, for length or for lateness. Every less urgent
+task is then held to that task's limit, and each block that's too long for it is named, in order of
+urgency and then in its task's order. None of those tasks is called late. If the most urgent task of
+all is late, there's no limit, so its line is the only one.
+
+The true limits further down may be lower, so mending all that's named can still bring another
+refusal.
 
 The exit code is 0 for a plan, 1 for a refusal, 2 for bad input or arguments, and 3 if the report
 couldn't be written.
@@ -88,14 +100,17 @@ plan or a refusal, though not always soon (see Speed).
 **A refusal**
 - A set is refused only if no permitted points at all would let every task pass the test. The test is
   cautious, so such a set might still meet its deadlines.
-- It's about the most urgent task of the input that fails, under the limit that those above it set.
-  Less urgent tasks aren't looked at, and may have blocks that are too long as well.
+- It begins with the most urgent task of the input that fails, under the limit that those above it
+  set.
 - One for length names every block of that task that no stretch could finish within the limit, for
   its own time, a reload or a lock. It names at least one, and no others, and gives each one's
   shortest stretch. A block that only lacks room because later ones are locked to it isn't named, but
   lies in the stretch that's given for one of them.
 - One for lateness gives the task's time with its cheapest points, which fails the test even with no
   blocking.
+- Either way, it goes on to name just those blocks of less urgent tasks that are too long for the same
+  limit, each once and in order, and calls none of those tasks late. Each such block's shortest
+  stretch would make a more urgent task fail the test. With no limit, it names none.
 
 **The simulation,** whenever it ends without a panic
 - With the chosen points, no job misses its deadline or takes longer than `guaranteed`, at any
