@@ -6,7 +6,7 @@ part proofs/blocking
 
 import ./task_set { Span, Ticks }
 
-// What a task asks of the processor. `cost` is a job's time with all of its reloads.
+// What a task asks of the processor. `cost` is a job's time with all of its switches and reloads.
 pub data Load { cost: Span, period: Span, deadline: Span }
 
 // The work that has to be served for the job to be done by `time`.

@@ -1,14 +1,16 @@
 // Chooses one task's preemption points. A point is the index of the block that follows it.
+//
+// Every stretch begins with its overhead: a switch, and then the reload at its first boundary.
 part proofs/placement
 
 import ./task_set { Block, Ticks }
 
 // Whether the blocks `start..end` may run as one stretch: it begins at a permitted boundary, and
-// is within the limit with its reload.
-pub spec fn fits(blocks: [Block], limit: Int, start: Int, end: Int) -> Bool {
+// is within the limit with its overhead.
+pub spec fn fits(blocks: [Block], switch: Ticks, limit: Int, start: Int, end: Int) -> Bool {
   0 <= start < end <= blocks.size
     and (start == 0 or not blocks[start].is_locked)
-    and blocks[start].reload + blocks[start..end].sum(block => block.time) <= limit
+    and switch + blocks[start].reload + blocks[start..end].sum(block => block.time) <= limit
 }
 
 pub spec fn stretch_start(points: [Size], at: Int) -> Int {
@@ -20,28 +22,30 @@ pub spec fn stretch_end(blocks: [Block], points: [Size], at: Int) -> Int {
 }
 
 // Whether the points cut the whole task into stretches that fit.
-pub spec fn is_allowed(blocks: [Block], limit: Int, points: [Size]) -> Bool {
+pub spec fn is_allowed(blocks: [Block], switch: Ticks, limit: Int, points: [Size]) -> Bool {
   every at in 0..=points.size {
-    fits(blocks, limit, stretch_start(points, at), stretch_end(blocks, points, at))
+    fits(blocks, switch, limit, stretch_start(points, at), stretch_end(blocks, points, at))
   }
 }
 
-pub spec fn reload_at(blocks: [Block], point: Int) -> Int {
-  if 0 <= point < blocks.size { blocks[point].reload } else { 0 }
+pub spec fn overhead_at(blocks: [Block], switch: Ticks, point: Int) -> Int {
+  if 0 <= point < blocks.size { switch + blocks[point].reload } else { 0 }
 }
 
-pub spec fn total_reload(blocks: [Block], points: [Size]) -> Int {
-  points.sum(point => reload_at(blocks, point))
+pub spec fn total_overhead(blocks: [Block], switch: Ticks, points: [Size]) -> Int {
+  points.sum(point => overhead_at(blocks, switch, point))
 }
 
 // A job's time if it were interrupted at every boundary. Nothing that's added up here is more.
-pub spec fn most_time(blocks: [Block]) -> Int { blocks.sum(block => block.time + block.reload) }
+pub spec fn most_time(blocks: [Block], switch: Ticks) -> Int {
+  blocks.sum(block => block.time + block.reload + switch)
+}
 
 // The best way to run a task from one boundary to its end.
 type Route {
   start: Size,
   work_left: Ticks,  // The time of the blocks from `start` on.
-  cost: Ticks,       // The reloads at `start` and at each later point.
+  cost: Ticks,       // The overheads at `start` and at each later point.
   stretch_count: Size,
 }
 
@@ -52,26 +56,28 @@ type Route {
 // the best route that one stretch can reach. A route is no use once a nearer one is better, so the
 // useful ones form a stack, with the farthest and best at the bottom, and a binary search finds the
 // first that's in reach.
-pub fn cheapest_points(blocks: [Block], limit: Ticks) -> List<Size>? {
+pub fn cheapest_points(blocks: [Block], switch: Ticks, limit: Ticks) -> List<Size>? {
   require blocks.size > 0
-  proved require most_time(blocks) <= Int.max_value()
+  proved require most_time(blocks, switch) <= Int.max_value()
   claim never panics
   claim terminates
 
   // No stretch exceeds the limit, and no locked boundary is chosen.
-  claim if result is some(points) { is_allowed(blocks, limit, points) }
+  claim if result is some(points) { is_allowed(blocks, switch, limit, points) }
 
   // If any points would do, it finds some that cost no more.
   claim every other: List<Size> {
-    if is_allowed(blocks, limit, other) {
-      result is some(points) and total_reload(blocks, points) <= total_reload(blocks, other)
+    if is_allowed(blocks, switch, limit, other) {
+      result is some(points)
+        and total_overhead(blocks, switch, points) <= total_overhead(blocks, switch, other)
     }
   }
 
   // Any others that cost the same are at least as many.
   claim every other: List<Size> {
-    if is_allowed(blocks, limit, other) and result is some(points) {
-      total_reload(blocks, points) < total_reload(blocks, other) or points.size <= other.size
+    if is_allowed(blocks, switch, limit, other) and result is some(points) {
+      total_overhead(blocks, switch, points) < total_overhead(blocks, switch, other)
+        or points.size <= other.size
     }
   }
 
@@ -88,28 +94,32 @@ pub fn cheapest_points(blocks: [Block], limit: Ticks) -> List<Size>? {
       and best[blocks.size] == 0
       and next_stop.size == blocks.size
     invariant is_stack(blocks, best, routes, start)
-    invariant is_solved_from(blocks, limit, best, next_stop, start)
+    invariant is_solved_from(blocks, switch, limit, best, next_stop, start)
     invariant every route in routes {
-      route.cost <= most_time(blocks[start..]) and route.stretch_count <= blocks.size - start
+      route.cost <= most_time(blocks[start..], switch)
+        and route.stretch_count <= blocks.size - start
     }
 
     invariant every stop, next in next_stop { stop < next }
 
-    prove work_left + block.time + block.reload <= most_time(blocks[start..]) <= most_time(blocks)
+    overhead = switch + block.reload
+    prove work_left + block.time + overhead
+      <= most_time(blocks[start..], switch)
+      <= most_time(blocks, switch)
     work_left += block.time
     prove work_left == work_from(blocks, start)
     if block.is_locked and start > 0 { continue }
 
-    at = routes.partition_point(route => block.reload + work_left - route.work_left > limit)
-    proof first_in_reach(blocks, limit, best, routes, start, at)
+    at = routes.partition_point(route => overhead + work_left - route.work_left > limit)
+    proof first_in_reach(blocks, switch, limit, best, routes, start, at)
     rest = routes.get(at) else continue
 
-    proof solve_one(blocks, limit, best, next_stop, start, rest.start)
+    proof solve_one(blocks, switch, limit, best, next_stop, start, rest.start)
     next_stop[start] = rest.start
     route = Route {
       start,
       work_left,
-      cost: rest.cost + block.reload,
+      cost: rest.cost + overhead,
       stretch_count: rest.stretch_count + 1,
     }
 
@@ -118,16 +128,16 @@ pub fn cheapest_points(blocks: [Block], limit: Ticks) -> List<Size>? {
   }
 
   prove every other: List<Size> {
-    if is_allowed(blocks, limit, other) {
-      0 <= best[0] <= stretch_score(blocks, 0) + total_score(blocks, other)
+    if is_allowed(blocks, switch, limit, other) {
+      0 <= best[0] <= stretch_score(blocks, switch, 0) + total_score(blocks, switch, other)
     }
   } by {
-    costs_at_least_best(blocks, limit, best, next_stop, other, 0)
+    costs_at_least_best(blocks, switch, limit, best, next_stop, other, 0)
   }
 
   if routes[routes.size - 1].start != 0 { return none }
   points = follow(next_stop)
-  proof path_costs_best(blocks, limit, best, next_stop, points, points.size)
+  proof path_costs_best(blocks, switch, limit, best, next_stop, points, points.size)
   points
 }
 
@@ -161,79 +171,85 @@ fn follow(next_stop: [Size]) -> List<Size> {
 }
 
 // A block that no stretch within the limit can hold. The shortest stretch that finishes it begins
-// at the block `start`, and takes `length` with its reload.
+// at the block `start`, and takes `length` with its overhead.
 pub data Misfit { block: Size, start: Size, length: Ticks }
 
 // Whether no stretch within the limit can hold this block, wherever it starts and ends.
-pub spec fn is_too_long(blocks: [Block], limit: Int, block: Int) -> Bool {
+pub spec fn is_too_long(blocks: [Block], switch: Ticks, limit: Int, block: Int) -> Bool {
   every start in 0..=block {
-    every end in block + 1..=blocks.size { not fits(blocks, limit, start, end) }
+    every end in block + 1..=blocks.size { not fits(blocks, switch, limit, start, end) }
   }
 }
 
 // Of the stretches that end at `end`, the one from `start` is the shortest, and takes `length`.
-pub spec fn is_shortest(blocks: [Block], start: Int, end: Int, length: Int) -> Bool {
+pub spec fn is_shortest(blocks: [Block], switch: Ticks, start: Int, end: Int, length: Int) -> Bool {
   0 <= start < end <= blocks.size
     and (start == 0 or not blocks[start].is_locked)
-    and length == blocks[start].reload + blocks[start..end].sum(block => block.time)
+    and length == switch + blocks[start].reload + blocks[start..end].sum(block => block.time)
     and every other in 0..end {
       if other == 0 or not blocks[other].is_locked {
-        length <= blocks[other].reload + blocks[other..end].sum(block => block.time)
+        length <= switch + blocks[other].reload + blocks[other..end].sum(block => block.time)
       }
     }
 }
 
 // Whether these are just the blocks that are too long, in order, each with its shortest stretch.
-pub spec fn are_misfits(blocks: [Block], limit: Int, found: [Misfit]) -> Bool {
+pub spec fn are_misfits(blocks: [Block], switch: Ticks, limit: Int, found: [Misfit]) -> Bool {
   (every misfit in found {
-    is_too_long(blocks, limit, misfit.block)
-      and is_shortest(blocks, misfit.start, misfit.block + 1, misfit.length)
+    is_too_long(blocks, switch, limit, misfit.block)
+      and is_shortest(blocks, switch, misfit.start, misfit.block + 1, misfit.length)
       and misfit.length > limit
   })
     and (every at in 0..blocks.size {
-      if is_too_long(blocks, limit, at) { found.any(misfit => misfit.block == at) }
+      if is_too_long(blocks, switch, limit, at) { found.any(misfit => misfit.block == at) }
     })
     and (every i in 1..found.size { found[i - 1].block < found[i].block })
 }
 
 // Whether a stretch within the limit holds this block, and ends where the task may be interrupted.
-pub spec fn has_room(blocks: [Block], limit: Int, block: Int) -> Bool {
+pub spec fn has_room(blocks: [Block], switch: Ticks, limit: Int, block: Int) -> Bool {
   any start in 0..=block {
     any end in block + 1..=blocks.size {
-      fits(blocks, limit, start, end) and (end == blocks.size or not blocks[end].is_locked)
+      fits(blocks, switch, limit, start, end) and (end == blocks.size or not blocks[end].is_locked)
     }
   }
 }
 
 // A block may also lack room because later ones are locked to it. It's the later one that's named,
 // but the stretch that's quoted covers both, so no block that lacks room goes unmentioned.
-pub proof fn misfits_cover(blocks: [Block], limit: Int, found: [Misfit], block: Int) {
-  require are_misfits(blocks, limit, found), 0 <= block < blocks.size
-  require not has_room(blocks, limit, block)
+pub proof fn misfits_cover(
+  blocks: [Block],
+  switch: Ticks,
+  limit: Int,
+  found: [Misfit],
+  block: Int,
+) {
+  require are_misfits(blocks, switch, limit, found), 0 <= block < blocks.size
+  require not has_room(blocks, switch, limit, block)
   decreases blocks.size - block
   claim any misfit in found { misfit.start <= block <= misfit.block }
 
   if block + 1 < blocks.size and blocks[block + 1].is_locked {
-    misfits_cover(blocks, limit, found, block + 1)
+    misfits_cover(blocks, switch, limit, found, block + 1)
   }
 }
 
 // Lists the blocks that are too long to fit. There are some exactly when no points will do.
-pub fn misfits(blocks: [Block], limit: Ticks) -> List<Misfit> {
-  proved require most_time(blocks) <= Int.max_value()
+pub fn misfits(blocks: [Block], switch: Ticks, limit: Ticks) -> List<Misfit> {
+  proved require most_time(blocks, switch) <= Int.max_value()
   claim never panics
 
   // No block that could fit is blamed, and none that can't is left out, whether that's for its own
-  // time, a reload or a lock.
-  claim are_misfits(blocks, limit, result)
+  // time, its overhead or a lock.
+  claim are_misfits(blocks, switch, limit, result)
 
   claim every at in 0..blocks.size {
-    if blocks[at].time > limit { result.any(misfit => misfit.block == at) }
+    if switch + blocks[at].time > limit { result.any(misfit => misfit.block == at) }
   }
 
   // If it names no block, there are points that will do.
   claim if result.is_empty() and blocks.size > 0 {
-    any points: List<Size> { is_allowed(blocks, limit, points) }
+    any points: List<Size> { is_allowed(blocks, switch, limit, points) }
   }
 
   var found = List<Misfit>(), start: Size = 0, length: Ticks = 0
@@ -242,54 +258,59 @@ pub fn misfits(blocks: [Block], limit: Ticks) -> List<Misfit> {
     invariant if at == 0 {
       start == 0 and points.size == 0
     } else {
-      is_shortest(blocks, start, at, length)
+      is_shortest(blocks, switch, start, at, length)
     }
 
     invariant every done in 0..at {
-      if is_too_long(blocks, limit, done) { found.any(misfit => misfit.block == done) }
+      if is_too_long(blocks, switch, limit, done) { found.any(misfit => misfit.block == done) }
     }
 
-    invariant length <= most_time(blocks[..at]) and found.size <= at
+    invariant length <= most_time(blocks[..at], switch) and found.size <= at
     invariant points.size <= at and start == stretch_start(points, points.size)
-    invariant if found.is_empty() and at > 0 { fits(blocks, limit, start, at) }
+    invariant if found.is_empty() and at > 0 { fits(blocks, switch, limit, start, at) }
     invariant if found.is_empty() {
-      every i in 0..points.size { fits(blocks, limit, stretch_start(points, i), points[i]) }
+      every i in 0..points.size {
+        fits(blocks, switch, limit, stretch_start(points, i), points[i])
+      }
     }
 
-    prove most_time(blocks[..at]) + block.time + block.reload <= most_time(blocks)
-    if at == 0 or (not block.is_locked and block.reload <= length) {
+    overhead = switch + block.reload
+    prove most_time(blocks[..at], switch) + block.time + overhead <= most_time(blocks, switch)
+    if at == 0 or (not block.is_locked and overhead <= length) {
       spec points = if at == 0 { points } else { points + [at] }
       start = at
-      length = block.reload
+      length = overhead
     }
 
     length += block.time
-    prove is_shortest(blocks, start, at + 1, length)
+    prove is_shortest(blocks, switch, start, at + 1, length)
     if length > limit { found.push(Misfit { block: at, start, length }) }
   }
 
   found
 }
 
-// The blocks `start..end`, which run without a break. `length` includes the reload at `start`.
+// The blocks `start..end`, which run without a break. `length` includes the overhead at `start`.
 pub data Stretch { start: Size, end: Size, length: Ticks }
 
 // Whether these are the stretches between the points, with their true lengths.
-pub spec fn is_cut(blocks: [Block], points: [Size], pieces: [Stretch]) -> Bool {
+pub spec fn is_cut(blocks: [Block], switch: Ticks, points: [Size], pieces: [Stretch]) -> Bool {
   pieces.size == points.size + 1 and every at, piece in pieces {
     piece.start == stretch_start(points, at)
       and piece.end == stretch_end(blocks, points, at)
       and piece.start < blocks.size
       and piece.start <= piece.end <= blocks.size
       and piece.length
-        == blocks[piece.start].reload + blocks[piece.start..piece.end].sum(block => block.time)
+        == switch
+          + blocks[piece.start].reload
+          + blocks[piece.start..piece.end].sum(block => block.time)
   }
 }
 
 // Cuts the blocks at the points.
-pub fn stretches(blocks: [Block], points: [Size]) -> List<Stretch> {
-  proved require is_allowed(blocks, Int.max_value(), points)
-  claim is_cut(blocks, points, result)
+pub fn stretches(blocks: [Block], switch: Ticks, points: [Size]) -> List<Stretch> {
+  proved require is_allowed(blocks, switch, Int.max_value(), points)
+  claim is_cut(blocks, switch, points, result)
   claim never panics
 
   List.filled_by(points.size + 1, at => {
@@ -298,7 +319,7 @@ pub fn stretches(blocks: [Block], points: [Size]) -> List<Stretch> {
     Stretch {
       start,
       end,
-      length: blocks[start].reload + blocks[start..end].sum(block => block.time),
+      length: switch + blocks[start].reload + blocks[start..end].sum(block => block.time),
     }
   })
 }

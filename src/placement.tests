@@ -1,17 +1,18 @@
 import random
 import ./samples { SmallBlock, chain, small_chain }
 
+type SmallSwitch = Int where 0 <= it <= 3
 type SmallLimit = Int where 0 <= it <= 24
 
 // Walks the task, and returns the cost and the number of these points if they're allowed.
-fn score(blocks: [Block], limit: Int, points: [Size]) -> (Int, Int)? {
-  var cost = 0, stretch = 0, met = 0
+fn score(blocks: [Block], switch: Ticks, limit: Int, points: [Size]) -> (Int, Int)? {
+  var cost = 0, stretch: Int = switch, met = 0
   for at, block in blocks {
     if at > 0 and points.get(met) == at {
       if block.is_locked { return none }
       met += 1
-      cost += block.reload
-      stretch = block.reload
+      cost += block.reload + switch
+      stretch = block.reload + switch
     }
 
     stretch += block.time
@@ -21,7 +22,7 @@ fn score(blocks: [Block], limit: Int, points: [Size]) -> (Int, Int)? {
   if met == points.size { (cost, met) } else { none }
 }
 
-fn best_score_of_all_subsets(blocks: [Block], limit: Int) -> (Int, Int)? {
+fn best_score_of_all_subsets(blocks: [Block], switch: Ticks, limit: Int) -> (Int, Int)? {
   var scores = List<(Int, Int)>()
   for subset in 0..1 << (blocks.size - 1) {
     var points = List<Size>()
@@ -29,23 +30,23 @@ fn best_score_of_all_subsets(blocks: [Block], limit: Int) -> (Int, Int)? {
       if (subset >> (at - 1)) & 1 == 1 { points.push(at) }
     }
 
-    if score(blocks, limit, points) is some(found) { scores.push(found) }
+    if score(blocks, switch, limit, points) is some(found) { scores.push(found) }
   }
 
   scores.min()
 }
 
 // The plain dynamic program, which tries every start for the stretch that ends at each boundary.
-fn best_score_of_all_stretches(blocks: [Block], limit: Int) -> (Int, Int)? {
-  var best: List<(Int, Int)?> = [(0, -1)]
+fn best_score_of_all_stretches(blocks: [Block], switch: Ticks, limit: Int) -> (Int, Int)? {
+  var best: List<(Int, Int)?> = [(-switch, -1)]  // The task's start isn't a point.
   for end in 1..=blocks.size {
     var scores = List<(Int, Int)>(), work = 0
     for start in reverse 0..end {
       block = blocks[start]
       work += block.time
       (cost, count) = best[start] else continue
-      if not block.is_locked and block.reload + work <= limit {
-        scores.push((cost + block.reload, count + 1))
+      if not block.is_locked and switch + block.reload + work <= limit {
+        scores.push((cost + block.reload + switch, count + 1))
       }
     }
 
@@ -55,49 +56,63 @@ fn best_score_of_all_stretches(blocks: [Block], limit: Int) -> (Int, Int)? {
   best[blocks.size]
 }
 
-fn expect_score(blocks: [Block], limit: Ticks, best: (Int, Int)?) {
-  points = cheapest_points(blocks, limit)
+fn expect_score(blocks: [Block], switch: Ticks, limit: Ticks, best: (Int, Int)?) {
+  points = cheapest_points(blocks, switch, limit)
   expect (points is none) == (best is none)
-  expect misfits(blocks, limit).is_empty() == (best is not none)
-  if points is some(chosen) { expect score(blocks, limit, chosen) == best }
+  expect misfits(blocks, switch, limit).is_empty() == (best is not none)
+  if points is some(chosen) { expect score(blocks, switch, limit, chosen) == best }
 }
 
 test "a task that fits whole gets no points, even free ones" {
-  expect cheapest_points(chain([(0, 3), (0, 3), (0, 3)]), 9) == []
+  expect cheapest_points(chain([(0, 3), (0, 3), (0, 3)]), 0, 9) == []
 }
 
 test "a stretch includes its reload" {
   blocks = chain([(0, 4), (2, 4)])
-  expect cheapest_points(blocks, 6) == [1]
-  expect cheapest_points(blocks, 5) is none
+  expect cheapest_points(blocks, 0, 6) == [1]
+  expect cheapest_points(blocks, 0, 5) is none
 }
 
 test "two cheap points beat one dear one" {
-  expect cheapest_points(chain([(0, 3), (1, 3), (3, 3), (1, 3)]), 9) == [3]
-  expect cheapest_points(chain([(0, 4), (1, 4), (3, 4), (1, 4)]), 11) == [1, 3]
+  expect cheapest_points(chain([(0, 3), (1, 3), (3, 3), (1, 3)]), 0, 9) == [3]
+  expect cheapest_points(chain([(0, 4), (1, 4), (3, 4), (1, 4)]), 0, 11) == [1, 3]
+}
+
+test "every stretch includes a switch, the first too" {
+  expect cheapest_points(chain([(0, 4)]), 2, 6) == []
+  expect cheapest_points(chain([(0, 4)]), 2, 5) is none
+  expect cheapest_points(chain([(0, 4), (1, 4)]), 2, 7) == [1]
+  expect misfits(chain([(0, 4), (1, 4)]), 2, 6) == [Misfit { block: 1, start: 1, length: 7 }]
+}
+
+test "a switch can make one dear point cheaper than two cheap ones" {
+  blocks = chain([(0, 5), (1, 4), (4, 4), (1, 4)])
+  expect cheapest_points(blocks, 1, 13) == [1, 3]
+  expect cheapest_points(blocks, 3, 15) == [2]
 }
 
 test "a locked boundary is passed over, however cheap" {
   var blocks = chain([(0, 3), (0, 3), (2, 3)])
-  expect cheapest_points(blocks, 6) == [1]
+  expect cheapest_points(blocks, 0, 6) == [1]
   blocks[1].is_locked = true
-  expect cheapest_points(blocks, 6) == [2]
+  expect cheapest_points(blocks, 0, 6) == [2]
 }
 
 test "times near the largest number don't overflow" {
   third = Int.max_value() / 3
   blocks = chain([(0, third), (third, third)])
-  expect cheapest_points(blocks, Int.max_value()) == []
-  expect cheapest_points(blocks, 2 * third - 1) is none
+  expect cheapest_points(blocks, 0, Int.max_value()) == []
+  expect cheapest_points(blocks, 0, 2 * third - 1) is none
 }
 
 test "no subset of the boundaries does better" (
   first: SmallBlock,
   rest: List<SmallBlock>,
+  switch: SmallSwitch,
   limit: SmallLimit,
 ) {
   blocks = small_chain(first, rest, 9)
-  expect_score(blocks, limit, best_score_of_all_subsets(blocks, limit))
+  expect_score(blocks, switch, limit, best_score_of_all_subsets(blocks, switch, limit))
 }
 
 test "long chains match the plain dynamic program" {
@@ -108,39 +123,41 @@ test "long chains match the plain dynamic program" {
     blocks.push(Block { name: "b", time: 1 + rng.below(9), reload: rng.below(30), is_locked })
   }
 
-  limit = 30 + rng.below(150)
-  expect_score(blocks, limit, best_score_of_all_stretches(blocks, limit))
+  switch = each(0, 2, 11)
+  limit = 30 + switch + rng.below(150)
+  expect_score(blocks, switch, limit, best_score_of_all_stretches(blocks, switch, limit))
 }
 
 test "each block that's longer than the limit is named" {
-  expect misfits(chain([(0, 9), (1, 2), (1, 8)]), 7)
+  expect misfits(chain([(0, 9), (1, 2), (1, 8)]), 0, 7)
     == [Misfit { block: 0, start: 0, length: 9 }, Misfit { block: 2, start: 2, length: 9 }]
 }
 
 test "a short block doesn't fit if both its reload and the blocks before it are too long" {
-  expect misfits(chain([(0, 4), (6, 2)]), 6) == []
-  expect misfits(chain([(0, 4), (6, 2)]), 5) == [Misfit { block: 1, start: 0, length: 6 }]
+  expect misfits(chain([(0, 4), (6, 2)]), 0, 6) == []
+  expect misfits(chain([(0, 4), (6, 2)]), 0, 5) == [Misfit { block: 1, start: 0, length: 6 }]
 }
 
 test "a short block doesn't fit if it's locked to a long one" {
   var blocks = chain([(0, 5), (1, 4), (0, 1)])
-  expect misfits(blocks, 5) == []
+  expect misfits(blocks, 0, 5) == []
   blocks[2].is_locked = true
-  expect misfits(blocks, 5) == [Misfit { block: 2, start: 1, length: 6 }]
+  expect misfits(blocks, 0, 5) == [Misfit { block: 2, start: 1, length: 6 }]
 }
 
 test "a block is named exactly when every stretch that finishes it is too long" (
   first: SmallBlock,
   rest: List<SmallBlock>,
+  switch: SmallSwitch,
   limit: SmallLimit,
 ) {
   blocks = small_chain(first, rest, 12)
-  found = misfits(blocks, limit)
+  found = misfits(blocks, switch, limit)
   for at in 0..blocks.size {
     lengths = List
       .filled_by(at + 1, start => start)
       .filter(start => not blocks[start].is_locked)
-      .map(start => blocks[start].reload + blocks[start..at + 1].sum(block => block.time))
+      .map(start => switch + blocks[start].reload + blocks[start..at + 1].sum(block => block.time))
     expect found.filter(misfit => misfit.block == at).map(misfit => Int(misfit.length))
       == lengths.sorted().first_items(1).filter(shortest => shortest > limit)
   }

@@ -35,18 +35,20 @@ pub data Refusal {
 // cost the same and are fewer.
 spec fn is_cheapest(task: Task, limit: Limit?, points: [Size]) -> Bool {
   given = limit else return points.size == 0
-  placement.is_allowed(task.blocks, given.ticks, points) and every other: List<Size> {
-    if placement.is_allowed(task.blocks, given.ticks, other) {
-      cost = placement.total_reload(task.blocks, points)
-      other_cost = placement.total_reload(task.blocks, other)
+  placement.is_allowed(task.blocks, task.switch, given.ticks, points) and every other: List<Size> {
+    if placement.is_allowed(task.blocks, task.switch, given.ticks, other) {
+      cost = placement.total_overhead(task.blocks, task.switch, points)
+      other_cost = placement.total_overhead(task.blocks, task.switch, other)
       cost < other_cost or (cost == other_cost and points.size <= other.size)
     }
   }
 }
 
-// A job's time if it's interrupted at each of these points.
+// A job's time if it's interrupted at each of these points. Its start takes a switch too.
 spec fn cost_with(task: Task, points: [Size]) -> Int {
-  task.blocks.sum(block => block.time) + placement.total_reload(task.blocks, points)
+  task.switch
+    + task.blocks.sum(block => block.time)
+    + placement.total_overhead(task.blocks, task.switch, points)
 }
 
 // The claims don't use `Placed.load`, so that a slip there can't change them too.
@@ -62,7 +64,7 @@ pub spec fn loads_of(plan: [Placed]) -> [Load] {
 spec fn is_well_placed(placed: Placed, more_urgent: [Load]) -> Bool {
   load = load_of(placed.task, placed.cost)
   is_cheapest(placed.task, placed.limit, placed.points)
-    and placement.is_cut(placed.task.blocks, placed.points, placed.stretches)
+    and placement.is_cut(placed.task.blocks, placed.task.switch, placed.points, placed.stretches)
     and placed.cost == placed.stretches.sum(stretch => stretch.length)
     and placed.cost == cost_with(placed.task, placed.points)
     and blocking.is_on_time(load, more_urgent, placed.tolerance)
@@ -86,7 +88,7 @@ spec fn is_plan(plan: [Placed]) -> Bool {
 
 // Whether the task is cut at permitted points, and its stretches and cost are the true ones.
 pub spec fn is_priced(placed: Placed) -> Bool {
-  placement.is_cut(placed.task.blocks, placed.points, placed.stretches)
+  placement.is_cut(placed.task.blocks, placed.task.switch, placed.points, placed.stretches)
     and placed.cost == cost_with(placed.task, placed.points)
     and every stretch in placed.stretches {
       stretch.start < stretch.end and not placed.task.blocks[stretch.start].is_locked
@@ -131,7 +133,7 @@ spec fn is_fair(reason: Reason, task: Task, limit: Limit?, more_urgent: [Load]) 
     :too_long(named, quoted, misfits) => named == task
       and limit == quoted
       and misfits.size > 0
-      and placement.are_misfits(task.blocks, quoted.ticks, misfits)
+      and placement.are_misfits(task.blocks, task.switch, quoted.ticks, misfits)
     :late(named, cost) => named == task
       and not blocking.is_on_time(load_of(task, cost), more_urgent, 0)
       and any points: List<Size> {
@@ -141,7 +143,9 @@ spec fn is_fair(reason: Reason, task: Task, limit: Limit?, more_urgent: [Load]) 
 }
 
 spec fn has_misfit(task: Task, limit: Limit) -> Bool {
-  any at in 0..task.blocks.size { placement.is_too_long(task.blocks, limit.ticks, at) }
+  any at in 0..task.blocks.size {
+    placement.is_too_long(task.blocks, task.switch, limit.ticks, at)
+  }
 }
 
 // Whether there's a reason for just those tasks that have a block too long for the limit, in their
@@ -171,7 +175,7 @@ pub proof fn blame_is_deserved(refusal: Refusal, ranked: [Task], above: [Placed]
   require stops_at(refusal, ranked, above, limit)
   claim every reason in refusal.below {
     reason is :too_long(task, _, misfits) and every misfit in misfits {
-      placement.is_shortest(task.blocks, misfit.start, misfit.block + 1, misfit.length)
+      placement.is_shortest(task.blocks, task.switch, misfit.start, misfit.block + 1, misfit.length)
         and any rank in 0..above.size { not can_wait(above, rank, misfit.length) }
     }
   }
@@ -274,8 +278,8 @@ fn place(take task: Task, limit: Limit?, more_urgent: [Load]) -> Placed fails Re
   }
 
   points = choose_points(task, limit)
-  prove placement.is_allowed(task.blocks, Int.max_value(), points)
-  stretches = placement.stretches(task.blocks, points)
+  prove placement.is_allowed(task.blocks, task.switch, Int.max_value(), points)
+  stretches = placement.stretches(task.blocks, task.switch, points)
   proof cost_is_exact(task, points, stretches)
   cost = stretches.sum(stretch => stretch.length)
   load = Load { cost, period: task.period, deadline: task.deadline }
@@ -290,8 +294,8 @@ fn choose_points(task: Task, limit: Limit?) -> List<Size> fails Reason {
   }
 
   given = limit else return []
-  placement.cheapest_points(task.blocks, given.ticks)
-    else fail Reason.too_long(task, given, placement.misfits(task.blocks, given.ticks))
+  placement.cheapest_points(task.blocks, task.switch, given.ticks)
+    else fail Reason.too_long(task, given, placement.misfits(task.blocks, task.switch, given.ticks))
 }
 
 // Holds the tasks below one that failed to its limit. Their own can't be known until it's mended,
@@ -304,7 +308,7 @@ fn too_long_among(take tasks: List<Task>, limit: Limit?) -> List<Reason> {
   for at, task in take tasks {
     invariant names_misfits(reasons, (old tasks)[..at], limit)
 
-    misfits = placement.misfits(task.blocks, given.ticks)
+    misfits = placement.misfits(task.blocks, task.switch, given.ticks)
     if not misfits.is_empty() { reasons.push(:too_long(task, given, misfits)) }
   }
 

@@ -24,6 +24,16 @@ test "a plan, worked by hand" {
   expect response_bounds(plan) == [8, 20, 56]
 }
 
+test "a plan with switches, worked by hand" {
+  tasks = [periodic("a", 20, [(0, 6)]), periodic("b", 60, [(0, 3), (1, 4), (3, 4), (1, 3)])]
+  plan = make(tasks.map(task => Task { ..task, switch: 2 }))
+  expect plan.map(placed => Int(placed.cost)) == [8, 21]
+  expect plan.map(placed => Int(placed.tolerance)) == [12, 15]
+  expect plan[1].stretches
+    == [Stretch { start: 0, end: 2, length: 9 }, Stretch { start: 2, end: 4, length: 12 }]
+  expect response_bounds(plan) == [20, 37]
+}
+
 test "tasks with the same deadline keep their order" {
   plan = make([periodic("z", 9, [(0, 1)]), periodic("a", 9, [(0, 1)])])
   expect plan.map(placed => placed.task.name) == ["z", "a"]

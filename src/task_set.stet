@@ -11,15 +11,22 @@ pub data Block {
   is_locked: Bool = false,  // The boundary may not be chosen as a preemption point.
 }
 
-// A task's first block has no boundary before it, so there's nothing to reload or to lock. The
-// times and reloads add up to an Int, so no choice of points can overflow.
-pub type Chain = List<Block>
-  where it.size > 0
-    and it[0].reload == 0
-    and not it[0].is_locked
-    and it.sum(block => i128(block.time) + block.reload) <= Int.max_value()
+// A task's first block has no boundary before it, so there's nothing to reload or to lock.
+pub type Chain = List<Block> where it.size > 0 and it[0].reload == 0 and not it[0].is_locked
 
 // A job is released at `offset`, and again after each period. It's due `deadline` after its
 // release.
-pub data Task { name: Text, period: Span, deadline: Span, offset: Ticks = 0, blocks: Chain }
-  where deadline <= period
+pub data Task {
+  name: Text,
+  period: Span,
+  deadline: Span,
+  offset: Ticks = 0,
+  switch: Ticks = 0,  // What the kernel spends whenever a job starts or resumes.
+  blocks: Chain,
+} where deadline <= period and cannot_overflow(blocks, switch)
+
+// Whether a job's time is an Int even if it's interrupted at every boundary, and so with any
+// points.
+fn cannot_overflow(blocks: [Block], switch: Ticks) -> Bool {
+  blocks.sum(block => i128(block.time) + block.reload + switch) <= Int.max_value()
+}

@@ -7,9 +7,12 @@ test "a chain has a first block, with no boundary before it" {
   expect Chain.of([Block { name: "b", time: 1, is_locked: true }]) is none
 }
 
-test "a chain's times and reloads add up to an Int" {
+test "a task's times, reloads and switches add up to an Int" {
   most = Int.max_value()
-  expect Chain.of(chain([(0, 1), (most - 2, 1)])) is not none
-  expect Chain.of(chain([(0, 1), (most - 1, 1)])) is none
-  expect Chain.of(chain([(0, most), (most, most)])) is none
+  expect cannot_overflow(chain([(0, 1), (most - 2, 1)]), 0)
+  expect not cannot_overflow(chain([(0, 1), (most - 1, 1)]), 0)
+  expect not cannot_overflow(chain([(0, most), (most, most)]), 0)
+  expect cannot_overflow(chain([(0, 1), (most - 8, 1)]), 3)
+  expect not cannot_overflow(chain([(0, 1), (most - 7, 1)]), 3)
+  expect not cannot_overflow(chain([(0, most), (most, most)]), most)
 }

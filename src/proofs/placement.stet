@@ -7,10 +7,12 @@ spec fn score(cost: Int, stretch_count: Int) -> Int { cost * (1 << 57) + stretch
 
 spec fn score_of(route: Route) -> Int { score(route.cost, route.stretch_count) }
 
-spec fn stretch_score(blocks: [Block], start: Int) -> Int { score(reload_at(blocks, start), 1) }
+spec fn stretch_score(blocks: [Block], switch: Ticks, start: Int) -> Int {
+  score(overhead_at(blocks, switch, start), 1)
+}
 
-spec fn total_score(blocks: [Block], points: [Size]) -> Int {
-  score(total_reload(blocks, points), points.size)
+spec fn total_score(blocks: [Block], switch: Ticks, points: [Size]) -> Int {
+  score(total_overhead(blocks, switch, points), points.size)
 }
 
 spec fn work_from(blocks: [Block], start: Int) -> Int {
@@ -50,22 +52,30 @@ spec fn is_push(before: [Route], after: [Route], route: Route) -> Bool {
 }
 
 // Bellman's equation at one boundary: `next_stop` achieves `best`, and no other stop beats it.
-spec fn is_solved(blocks: [Block], limit: Int, best: [Int], next: Int, start: Int) -> Bool {
+spec fn is_solved(
+  blocks: [Block],
+  switch: Ticks,
+  limit: Int,
+  best: [Int],
+  next: Int,
+  start: Int,
+) -> Bool {
   best.size == blocks.size + 1
     and 0 <= start < blocks.size
     and (best[start] < 0
-      or (fits(blocks, limit, start, next)
+      or (fits(blocks, switch, limit, start, next)
         and best[next] >= 0
-        and best[start] == stretch_score(blocks, start) + best[next]))
+        and best[start] == stretch_score(blocks, switch, start) + best[next]))
     and (every end in start + 1..best.size {
-      if fits(blocks, limit, start, end) and best[end] >= 0 {
-        0 <= best[start] <= stretch_score(blocks, start) + best[end]
+      if fits(blocks, switch, limit, start, end) and best[end] >= 0 {
+        0 <= best[start] <= stretch_score(blocks, switch, start) + best[end]
       }
     })
 }
 
 spec fn is_solved_from(
   blocks: [Block],
+  switch: Ticks,
   limit: Int,
   best: [Int],
   next_stop: [Size],
@@ -75,7 +85,9 @@ spec fn is_solved_from(
     and next_stop.size == blocks.size
     and best.size == blocks.size + 1
     and best[blocks.size] == 0
-    and every start in from..blocks.size { is_solved(blocks, limit, best, next_stop[start], start) }
+    and every start in from..blocks.size {
+      is_solved(blocks, switch, limit, best, next_stop[start], start)
+    }
 }
 
 spec fn is_path(next_stop: [Size], points: [Size]) -> Bool {
@@ -88,6 +100,7 @@ spec fn is_path(next_stop: [Size], points: [Size]) -> Bool {
 // The route that the binary search finds is the cheapest of all that one stretch can reach.
 proof fn first_in_reach(
   blocks: [Block],
+  switch: Ticks,
   limit: Int,
   best: [Int],
   routes: [Route],
@@ -99,12 +112,12 @@ proof fn first_in_reach(
     0 <= at <= routes.size
   require start == 0 or not blocks[start].is_locked
   require at == 0
-    or blocks[start].reload + work_from(blocks, start) - routes[at - 1].work_left > limit
+    or switch + blocks[start].reload + work_from(blocks, start) - routes[at - 1].work_left > limit
   require at == routes.size
-    or blocks[start].reload + work_from(blocks, start) - routes[at].work_left <= limit
-  claim at == routes.size or fits(blocks, limit, start, routes[at].start)
+    or switch + blocks[start].reload + work_from(blocks, start) - routes[at].work_left <= limit
+  claim at == routes.size or fits(blocks, switch, limit, start, routes[at].start)
   claim every end in start + 1..best.size {
-    if fits(blocks, limit, start, end) and best[end] >= 0 {
+    if fits(blocks, switch, limit, start, end) and best[end] >= 0 {
       at < routes.size and score_of(routes[at]) <= best[end]
     }
   }
@@ -112,22 +125,25 @@ proof fn first_in_reach(
 
 proof fn solve_one(
   blocks: [Block],
+  switch: Ticks,
   limit: Int,
   best: [Int],
   next_stop: [Size],
   start: Int,
   next: Size,
 ) {
-  require 0 <= start < blocks.size, is_solved_from(blocks, limit, best, next_stop, start + 1)
-  require fits(blocks, limit, start, next), best[next] >= 0
+  require 0 <= start < blocks.size,
+    is_solved_from(blocks, switch, limit, best, next_stop, start + 1)
+  require fits(blocks, switch, limit, start, next), best[next] >= 0
   require every end in start + 1..best.size {
-    if fits(blocks, limit, start, end) and best[end] >= 0 { best[next] <= best[end] }
+    if fits(blocks, switch, limit, start, end) and best[end] >= 0 { best[next] <= best[end] }
   }
 
   claim is_solved_from(
     blocks,
+    switch,
     limit,
-    best.with_item_at(start, best[next] + stretch_score(blocks, start)),
+    best.with_item_at(start, best[next] + stretch_score(blocks, switch, start)),
     next_stop.with_item_at(start, next),
     start,
   )
@@ -136,70 +152,87 @@ proof fn solve_one(
 // Any allowed points cost at least `best`, from their stretch `at` onward.
 proof fn costs_at_least_best(
   blocks: [Block],
+  switch: Ticks,
   limit: Int,
   best: [Int],
   next_stop: [Size],
   points: [Size],
   at: Int,
 ) {
-  require is_solved_from(blocks, limit, best, next_stop, 0), is_allowed(blocks, limit, points)
+  require is_solved_from(blocks, switch, limit, best, next_stop, 0),
+    is_allowed(blocks, switch, limit, points)
   require 0 <= at <= points.size
   decreases points.size - at
   claim 0
     <= best[stretch_start(points, at)]
-    <= stretch_score(blocks, stretch_start(points, at)) + total_score(blocks, points[at..])
+    <= stretch_score(blocks, switch, stretch_start(points, at))
+      + total_score(blocks, switch, points[at..])
 
   if at < points.size {
-    costs_at_least_best(blocks, limit, best, next_stop, points, at + 1)
+    costs_at_least_best(blocks, switch, limit, best, next_stop, points, at + 1)
   }
 }
 
 // The path's stretches fit as far as stretch `at`, and it's on course to cost exactly `best[0]`.
 proof fn path_costs_best(
   blocks: [Block],
+  switch: Ticks,
   limit: Int,
   best: [Int],
   next_stop: [Size],
   points: [Size],
   at: Int,
 ) {
-  require is_solved_from(blocks, limit, best, next_stop, 0), is_path(next_stop, points)
+  require is_solved_from(blocks, switch, limit, best, next_stop, 0), is_path(next_stop, points)
   require 0 <= at <= points.size, best[0] >= 0
   decreases at
   claim every i in 0..=at {
-    fits(blocks, limit, stretch_start(points, i), stretch_end(blocks, points, i))
+    fits(blocks, switch, limit, stretch_start(points, i), stretch_end(blocks, points, i))
   }
 
   claim best[stretch_end(blocks, points, at)] >= 0
   claim best[0]
-    == stretch_score(blocks, 0)
-      + total_score(blocks, points[..at])
+    == stretch_score(blocks, switch, 0)
+      + total_score(blocks, switch, points[..at])
       + best[stretch_end(blocks, points, at)]
 
   if at > 0 {
-    path_costs_best(blocks, limit, best, next_stop, points, at - 1)
+    path_costs_best(blocks, switch, limit, best, next_stop, points, at - 1)
   }
 }
 
-// The stretches as far as stretch `at` take their blocks' time, and a reload at each point.
-pub proof fn stretches_add_up(blocks: [Block], points: [Size], pieces: [Stretch], at: Int) {
-  require is_cut(blocks, points, pieces), 0 <= at <= points.size
+// The stretches as far as stretch `at` take their blocks' time, and the overhead of each.
+pub proof fn stretches_add_up(
+  blocks: [Block],
+  switch: Ticks,
+  points: [Size],
+  pieces: [Stretch],
+  at: Int,
+) {
+  require is_cut(blocks, switch, points, pieces), 0 <= at <= points.size
   decreases at
   claim pieces[..at + 1].sum(piece => piece.length)
-    == blocks[0].reload
+    == overhead_at(blocks, switch, 0)
       + blocks[..pieces[at].end].sum(block => block.time)
-      + total_reload(blocks, points[..at])
+      + total_overhead(blocks, switch, points[..at])
 
-  if at > 0 { stretches_add_up(blocks, points, pieces, at - 1) }
+  if at > 0 { stretches_add_up(blocks, switch, points, pieces, at - 1) }
 }
 
-// Allowed points are all different, so those before `at` cost no more than the boundaries so far.
-pub proof fn reloads_are_bounded(blocks: [Block], limit: Int, points: [Size], at: Int) {
-  require is_allowed(blocks, limit, points), 0 <= at <= points.size
+// Allowed points are all different, so the overheads as far as stretch `at` are no more than those
+// of all the blocks so far.
+pub proof fn overheads_are_bounded(
+  blocks: [Block],
+  switch: Ticks,
+  limit: Int,
+  points: [Size],
+  at: Int,
+) {
+  require is_allowed(blocks, switch, limit, points), 0 <= at <= points.size
   decreases at
   claim at < stretch_end(blocks, points, at) <= blocks.size
-  claim total_reload(blocks, points[..at])
-    <= blocks[..stretch_end(blocks, points, at)].sum(block => block.reload)
+  claim switch + total_overhead(blocks, switch, points[..at])
+    <= blocks[..stretch_end(blocks, points, at)].sum(block => switch + block.reload)
 
-  if at > 0 { reloads_are_bounded(blocks, limit, points, at - 1) }
+  if at > 0 { overheads_are_bounded(blocks, switch, limit, points, at - 1) }
 }

@@ -25,7 +25,9 @@ spec fn would_do(
   points: [Size],
   cost: Span,
 ) -> Bool {
-  (if limit is some(given) { placement.is_allowed(task.blocks, given.ticks, points) })
+  (if limit is some(given) {
+    placement.is_allowed(task.blocks, task.switch, given.ticks, points)
+  })
     and cost == cost_with(task, points)
     and blocking.is_on_time(load_of(task, cost), more_urgent, 0)
 }
@@ -73,13 +75,13 @@ proof fn tolerates_no_more(plan: [Placed], other: [Placed], rank: Int, ticks: In
 
 // The stretches add up to the task's cost, and the sum doesn't overflow on the way.
 proof fn cost_is_exact(task: Task, points: [Size], stretches: [Stretch]) {
-  require placement.is_allowed(task.blocks, Int.max_value(), points)
-  require placement.is_cut(task.blocks, points, stretches)
+  require placement.is_allowed(task.blocks, task.switch, Int.max_value(), points)
+  require placement.is_cut(task.blocks, task.switch, points, stretches)
   claim stretches.sum(stretch => stretch.length) == cost_with(task, points)
   claim every at in 0..=stretches.size {
     0 <= stretches[..at].sum(stretch => stretch.length) <= Int.max_value()
   }
 
-  placement.stretches_add_up(task.blocks, points, stretches, points.size)
-  placement.reloads_are_bounded(task.blocks, Int.max_value(), points, points.size)
+  placement.stretches_add_up(task.blocks, task.switch, points, stretches, points.size)
+  placement.overheads_are_bounded(task.blocks, task.switch, Int.max_value(), points, points.size)
 }

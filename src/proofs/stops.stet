@@ -82,9 +82,11 @@ proof fn last_stop_completes(stops: [Stop], placed: Placed, work: Ticks) {
 
   prove are_rising(all)
   prove every at, point in placed.points {
-    stops[at + 1].reload == placement.reload_at(blocks, point)
+    stops[at + 1].reload == placement.overhead_at(blocks, placed.task.switch, point)
   }
 
-  prove stops[1..].sum(stop => stop.reload) == placement.total_reload(blocks, placed.points)
-  prove all.sum(stop => stop.reload) == placement.total_reload(blocks, placed.points)
+  prove stops[1..].sum(stop => stop.reload)
+    == placement.total_overhead(blocks, placed.task.switch, placed.points)
+  prove all.sum(stop => stop.reload)
+    == placement.total_overhead(blocks, placed.task.switch, placed.points)
 }
