@@ -1,6 +1,6 @@
 import random
 import ./plan as planner
-import ./samples { periodic, random_tasks }
+import ./samples { Settings, periodic, random_tasks }
 import ./task_set { Task }
 
 type SmallPeriod = Int where 4 <= it <= 12
@@ -59,13 +59,18 @@ test "a given horizon is used, and may not cover the cycle" {
 
 test "each policy gets the same jobs, and only pays to reload after an interruption" {
   var rng = random.new(4)
+  settings = each(Settings.all)
   for _ in 0..300 {
-    plan = planner.make(random_tasks(edit rng)) catch _ { continue }
+    plan = planner.make(random_tasks(edit rng, settings)) catch _ { continue }
     for Run { policy, outcomes } in compare(plan, 1000).runs {
       expect outcomes.sum(outcome => outcome.released) == job_count(plan, 1000)
       for rank, outcome in outcomes {
         dearest = plan[rank].task.blocks.map(block => block.reload).max() else panic("no blocks")
         expect outcome.reload_time <= outcome.preemptions * dearest
+        switch = plan[rank].task.switch
+        expect outcome.finished * switch
+          <= outcome.switch_time
+          <= (outcome.released + outcome.preemptions) * switch
         if policy == :no_preemption or rank == 0 { expect outcome.preemptions == 0 }
       }
     }

@@ -23,26 +23,32 @@ pub data Outcome {
   missed: Ticks = 0,
   preemptions: Ticks = 0,
   reload_time: Ticks = 0,
+  switch_time: Ticks = 0,
   worst_response: Ticks = 0,  // Of the jobs that finished.
   unfinished_age: Ticks = 0,  // How long the oldest unfinished job had waited at the end.
 }
 
-// A boundary, `at` ticks into a job's own work.
-type Stop { at: Ticks, reload: Ticks }
+// A boundary, `at` ticks into a job's own work. To go on from there after a break takes
+// `overhead`, which is a switch and then any reload.
+type Stop { at: Ticks, overhead: Ticks }
 
 // A task as the kernel sees it. Its jobs run in order, and a late one still runs to its end.
 type Thread {
   period: Span,
   deadline: Span,
   offset: Ticks,
+  switch: Ticks,
   stops: List<Stop>,  // These include the job's start and its end.
   stops_anywhere: Bool,
   oldest_release: Ticks = 0,
   work_done: Ticks = 0,
-  reload_left: Ticks = 0,
+  overhead_left: Ticks,
+  switch_left: Ticks,  // The part of `overhead_left` that comes first.
   outcome: Outcome = Outcome {},
 }
-  claim if @outcome.preemptions == 0 { @reload_left == 0 and @outcome.reload_time == 0 }
+  claim if @outcome.preemptions == 0 {
+    @overhead_left == @switch_left and @outcome.reload_time == 0
+  }
 
 // A rank is a task's place in the plan, so the lowest is the most urgent.
 type Release { time: Ticks, rank: Size }
@@ -228,6 +234,7 @@ fn Thread.new(placed: Placed, policy: Policy) -> Thread {
   }
 
   blocks = placed.task.blocks
+  switch = placed.task.switch
   starts: List<Size> = match policy {
     :chosen_points => placed.stretches.map(stretch => stretch.start)
     :unrestricted => List.filled_by(blocks.size, at => at)
@@ -243,29 +250,35 @@ fn Thread.new(placed: Placed, policy: Policy) -> Thread {
       has_stops_before(stops, placed, at)
     }
 
-    if starts.get(stops.size) == at { stops.push(Stop { at: work, reload: block.reload }) }
+    if starts.get(stops.size) == at {
+      stops.push(Stop { at: work, overhead: switch + block.reload })
+    }
+
     work += block.time
   }
 
   prove if policy == :chosen_points and is_priced(placed) {
-    follows_stretches(stops + [Stop { at: work, reload: 0 }], placed)
+    follows_stretches(stops + [Stop { at: work, overhead: 0 }], placed)
   } by {
     last_stop_completes(stops, placed, work)
   }
 
-  stops.push(Stop { at: work, reload: 0 })
+  stops.push(Stop { at: work, overhead: 0 })
   Thread {
     period: placed.task.period,
     deadline: placed.task.deadline,
     offset: placed.task.offset,
+    switch,
     stops,
     stops_anywhere: policy == :unrestricted,
+    overhead_left: switch,
+    switch_left: switch,
   }
 }
 
 fn Thread.has_job(self) -> Bool { @outcome.finished < @outcome.released }
 
-fn Thread.time_left(self) -> Ticks { @reload_left + (@stops[@stops.size - 1].at - @work_done) }
+fn Thread.time_left(self) -> Ticks { @overhead_left + (@stops[@stops.size - 1].at - @work_done) }
 
 fn Thread.first_stop_from(self, work: Ticks) -> Size {
   @stops.partition_point(stop => stop.at < work)
@@ -275,39 +288,43 @@ fn Thread.first_stop_from(self, work: Ticks) -> Size {
 fn Thread.time_to_stop(self, wanted: Span) -> Span {
   // It runs to a later stop, and overruns by no more than one stretch.
   claim if is_at_stop(self) {
-    result > @reload_left
-      and (any stop in @stops { stop.at == @work_done + result - @reload_left })
+    result > @overhead_left
+      and (any stop in @stops { stop.at == @work_done + result - @overhead_left })
       and is_within_a_stretch(@stops, result - wanted)
   }
 
   if @time_left() <= wanted { return @time_left() }
   if @stops_anywhere { return wanted }
 
-  // A reload is part of the stretch that follows it, so the job can't stop where it resumed.
-  least_work = max(wanted - @reload_left, 1)
-  @reload_left + (@stops[@first_stop_from(@work_done + least_work)].at - @work_done)
+  // Overhead is part of the stretch that follows it, so the job can't stop where it set out.
+  least_work = max(wanted - @overhead_left, 1)
+  @overhead_left + (@stops[@first_stop_from(@work_done + least_work)].at - @work_done)
 }
 
 fn Thread.advance(edit self, ticks: Span) {
-  reloaded = min(ticks, @reload_left)
-  @reload_left -= reloaded
-  @outcome.reload_time += reloaded
-  @work_done += ticks - reloaded
+  paid = min(ticks, @overhead_left)
+  switched = min(ticks, @switch_left)
+  @overhead_left -= paid
+  @switch_left -= switched
+  @outcome.switch_time += switched
+  @outcome.reload_time += paid - switched
+  @work_done += ticks - paid
 }
 
-// The cache is lost, so a reload that was under way starts again. Inside a block, it costs as much
-// as at the dearer of the block's two ends.
+// A switch or a reload that was under way starts again. Inside a block, the reload costs as much as
+// at the dearer of the block's two ends.
 fn Thread.interrupt(edit self) {
   claim if is_at_stop(old self) { is_at_stop(self) }
 
   at = @first_stop_from(@work_done)
   next = @stops[at]
-  @reload_left = if next.at == @work_done {
-    next.reload
+  @overhead_left = if next.at == @work_done {
+    next.overhead
   } else {
-    max(@stops[at - 1].reload, next.reload)
+    max(@stops[at - 1].overhead, next.overhead)
   }
 
+  @switch_left = @switch
   @outcome.preemptions += 1
 }
 
@@ -317,6 +334,7 @@ fn Thread.finish_job(edit self, now: Ticks) {
   @outcome.missed += Int(response > @deadline)
   @outcome.finished += 1
   @work_done = 0
+  (@overhead_left, @switch_left) = (@switch, @switch)  // The next job starts with a switch.
   if @has_job() { @oldest_release += @period }
 }
 

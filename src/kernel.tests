@@ -1,9 +1,16 @@
 import random
 import ./plan as planner
-import ./samples { periodic, random_tasks }
+import ./samples { Settings, periodic, random_tasks }
 import ./task_set { Task }
 
-type PlainJob { rank: Size, release: Int, block: Size = 0, into_block: Int = 0, reload: Int = 0 }
+type PlainJob {
+  rank: Size,
+  release: Int,
+  block: Size = 0,
+  into_block: Int = 0,
+  switch: Int,
+  reload: Int = 0,
+}
 
 fn PlainJob.may_stop(self, placed: Placed, policy: Policy) -> Bool {
   match policy {
@@ -20,7 +27,7 @@ fn run_by_ticks(plan: [Placed], policy: Policy, horizon: Int) -> List<Outcome> {
   for now in 0..horizon {
     for rank, Placed { task, .. } in plan {
       if now >= task.offset and (now - task.offset) % task.period == 0 {
-        jobs.push(PlainJob { rank, release: now })
+        jobs.push(PlainJob { rank, release: now, switch: task.switch })
         outcomes[rank].released += 1
       }
     }
@@ -33,6 +40,7 @@ fn run_by_ticks(plan: [Placed], policy: Policy, horizon: Int) -> List<Outcome> {
           if job.into_block == 0 { 1 } else { 2 }
         )
         job.reload = touched.map(block => block.reload).max() else panic("no block")
+        job.switch = plan[job.rank].task.switch
         outcomes[job.rank].preemptions += 1
       } else {
         at = previous
@@ -43,6 +51,13 @@ fn run_by_ticks(plan: [Placed], policy: Policy, horizon: Int) -> List<Outcome> {
     edit job = jobs[at]
     edit outcome = outcomes[job.rank]
     task = plan[job.rank].task
+    if job.switch > 0 {
+      job.switch -= 1
+      outcome.switch_time += 1
+      may_stop = policy == :unrestricted
+      continue
+    }
+
     if job.reload > 0 {
       job.reload -= 1
       outcome.reload_time += 1
@@ -74,9 +89,9 @@ fn run_by_ticks(plan: [Placed], policy: Policy, horizon: Int) -> List<Outcome> {
   outcomes
 }
 
-fn random_plan(edit rng: random.Rng) -> List<Placed> {
+fn random_plan(edit rng: random.Rng, settings: Settings) -> List<Placed> {
   loop {
-    return planner.make(random_tasks(edit rng)) catch _ { continue }
+    return planner.make(random_tasks(edit rng, settings)) catch _ { continue }
   }
 }
 
@@ -96,6 +111,17 @@ test "the three policies, worked by hand" {
   expect summary[2] == [[0, 0, 1, 13], [0, 0, 0, 12]]
 }
 
+test "only unrestricted preemption interrupts a switch, which is then paid again in full" {
+  fast = Task { ..periodic("fast", 20, [(0, 2)]), offset: 1, switch: 3 }
+  plan = planner.make([fast, Task { ..periodic("slow", 40, [(0, 4), (2, 6)]), switch: 3 }])
+
+  // Slow switches 0-1, 6-9, and works 9-19. Otherwise it switches 0-3, and works 3-13.
+  expect run(plan, :unrestricted, 20)[1]
+    == Outcome { released: 1, finished: 1, preemptions: 1, switch_time: 4, worst_response: 19 }
+  expect run(plan, each(:chosen_points, :no_preemption), 20)[1]
+    == Outcome { released: 1, finished: 1, switch_time: 3, worst_response: 13 }
+}
+
 test "a job that never gets past its reload is counted as missed" {
   plan =
     planner.make([periodic("fast", 10, [(0, 2)]), periodic("slow", 40, [(0, 5), (1, 3), (9, 4)])])
@@ -112,6 +138,16 @@ test "the largest times don't overflow" {
   expect outcomes.map(outcome => Int(outcome.finished)) == [2, 1, 0]
 }
 
+test "the largest switches don't overflow" {
+  most = Int.max_value()
+  fast = Task { ..periodic("fast", most, [(0, 1)]), offset: 1, switch: most / 2 - 1 }
+  slow = Task { ..periodic("slow", most, [(0, 1), (1, 1)]), switch: most / 2 - 1 }
+  policy = each(Policy.all)
+  outcomes = run(planner.make([fast, slow]), policy, most)
+  expect outcomes.map(outcome => Int(outcome.switch_time))
+    == [most / 2 - 1, most / 2 - 1 + Int(policy == :unrestricted)]
+}
+
 test "more tasks than one word of ready bits holds" {
   plan = planner.make(List.filled_by(150, at => periodic("t{at}", 700 + at % 9, [(0, 2), (1, 2)])))
   policy = each(Policy.all)
@@ -120,18 +156,22 @@ test "more tasks than one word of ready bits holds" {
 
 test "the kernel matches one that goes a tick at a time" {
   var rng = random.new(2)
+  settings = each(Settings.all)
   policy = each(Policy.all)
   for _ in 0..300 {
-    plan = random_plan(edit rng)
+    plan = random_plan(edit rng, settings)
     horizon = 1 + rng.below(500)
     expect run(plan, policy, horizon) == run_by_ticks(plan, policy, horizon)
   }
 }
 
 // The seed is generated, so a longer search tries new plans.
-test "the kernel matches at every horizon, wherever that cuts a job" (seed: u16) {
+test "the kernel matches at every horizon, wherever that cuts a job" (
+  seed: u16,
+  settings: Settings,
+) {
   var rng = random.new(seed)
-  plan = random_plan(edit rng)
+  plan = random_plan(edit rng, settings)
   for policy in Policy.all {
     for horizon in 1..=60 {
       expect run(plan, policy, horizon) == run_by_ticks(plan, policy, horizon)
@@ -141,8 +181,9 @@ test "the kernel matches at every horizon, wherever that cuts a job" (seed: u16)
 
 test "with the chosen points, no job is late or outlasts its bound" {
   var rng = random.new(3), late_without_points = 0
+  settings = each(Settings.all)
   for _ in 0..1000 {
-    plan = random_plan(edit rng)
+    plan = random_plan(edit rng, settings)
     bounds = planner.response_bounds(plan)
     for rank, outcome in run(plan, :chosen_points, 3000) {
       expect outcome.missed == 0 and outcome.finished > 0

@@ -335,7 +335,7 @@ fn expect_true_refusal(message: Str, refusal: Refusal) {
 
 test "what's printed keeps the rules, and a refusal prints no plan" (seed: u16) with scenarios {
   var rng = random.new(seed)
-  tasks = random_tasks(edit rng)
+  tasks = random_tasks(edit rng, :neither)
   with_tool(() => {
     answer = run_command("--horizon 500", input: text_of(tasks))
     planned = plan.make(tasks) catch refusal {

@@ -84,7 +84,7 @@ test "mistakes in the file as a whole" {
 
 test "a task set that's written out reads back" (seed: u16) {
   var rng = random.new(seed)
-  tasks = random_tasks(edit rng)
+  tasks = random_tasks(edit rng, :neither)
   expect parse(text_of(tasks)) == tasks
 }
 
@@ -97,7 +97,7 @@ fn pick(edit rng: random.Rng, texts: [Text]) -> Text { texts[rng.below(texts.siz
 
 test "no line is lost, whatever comments it has and however it ends" (seed: u64) {
   var rng = random.new(seed)
-  tasks = random_tasks(edit rng)
+  tasks = random_tasks(edit rng, :neither)
   var input = "", first_odd_line: Size? = none
   for at, line in text_of(tasks).lines() {
     is_odd = rng.below(16) == 0

@@ -1,5 +1,5 @@
 import random
-import ./samples { periodic, random_tasks }
+import ./samples { Settings, periodic, random_tasks }
 
 fn three_tasks() -> List<Task> {
   [
@@ -92,8 +92,9 @@ test "a refusal quotes the least tolerance above, and not the nearest" {
 
 test "each limit is the least tolerance above it, and each stretch is within it" {
   var rng = random.new(1), accepted = 0
+  settings = each(Settings.all)
   for _ in 0..1000 {
-    plan = make(random_tasks(edit rng)) catch _ { continue }
+    plan = make(random_tasks(edit rng, settings)) catch _ { continue }
     accepted += 1
     for rank, placed in plan {
       expect placed.limit?.ticks == plan[..rank].map(above => above.tolerance).min()

@@ -50,7 +50,7 @@ fn refusal_text(tasks: [Task]) -> Text? {
 test "a refusal names just the blocks that are too long, from the first task that fails on down" {
   var rng = random.new(1), below_long = 0, below_late = 0
   for _ in 0..12_000 {
-    tasks = random_tasks(edit rng)
+    tasks = random_tasks(edit rng, :neither)
     message = refusal_text(tasks) else continue
     ranked = tasks.sorted_by(task => task.deadline)
     (rank, limit) = first_failure(ranked)

@@ -32,9 +32,13 @@ pub fn periodic(name: Str, period: Int, blocks: [(Int, Int)]) -> Task {
   Task { name, period, deadline: period, blocks: chain(blocks) }
 }
 
+// Which of the optional settings a drawn set uses.
+pub type Settings = neither | switch
+
 // Makes two to four tasks, which are busy enough that many sets only just fit, and many don't.
-pub fn random_tasks(edit rng: random.Rng) -> List<Task> {
+pub fn random_tasks(edit rng: random.Rng, settings: Settings) -> List<Task> {
   var tasks = List<Task>()
+  switch = if settings == :switch { 1 + rng.below(3) } else { 0 }
   for index in 0..2 + rng.below(3) {
     var blocks = chain([(0, 1 + rng.below(3))])
     for _ in 0..rng.below(2 + 3 * index) {
@@ -46,10 +50,10 @@ pub fn random_tasks(edit rng: random.Rng) -> List<Task> {
       })
     }
 
-    period = 6 + 14 * index + rng.below(6 + 20 * index)
+    period = 6 + 14 * index + rng.below(6 + 20 * index) + switch * (2 + 8 * index)
     deadline = period - rng.below(period / 3)
     offset = rng.below(2) * rng.below(period)
-    tasks.push(Task { name: "t{index}", period, deadline, offset, blocks })
+    tasks.push(Task { name: "t{index}", period, deadline, offset, switch, blocks })
   }
 
   rng.shuffle(edit tasks)

@@ -6,7 +6,7 @@ spec fn work_before(blocks: [Block], end: Int) -> Int {
 }
 
 spec fn stretch_length(stops: [Stop], at: Int) -> Int {
-  if 0 <= at < stops.size - 1 { stops[at].reload + stops[at + 1].at - stops[at].at } else { 0 }
+  if 0 <= at < stops.size - 1 { stops[at].overhead + stops[at + 1].at - stops[at].at } else { 0 }
 }
 
 spec fn is_within_a_stretch(stops: [Stop], ticks: Int) -> Bool {
@@ -21,7 +21,7 @@ spec fn job_work(stops: [Stop]) -> Int {
 spec fn most_left(stops: [Stop], work_done: Int) -> Int {
   job_work(stops)
     - work_done
-    + stops.sum(stop => if stop.at >= work_done { stop.reload } else { 0 })
+    + stops.sum(stop => if stop.at >= work_done { stop.overhead } else { 0 })
 }
 
 spec fn are_rising(stops: [Stop]) -> Bool {
@@ -30,13 +30,14 @@ spec fn are_rising(stops: [Stop]) -> Bool {
   }
 }
 
-// The job is at one of its stops before the end, and owes no more than that stop's reload.
+// The job is at one of its stops before the end, and owes no more than that stop's overhead.
 spec fn is_at_stop(thread: Thread) -> Bool {
   not thread.stops_anywhere
     and are_rising(thread.stops)
+    and thread.stops[0].overhead == thread.switch
     and thread.work_done < job_work(thread.stops)
     and any stop in thread.stops {
-      stop.at == thread.work_done and thread.reload_left <= stop.reload
+      stop.at == thread.work_done and thread.overhead_left <= stop.overhead
     }
 }
 
@@ -63,16 +64,16 @@ spec fn has_stops_before(stops: [Stop], placed: Placed, end: Int) -> Bool {
       start < end
         and start < blocks.size
         and stop.at == work_before(blocks, start)
-        and stop.reload == blocks[start].reload
+        and stop.overhead == placed.task.switch + blocks[start].reload
     }
 }
 
 proof fn last_stop_completes(stops: [Stop], placed: Placed, work: Ticks) {
   require is_priced(placed), has_stops_before(stops, placed, placed.task.blocks.size)
   require work == work_before(placed.task.blocks, placed.task.blocks.size)
-  claim follows_stretches(stops + [Stop { at: work, reload: 0 }], placed)
+  claim follows_stretches(stops + [Stop { at: work, overhead: 0 }], placed)
 
-  all = stops + [Stop { at: work, reload: 0 }]
+  all = stops + [Stop { at: work, overhead: 0 }]
   blocks = placed.task.blocks
   prove stops.size == placed.stretches.size
 
@@ -82,11 +83,11 @@ proof fn last_stop_completes(stops: [Stop], placed: Placed, work: Ticks) {
 
   prove are_rising(all)
   prove every at, point in placed.points {
-    stops[at + 1].reload == placement.overhead_at(blocks, placed.task.switch, point)
+    stops[at + 1].overhead == placement.overhead_at(blocks, placed.task.switch, point)
   }
 
-  prove stops[1..].sum(stop => stop.reload)
+  prove stops[1..].sum(stop => stop.overhead)
     == placement.total_overhead(blocks, placed.task.switch, placed.points)
-  prove all.sum(stop => stop.reload)
-    == placement.total_overhead(blocks, placed.task.switch, placed.points)
+  prove all.sum(stop => stop.overhead)
+    == placed.task.switch + placement.total_overhead(blocks, placed.task.switch, placed.points)
 }

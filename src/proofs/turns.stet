@@ -76,7 +76,7 @@ spec fn is_turn(before: Kernel, after: Kernel) -> Bool {
 
 // Running for this long takes at least as much off what the job owes.
 spec fn pays_its_way(thread: Thread, ticks: Int) -> Bool {
-  work_done = thread.work_done + ticks - thread.reload_left
+  work_done = thread.work_done + ticks - thread.overhead_left
   work_done <= job_work(thread.stops)
     and job_work(thread.stops) - work_done
       <= most_left(thread.stops, work_done)
@@ -84,7 +84,7 @@ spec fn pays_its_way(thread: Thread, ticks: Int) -> Bool {
 }
 
 proof fn stop_is_progress(thread: Thread, ticks: Int) {
-  require is_at_stop(thread), ticks > thread.reload_left
-  require any stop in thread.stops { stop.at == thread.work_done + ticks - thread.reload_left }
+  require is_at_stop(thread), ticks > thread.overhead_left
+  require any stop in thread.stops { stop.at == thread.work_done + ticks - thread.overhead_left }
   claim pays_its_way(thread, ticks)
 }
