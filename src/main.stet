@@ -13,9 +13,12 @@ const lost_output_code: u8 = 3
 
 // Chooses the cheapest preemption points for the periodic tasks in FILE, or on standard input.
 //
+//   switch N                             at most once, before the first task
 //   task NAME period N [deadline N] [offset N]
 //   block NAME TIME                      a task's first block
 //   block NAME TIME reload N [locked]    each later one, with the boundary before it
+//
+// The kernel spends `switch` ticks whenever a job starts or resumes. The default is 0.
 data Options {
   file: cli.FileOrDash?,
   horizon: Span?,  // simulate N ticks, in place of one full cycle of the periods

@@ -2,7 +2,7 @@
 import random
 import server/scenarios { CommandResult, run_command, start_command }
 import ./plan { Placed, Reason, Refusal }
-import ./samples { random_tasks, text_of }
+import ./samples { Settings, random_tasks, text_of }
 import ./task_set { Task }
 
 // The numbers in this set's report were worked out by hand.
@@ -242,6 +242,66 @@ test "the mixer with a deadline of 130 has ten blocks named, in three tasks" wit
   with_tool(() => expect_refused(input, message))
 }
 
+test "a switch counts in every stretch, and gets its own columns" with scenarios {
+  input = """
+    switch 2
+    task a period 20
+      block x 6
+    task b period 60
+      block p 3
+      block q 4 reload 1
+      block r 4 reload 3
+      block s 3 reload 1
+    """
+  stdout = """
+    Tasks, most urgent first
+    task  period  deadline  work  points  reloads  switches  longest  limit  tolerates
+    a         20        20     6       0        0         2        8      -         12
+    b         60        60    14       1        3         4       12     12         15
+
+    Chosen points
+    task  point before  runs through  reload  stretch
+    a     (start)       x                  0        8
+    b     (start)       q                  0        9
+    b     r             s                  3       12
+
+    Simulation of 4 jobs in 60 ticks
+    policy         preemptions  reload time  switch time  missed deadlines
+    chosen points            0            0            8                 0
+    unrestricted             1            3           10                 0
+    no preemption            0            0            8                 0
+
+    Worst response times
+    task  deadline  guaranteed  chosen points  unrestricted  no preemption
+    a           20          20             12             8             12
+    b           60          37             24            37             24
+
+    """
+  with_tool(() => {
+    expect run_command("", input: input) == CommandResult { stdout }
+  })
+}
+
+test "a switch after the first task is bad input" with scenarios {
+  input = "task a period 10\nblock x 1\nswitch 1\ntask b period 20\nblock y 1\n"
+  stderr = "preempt: line 3: 'switch' may only come once, before the first task\n"
+  with_tool(() => {
+    expect run_command("", input: input) == CommandResult { exit_code: 2, stderr }
+  })
+}
+
+test "a late task's time includes its switches" with scenarios {
+  message = "refused: task a may miss its deadline of 10, even if nothing blocks it: "
+    + "it takes 11 with its reloads and switches, and waits for any more urgent tasks"
+  with_tool(() => expect_refused("switch 2\ntask a period 10\nblock x 9", message))
+}
+
+test "a setting of 0 changes nothing" with scenarios {
+  with_tool(() => {
+    expect run_command("", input: "switch 0\n" + pair) == CommandResult { stdout: pair_report }
+  })
+}
+
 // Returns the words of each row of the table under this heading.
 fn table_rows(output: Str, heading: Str) -> List<List<Text>> {
   section = output.split_text("\n\n").first_where(text => text.starts_with(heading))
@@ -257,7 +317,7 @@ fn printed_stretches(output: Str, task: Task) -> List<Int> {
   for row in table_rows(output, "Chosen points").filter(row => row[0] == task.name) {
     first = task.blocks[start]
     last = task.blocks.find_where(block => block.name == row[2]) else panic("no such block")
-    length = first.reload + task.blocks[start..last + 1].sum(block => block.time)
+    length = task.switch + first.reload + task.blocks[start..last + 1].sum(block => block.time)
     expect row[1] == if start == 0 { "(start)" } else { first.name }
     expect not first.is_locked and number(row[3]) == first.reload and number(row[4]) == length
     lengths.push(length)
@@ -273,24 +333,24 @@ fn expect_true_report(output: Str, tasks: [Task]) {
   rows = table_rows(output, "Tasks")
   responses = table_rows(output, "Worst response times")
   expect rows.size == tasks.size and responses.size == tasks.size
-  expect table_rows(output, "Simulation")[0] is ["chosen", "points", _, _, "0"]
+  has_switch = tasks.any(task => task.switch > 0)
+  chosen = table_rows(output, "Simulation")[0]
+  expect chosen is ["chosen", "points", .., "0"] and chosen.size == 5 + Int(has_switch)
 
   var limit: Int? = none
   for rank, task in tasks.sorted_by(task => task.deadline) {
     lengths = printed_stretches(output, task)
     work = task.blocks.sum(block => block.time)
     longest = lengths.max() else panic("no stretches")
-    numbers = [
-      Int(task.period),
-      task.deadline,
-      work,
-      lengths.size - 1,
-      lengths.sum() - work,
-      longest,
-    ]
-    expect rows[rank][0] == task.name and rows[rank][1..7].map(word => number(word)) == numbers
-    expect rows[rank][7].to_int() == limit and longest <= (limit else longest)
-    tolerated = number(rows[rank][8])
+    switches = lengths.size * task.switch
+    var numbers: List<Int> = [task.period, task.deadline]
+    numbers.extend([work, lengths.size - 1, lengths.sum() - work - switches])
+    if has_switch { numbers.push(switches) }
+    numbers.push(longest)
+    row = rows[rank]
+    expect row[0] == task.name and row[1..row.size - 2].map(word => number(word)) == numbers
+    expect row[row.size - 2].to_int() == limit and longest <= (limit else longest)
+    tolerated = number(row[row.size - 1])
     limit = min(tolerated, limit else tolerated)
 
     expect responses[rank][..2] == [task.name, "{task.deadline}"]
@@ -301,7 +361,7 @@ fn expect_true_report(output: Str, tasks: [Task]) {
 
 // The input alone only bounds these two columns, so they're compared with the proved numbers.
 fn expect_proved_numbers(output: Str, planned: [Placed]) {
-  expect table_rows(output, "Tasks").map(row => number(row[8]))
+  expect table_rows(output, "Tasks").map(row => number(row[row.size - 1]))
     == planned.map(placed => Int(placed.tolerance))
   expect table_rows(output, "Worst response times").map(row => number(row[2]))
     == plan.response_bounds(planned).map(bound => Int(bound))
@@ -316,6 +376,7 @@ fn facts_of(reason: Reason) -> List<List<Text>> {
       var facts: List<Text> = [task.blocks[misfit.block].name, task.name, "{misfit.length}"]
       if misfit.start < misfit.block { facts.push(first.name) }
       if first.reload > 0 { facts.push("{first.reload}") }
+      if task.switch > 0 { facts.push("{task.switch}") }
       facts + [limit.set_by, "{limit.ticks}"]
     })
   }
@@ -333,9 +394,10 @@ fn expect_true_refusal(message: Str, refusal: Refusal) {
   )
 }
 
-test "what's printed keeps the rules, and a refusal prints no plan" (seed: u16) with scenarios {
+test "what's printed keeps the rules, and a refusal prints no plan" (seed: u16, settings: Settings)
+    with scenarios {
   var rng = random.new(seed)
-  tasks = random_tasks(edit rng, :neither)
+  tasks = random_tasks(edit rng, settings)
   with_tool(() => {
     answer = run_command("--horizon 500", input: text_of(tasks))
     planned = plan.make(tasks) catch refusal {
@@ -383,7 +445,9 @@ test "a comment that ends with a lone CR doesn't hide the block after it" with s
 
 test "the help gives the format" with scenarios {
   with_tool(() => {
-    expect run_command("--help").stdout.contains("block NAME TIME reload N")
+    help = run_command("--help").stdout
+    expect help.contains("block NAME TIME reload N")
+    expect help.contains("switch N") and help.contains("whenever a job starts or resumes")
   })
 }
 

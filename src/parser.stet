@@ -1,5 +1,6 @@
 // Reads a task set. Each line is blank or one of these, and `#` starts a comment:
 //
+//   switch N                              at most once, before the first task
 //   task NAME period N [deadline N] [offset N]
 //   block NAME TIME                       a task's first block
 //   block NAME TIME reload N [locked]     each later one, with the boundary before it
@@ -8,7 +9,9 @@ import ./task_set { Block, Span, Task, Ticks }
 pub table Problem   | message: Str {
   not_utf8          | "the line isn't UTF-8"
   odd_line_break    | "the line has a line break in it that isn't LF or CR LF"
-  unknown_line      | "expected a line that starts with 'task' or 'block'"
+  unknown_line      | "expected a line that starts with 'switch', 'task' or 'block'"
+  bad_switch        | "expected 'switch N'"
+  misplaced_switch  | "'switch' may only come once, before the first task"
   bad_task          | "expected 'task NAME period N [deadline N] [offset N]'"
   bad_first_block   | "expected 'block NAME TIME', as a task's first block has no boundary before it"
   bad_later_block   | "expected 'block NAME TIME reload N [locked]'"
@@ -22,6 +25,7 @@ pub table Problem   | message: Str {
   no_blocks         | "the task has no blocks"
   no_tasks          | "there are no tasks"
   too_much_work     | "the task's times and reloads add up to 2^63 or more"
+  too_many_switches | "the task's times, reloads and switches add up to 2^63 or more"
 }
 
 pub data Mistake { line: Size, problem: Problem }
@@ -32,12 +36,13 @@ type Header { name: Str, period: Span, deadline: Span, offset: Ticks } where dea
 type Draft {
   line: Size,
   header: Header,
+  switch: Ticks,
   blocks: List<Block> = [],
   block_names: Set<Str> = Set(),
   total: Ticks = 0,
 }
   claim if @blocks.size > 0 { @blocks[0].reload == 0 and not @blocks[0].is_locked }
-  claim @total == @blocks.sum(block => block.time + block.reload)
+  claim @total == @blocks.sum(block => block.time + block.reload + @switch)
 
 pub fn parse(input: [u8]) -> List<Task> fails Mistake {
   // Whatever the input is, each task keeps the rules of its type, or the input is refused.
@@ -45,7 +50,7 @@ pub fn parse(input: [u8]) -> List<Task> fails Mistake {
   claim terminates
 
   var tasks = List<Task>(), task_names = Set<Str>(), draft: Draft? = none
-  var words = List<Str>(), line: Size = 0
+  var words = List<Str>(), line: Size = 0, switch: Ticks? = none
   for bytes in (input.strip_prefix("\u{feff}") else input).split('\n') {
     line += 1
     if has_odd_line_break(bytes) { fail Mistake { line, problem: :odd_line_break } }
@@ -55,12 +60,19 @@ pub fn parse(input: [u8]) -> List<Task> fails Mistake {
 
     match words {
       [] => {}
+      ["switch", ..] => {
+        if switch is not none or draft is not none {
+          fail Mistake { line, problem: :misplaced_switch }
+        }
+
+        switch = read_switch(words[1..]) catch problem { fail Mistake { line, problem } }
+      }
       ["task", ..] => {
         if draft.take() is some(previous) { tasks.push(previous.finish()) }
         header = read_header(words[1..]) catch problem { fail Mistake { line, problem } }
         if task_names.has(header.name) { fail Mistake { line, problem: :repeated_task } }
         task_names.add(header.name)
-        draft = Draft { line, header }
+        draft = Draft { line, header, switch: switch else 0 }
       }
       ["block", ..] => {
         edit task = draft else fail Mistake { line, problem: :block_before_task }
@@ -81,6 +93,11 @@ const odd_line_breaks: List<Text> = ["\r", "\u{b}", "\u{c}", "\u{85}", "\u{2028}
 fn has_odd_line_break(line: [u8]) -> Bool {
   inside = line.trim()
   odd_line_breaks.any(line_break => inside.contains(line_break))
+}
+
+fn read_switch(words: [Str]) -> Ticks fails Problem {
+  [ticks] = words else fail :bad_switch
+  read_number(ticks)
 }
 
 fn read_header(words: [Str]) -> Header fails Problem {
@@ -106,7 +123,10 @@ fn Draft.add_block(edit self, words: [Str]) fails Problem {
 
   block = if @blocks.is_empty() { read_first_block(words) } else { read_later_block(words) }
   if @block_names.has(words[0]) { fail :repeated_block }
-  @total = Int.of(i128(@total) + block.time + block.reload) else fail :too_much_work
+  @total = Int.of(i128(@total) + block.time + block.reload + @switch) else {
+    fail if @switch == 0 { :too_much_work } else { :too_many_switches }
+  }
+
   @block_names.add(words[0])
   @blocks.push(block)
 }
@@ -116,7 +136,7 @@ fn Draft.finish(take self) -> Task fails Mistake {
   Header { name, period, deadline, offset } = @header
 
   // allow(slow-guard): it's one pass for each task, and `parse` is proved never to fail it.
-  Task { name, period, deadline, offset, blocks: @blocks }
+  Task { name, period, deadline, offset, switch: @switch, blocks: @blocks }
 }
 
 fn read_first_block(words: [Str]) -> Block fails Problem {

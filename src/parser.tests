@@ -1,8 +1,9 @@
 import random
-import ./samples { random_tasks, text_of }
+import ./samples { Settings, random_tasks, text_of }
 
 const every_part = """
   # A comment
+  switch 2
   task tone offset 3 period 20 deadline 15  # and another
 
     block load 2
@@ -28,8 +29,14 @@ test "every part of the format" {
     Block { name: "store", time: 1, reload: 0, is_locked: true },
   ]
   expect parse(every_part) == [
-    Task { name: "tone", period: 20, deadline: 15, offset: 3, blocks },
-    Task { name: "écho", period: 50, deadline: 50, blocks: [Block { name: "load", time: 9 }] },
+    Task { name: "tone", period: 20, deadline: 15, offset: 3, switch: 2, blocks },
+    Task {
+      name: "écho",
+      period: 50,
+      deadline: 50,
+      switch: 2,
+      blocks: [Block { name: "load", time: 9 }],
+    },
   ]
 }
 
@@ -54,6 +61,28 @@ test "mistakes in a task's line" {
   expect_mistake("task a period 5 deadline 0", 1, :zero)
   expect_mistake("task a period 5 deadline 6", 1, :long_deadline)
   expect_mistake("task a\u{1b}[2J period 5", 1, :bad_name)
+}
+
+test "mistakes with a switch" {
+  for line in ["switch", "switch 1 2"] { expect_mistake(line, 1, :bad_switch) }
+  for number in ["-1", "x", "9223372036854775808"] {
+    expect_mistake("switch {number}", 1, :bad_number)
+  }
+
+  for ticks in [0, 1] {
+    expect_mistake("switch {ticks}\nswitch {ticks}", 2, :misplaced_switch)
+    expect_mistake("task a period 5\nswitch {ticks}\nblock x 1", 2, :misplaced_switch)
+    expect_mistake("task a period 5\nblock x 1\nswitch {ticks}", 3, :misplaced_switch)
+  }
+
+  expect_mistake("switch 1", 1, :no_tasks)
+}
+
+test "a task's total counts a switch for each block, even a locked one" {
+  start = "switch 4611686018427387902\ntask a period 5\nblock x 1\n"
+  expect parse(start + "block y 1 reload 1 locked").size == 1
+  expect_mistake(start + "block y 1 reload 2 locked", 4, :too_many_switches)
+  expect_mistake("switch 9223372036854775807\ntask a period 5\nblock x 1", 3, :too_many_switches)
 }
 
 test "mistakes in a block's line" {
@@ -82,9 +111,9 @@ test "mistakes in the file as a whole" {
   expect_mistake("task a period 5\nblock x 1\ntask a period 6", 3, :repeated_task)
 }
 
-test "a task set that's written out reads back" (seed: u16) {
+test "a task set that's written out reads back" (seed: u16, settings: Settings) {
   var rng = random.new(seed)
-  tasks = random_tasks(edit rng, :neither)
+  tasks = random_tasks(edit rng, settings)
   expect parse(text_of(tasks)) == tasks
 }
 
@@ -95,9 +124,12 @@ const comments: List<Text> = ["", "#", " # block z 9 reload 0", "\t# Å, … and
 
 fn pick(edit rng: random.Rng, texts: [Text]) -> Text { texts[rng.below(texts.size)] }
 
-test "no line is lost, whatever comments it has and however it ends" (seed: u64) {
+test "no line is lost, whatever comments it has and however it ends" (
+  seed: u64,
+  settings: Settings,
+) {
   var rng = random.new(seed)
-  tasks = random_tasks(edit rng, :neither)
+  tasks = random_tasks(edit rng, settings)
   var input = "", first_odd_line: Size? = none
   for at, line in text_of(tasks).lines() {
     is_odd = rng.below(16) == 0

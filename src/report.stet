@@ -4,7 +4,7 @@ import ./comparison { Comparison }
 import ./kernel { Outcome, Policy }
 import ./placement { Misfit }
 import ./plan { Limit, Placed, Reason, Refusal, is_safe, response_bounds }
-import ./task_set { Task }
+import ./task_set { Span, Task }
 
 pub fn of_plan(plan: [Placed]) -> Text {
   "Tasks, most urgent first\n{task_table(plan)}\nChosen points\n{stretch_table(plan)}"
@@ -16,7 +16,7 @@ pub fn of_comparison(plan: [Placed], comparison: Comparison) -> Text {
   jobs = comparison.runs[0].outcomes.sum(outcome => outcome.released)
   var heading = "Simulation of {jobs.with_noun("job", "jobs")} in {comparison.horizon.with_noun("tick", "ticks")}"
   if not comparison.covers_cycle { heading += " (less than a full cycle)" }
-  "{heading}\n{policy_table(comparison)}\nWorst response times\n{response_table(plan, comparison)}"
+  "{heading}\n{policy_table(plan, comparison)}\nWorst response times\n{response_table(plan, comparison)}"
 }
 
 pub fn of_refusal(refusal: Refusal) -> Text {
@@ -29,9 +29,15 @@ fn of_reason(reason: Reason) -> Text {
   match reason {
     :too_long(task, limit, misfits) =>
       misfits.map(misfit => of_misfit(task, limit, misfit)).join("\n")
-    :late(task, cost) => "refused: task {task.name} may miss its deadline of {task.deadline}, even if nothing blocks it: "
-      + "it takes {cost} with its reloads, and waits for any more urgent tasks"
+    :late(task, cost) => of_lateness(task, cost)
   }
+}
+
+fn of_lateness(task: Task, cost: Span) -> Text {
+  var needs = "it takes {cost} with its reloads"
+  if task.switch > 0 { needs += " and switches" }
+  "refused: task {task.name} may miss its deadline of {task.deadline}, even if nothing blocks it: "
+    + "{needs}, and waits for any more urgent tasks"
 }
 
 fn of_misfit(task: Task, limit: Limit, misfit: Misfit) -> Text {
@@ -39,30 +45,40 @@ fn of_misfit(task: Task, limit: Limit, misfit: Misfit) -> Text {
   var needs = "it takes {misfit.length}"
   if misfit.start < misfit.block { needs += " from the start of block {first.name}" }
   if first.reload > 0 { needs += " with a reload of {first.reload}" }
+  if task.switch > 0 {
+    needs += " {if first.reload > 0 { "and" } else { "with" }} a switch of {task.switch}"
+  }
+
   "refused: block {task.blocks[misfit.block].name} of task {task.name} is too long: {needs}, "
     + "but task {limit.set_by} tolerates only {limit.ticks}"
 }
 
 fn task_table(plan: [Placed]) -> Text {
   var rows: List<List<Text>> = [
-    ["task", "period", "deadline", "work", "points", "reloads", "longest", "limit", "tolerates"],
+    [
+      "task", "period", "deadline", "work", "points", "reloads", "switches", "longest", "limit",
+      "tolerates",
+    ],
   ]
 
   for placed in plan {
     work = placed.task.blocks.sum(block => block.time)
+    switches = placed.stretches.size * placed.task.switch
     rows.push([
       placed.task.name,
       "{placed.task.period}",
       "{placed.task.deadline}",
       "{work}",
       "{placed.points.size}",
-      "{placed.cost - work}",
+      "{placed.cost - work - switches}",
+      "{switches}",
       "{placed.longest_stretch()}",
       if placed.limit is some(limit) { "{limit.ticks}" } else { "-" },
       "{placed.tolerance}",
     ])
   }
 
+  if not has_switch(plan) { remove_column(edit rows, "switches") }
   table_of(rows, name_columns: 1)
 }
 
@@ -84,17 +100,21 @@ fn stretch_table(plan: [Placed]) -> Text {
   table_of(rows, name_columns: 3)
 }
 
-fn policy_table(comparison: Comparison) -> Text {
-  var rows: List<List<Text>> = [["policy", "preemptions", "reload time", "missed deadlines"]]
+fn policy_table(plan: [Placed], comparison: Comparison) -> Text {
+  var rows: List<List<Text>> = [
+    ["policy", "preemptions", "reload time", "switch time", "missed deadlines"],
+  ]
   for run in comparison.runs {
     rows.push([
       title(run.policy),
       "{run.outcomes.sum(outcome => outcome.preemptions)}",
       "{run.outcomes.sum(outcome => outcome.reload_time)}",
+      "{run.outcomes.sum(outcome => outcome.switch_time)}",
       "{run.outcomes.sum(outcome => outcome.missed)}",
     ])
   }
 
+  if not has_switch(plan) { remove_column(edit rows, "switch time") }
   table_of(rows, name_columns: 1)
 }
 
@@ -129,6 +149,13 @@ table title(policy: Policy) -> Str {
   :chosen_points => "chosen points"
   :unrestricted  => "unrestricted"
   :no_preemption => "no preemption"
+}
+
+fn has_switch(plan: [Placed]) -> Bool { plan.any(placed => placed.task.switch > 0) }
+
+fn remove_column(edit rows: List<List<Text>>, heading: Str) {
+  column = rows[0].find_where(cell => cell == heading) else panic("the table has no such column")
+  for edit row in rows { _ = row.remove(column) }
 }
 
 // The first columns hold names, and the rest hold numbers.

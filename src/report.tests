@@ -1,6 +1,6 @@
 import random
 import ./plan { make }
-import ./samples { random_tasks }
+import ./samples { Settings, random_tasks }
 
 test "an unfinished job is shown once it has waited as long as the worst finished one" {
   outcome = Outcome { released: 2, finished: 1, worst_response: 5 }
@@ -27,7 +27,7 @@ fn shortest_stretch(task: Task, last: Size) -> Misfit {
   for start, first in reverse task.blocks[..last + 1] {
     work += first.time
     if not first.is_locked {
-      stretches.push(Misfit { block: last, start, length: first.reload + work })
+      stretches.push(Misfit { block: last, start, length: task.switch + first.reload + work })
     }
   }
 
@@ -49,8 +49,9 @@ fn refusal_text(tasks: [Task]) -> Text? {
 
 test "a refusal names just the blocks that are too long, from the first task that fails on down" {
   var rng = random.new(1), below_long = 0, below_late = 0
+  settings = each(Settings.all)
   for _ in 0..12_000 {
-    tasks = random_tasks(edit rng, :neither)
+    tasks = random_tasks(edit rng, settings)
     message = refusal_text(tasks) else continue
     ranked = tasks.sorted_by(task => task.deadline)
     (rank, limit) = first_failure(ranked)

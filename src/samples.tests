@@ -50,7 +50,7 @@ pub fn random_tasks(edit rng: random.Rng, settings: Settings) -> List<Task> {
       })
     }
 
-    period = 6 + 14 * index + rng.below(6 + 20 * index) + switch * (2 + 8 * index)
+    period = 6 + 14 * index + rng.below(6 + 20 * index) + switch * (2 + 5 * index)
     deadline = period - rng.below(period / 3)
     offset = rng.below(2) * rng.below(period)
     tasks.push(Task { name: "t{index}", period, deadline, offset, switch, blocks })
@@ -62,7 +62,7 @@ pub fn random_tasks(edit rng: random.Rng, settings: Settings) -> List<Task> {
 
 // Writes the tasks in the input's format.
 pub fn text_of(tasks: [Task]) -> Text {
-  var text = ""
+  var text = if tasks[0].switch > 0 { "switch {tasks[0].switch}\n" } else { "" }
   for task in tasks {
     text.add(
       "task {task.name} period {task.period} deadline {task.deadline} offset {task.offset}\n"
