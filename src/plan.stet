@@ -53,7 +53,7 @@ spec fn cost_with(task: Task, points: [Size]) -> Int {
 
 // The claims don't use `Placed.load`, so that a slip there can't change them too.
 pub spec fn load_of(task: Task, cost: Span) -> Load {
-  Load { cost, period: task.period, deadline: task.deadline }
+  Load { cost, period: task.period, deadline: task.deadline, jitter: task.jitter }
 }
 
 pub spec fn loads_of(plan: [Placed]) -> [Load] {
@@ -282,7 +282,7 @@ fn place(take task: Task, limit: Limit?, more_urgent: [Load]) -> Placed fails Re
   stretches = placement.stretches(task.blocks, task.switch, points)
   proof cost_is_exact(task, points, stretches)
   cost = stretches.sum(stretch => stretch.length)
-  load = Load { cost, period: task.period, deadline: task.deadline }
+  load = Load { cost, period: task.period, deadline: task.deadline, jitter: task.jitter }
   tolerance = blocking.tolerance(load, more_urgent) else fail Reason.late(task, cost)
   Placed { task, limit, points, stretches, cost, tolerance }
 }
@@ -322,7 +322,7 @@ fn limit_below(placed: Placed) -> Limit {
 }
 
 fn Placed.load(self) -> Load {
-  Load { cost: @cost, period: @task.period, deadline: @task.deadline }
+  Load { cost: @cost, period: @task.period, deadline: @task.deadline, jitter: @task.jitter }
 }
 
 pub fn Placed.longest_stretch(self) -> Ticks {
@@ -345,7 +345,8 @@ pub spec fn is_longest_from(plan: [Placed], rank: Int, longest: Int) -> Bool {
     })
 }
 
-// Whether this is the task's response time after the longest stretch below it, and is in time.
+// Whether this is the task's jitter plus its response time after the longest stretch below it, and
+// is in time.
 pub spec fn is_guarantee(plan: [Placed], rank: Int, bound: Int) -> Bool {
   0 <= rank < plan.size and bound <= plan[rank].task.deadline and any longest: Ticks {
     is_longest_from(plan, rank + 1, longest)
@@ -353,7 +354,7 @@ pub spec fn is_guarantee(plan: [Placed], rank: Int, bound: Int) -> Bool {
         load_of(plan[rank].task, plan[rank].cost),
         loads_of(plan[..rank]),
         longest,
-        bound,
+        bound - plan[rank].task.jitter,
       )
   }
 }

@@ -34,6 +34,21 @@ test "a plan with switches, worked by hand" {
   expect response_bounds(plan) == [20, 37]
 }
 
+test "a plan with jitter, worked by hand" {
+  plan = make([
+    Task { ..periodic("a", 10, [(0, 2)]), jitter: 4 },
+    Task { ..periodic("b", 20, [(0, 3), (1, 3)]), jitter: 3 },
+    periodic("c", 40, [(0, 2)]),
+  ])
+  expect plan.map(placed => Int(placed.tolerance)) == [4, 5, 12]
+  expect response_bounds(plan) == [10, 16, 13]
+}
+
+test "urgency goes by the deadline, whatever the jitter is" {
+  plan = make([Task { ..periodic("b", 11, [(0, 1)]), jitter: 8 }, periodic("a", 10, [(0, 1)])])
+  expect plan.map(placed => placed.task.name) == ["a", "b"]
+}
+
 test "tasks with the same deadline keep their order" {
   plan = make([periodic("z", 9, [(0, 1)]), periodic("a", 9, [(0, 1)])])
   expect plan.map(placed => placed.task.name) == ["z", "a"]

@@ -14,16 +14,17 @@ pub data Block {
 // A task's first block has no boundary before it, so there's nothing to reload or to lock.
 pub type Chain = List<Block> where it.size > 0 and it[0].reload == 0 and not it[0].is_locked
 
-// A job is released at `offset`, and again after each period. It's due `deadline` after its
-// release.
+// A job is scheduled at `offset`, and again after each period. It's released up to `jitter` after
+// that time, and is due `deadline` after it.
 pub data Task {
   name: Text,
   period: Span,
   deadline: Span,
   offset: Ticks = 0,
+  jitter: Ticks = 0,
   switch: Ticks = 0,  // What the kernel spends whenever a job starts or resumes.
   blocks: Chain,
-} where deadline <= period and cannot_overflow(blocks, switch)
+} where jitter < deadline <= period and cannot_overflow(blocks, switch)
 
 // Whether a job's time is an Int even if it's interrupted at every boundary, and so with any
 // points.

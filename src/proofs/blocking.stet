@@ -33,7 +33,9 @@ proof fn more_blocking_is_later(
 pub proof fn less_work_is_on_time(task: Load, more_urgent: [Load], blocking: Int, heavier: [Load]) {
   require more_urgent.size == heavier.size, is_on_time(task, heavier, blocking)
   require every at, other in more_urgent {
-    other.period == heavier[at].period and other.cost <= heavier[at].cost
+    other.period == heavier[at].period
+      and other.jitter == heavier[at].jitter
+      and other.cost <= heavier[at].cost
   }
 
   claim is_on_time(task, more_urgent, blocking)
