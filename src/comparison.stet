@@ -48,20 +48,29 @@ fn default_horizon(plan: [Placed], max_jobs: Int) -> Span {
 
 // Returns the hyperperiod, after which the releases repeat, or none if that's too large for an Int.
 // With offsets the start is unlike the rest, so it's two hyperperiods after the last task starts.
+// A task with jitter starts that much later, and its releases repeat every second period.
 fn full_cycle(plan: [Placed]) -> Span? {
   var hyperperiod: Span = 1, last_start = 0
   for Placed { task, .. } in plan {
-    hyperperiod = try hyperperiod.checked_mul(task.period / task.period.gcd(hyperperiod))
-    last_start = max(last_start, task.offset)
+    period = if task.jitter > 0 { try task.period.checked_mul(2) } else { task.period }
+    hyperperiod = try hyperperiod.checked_mul(period / period.gcd(hyperperiod))
+    last_start = max(last_start, try task.offset.checked_add(task.jitter))
   }
 
   if last_start == 0 { hyperperiod } else { try Int.of(i128(hyperperiod) * 2 + last_start) }
 }
 
+// Counts the jobs that are released before the horizon.
 fn job_count(plan: [Placed], horizon: Span) -> i128 {
   var count: i128 = 0
   for Placed { task, .. } in plan {
-    if task.offset < horizon { count += (horizon - task.offset).ceil_div(task.period) }
+    if task.offset >= horizon { continue }
+    scheduled = (horizon - task.offset).ceil_div(task.period)
+
+    // Jitter is shorter than the period, so it can only put the last of them past the horizon.
+    last = task.offset + (scheduled - 1) * task.period
+    is_left_out = scheduled % 2 == 1 and task.jitter >= horizon - last
+    count += scheduled - Int(is_left_out)
   }
 
   count

@@ -6,13 +6,25 @@ import ./task_set { Task }
 type SmallPeriod = Int where 4 <= it <= 12
 type SmallOffset = Int where 0 <= it <= 30
 
-fn plan_of(periods: [Int], offset: Int = 0) -> List<Placed> {
-  planner.make(periods.map(period => Task { ..periodic("t", period, [(0, 1)]), offset }))
+fn plan_of(periods: [Int], offset: Int = 0, jitter: Int = 0) -> List<Placed> {
+  planner.make(periods.map(period => Task { ..periodic("t", period, [(0, 1)]), offset, jitter }))
 }
 
 test "the default horizon is a full cycle" {
   expect default_horizon(plan_of([4, 6]), 5) == 12
   expect default_horizon(plan_of([4, 6], offset: 3), 10) == 27
+}
+
+test "with jitter, a task's period counts twice, and it starts that much later" {
+  expect default_horizon(plan_of([4, 6], offset: 3, jitter: 1), 100) == 52
+}
+
+test "a job that's scheduled before the horizon but released at it isn't counted" {
+  plan = plan_of([101], jitter: 100)
+  expect default_horizon(plan, 0) == 100
+  for horizon in 1..500 {
+    expect job_count(plan, horizon) == [100, 101, 302, 303].count(release => release < horizon)
+  }
 }
 
 test "a cycle with too many jobs is cut to a power of ten" {
@@ -23,7 +35,12 @@ test "a cycle with too many jobs is cut to a power of ten" {
 
 test "a cycle that's too long for a number is cut too" {
   most = Int.max_value()
-  for plan in [plan_of([most, most - 1]), plan_of([most], offset: 1)] {
+  for plan in [
+    plan_of([most, most - 1]),
+    plan_of([most], offset: 1),
+    plan_of([most], jitter: 1),
+    plan_of([4], offset: most, jitter: 1),
+  ] {
     comparison = compare(plan, none)
     expect comparison.horizon == 1_000_000_000_000_000_000 and not comparison.covers_cycle
   }

@@ -16,7 +16,10 @@ import ./task_set { Block, Span, Task, Ticks }
 // Where a job may be interrupted.
 pub type Policy = chosen_points | unrestricted | no_preemption
 
-// What happened to one task's jobs.
+// How late each of a task's jobs is released, in turn. The list repeats.
+type Delays = List<Ticks> where it.size > 0
+
+// What happened to one task's jobs. Their times count from when they were scheduled.
 pub data Outcome {
   released: Ticks = 0,
   finished: Ticks = 0,
@@ -37,10 +40,10 @@ type Thread {
   period: Span,
   deadline: Span,
   offset: Ticks,
+  delays: Delays,
   switch: Ticks,
   stops: List<Stop>,  // These include the job's start and its end.
   stops_anywhere: Bool,
-  oldest_release: Ticks = 0,
   work_done: Ticks = 0,
   overhead_left: Ticks,
   switch_left: Ticks,  // The part of `overhead_left` that comes first.
@@ -62,16 +65,18 @@ type Kernel {
   running: Size? = none,    // The rank whose job is part done, and still has its data in the cache.
 }
 
-// How many of the task's jobs are released before the horizon.
-pub spec fn jobs_before(task: Task, horizon: Int) -> Int {
-  if task.offset < horizon { (horizon - task.offset).ceil_div(task.period) } else { 0 }
+// When the simulation releases a job. The first is job 0.
+spec fn simulated_release(task: Task, job: Int) -> Int {
+  task.offset + job * task.period + if job % 2 == 0 { task.jitter } else { 0 }
 }
 
-// Whether these outcomes count each task's jobs, and no reloads for one that's never interrupted.
+// Whether these outcomes count just the jobs that are released before the horizon, and no reloads
+// for a task that's never interrupted.
 pub spec fn is_fair_run(plan: [Placed], horizon: Int, outcomes: [Outcome]) -> Bool {
   outcomes.size == plan.size and every rank, outcome in outcomes {
-    outcome.released == jobs_before(plan[rank].task, horizon)
-      and (outcome.preemptions > 0 or outcome.reload_time == 0)
+    (every job: Ticks {
+      (job < outcome.released) == (simulated_release(plan[rank].task, job) < horizon)
+    }) and (outcome.preemptions > 0 or outcome.reload_time == 0)
   }
 }
 
@@ -91,19 +96,47 @@ pub spec fn keeps_bounds(
   }
 }
 
-// Runs the tasks from time 0 to the horizon, and returns their outcomes in the plan's order.
+// Runs the tasks from time 0 to the horizon, and returns their outcomes in the plan's order. Every
+// other job is released its whole jitter late, starting with the first.
 pub fn run(plan: [Placed], policy: Policy, horizon: Span) -> List<Outcome> {
   claim is_fair_run(plan, horizon, result)
   claim if policy == :chosen_points and is_safe(plan) {
     keeps_bounds(plan, response_bounds(plan), horizon, result)
   }
 
+  run_with_delays(plan, plan.map(placed => [placed.task.jitter, 0]), policy, horizon)
+}
+
+spec fn are_within_jitter(plan: [Placed], delays: [Delays]) -> Bool {
+  delays.size == plan.size and every rank, placed in plan {
+    every delay in delays[rank] { delay <= placed.task.jitter }
+  }
+}
+
+// A real kernel's releases follow no pattern, so this takes any, and the guarantee is proved for
+// all.
+fn run_with_delays(
+  plan: [Placed],
+  delays: [Delays],
+  policy: Policy,
+  horizon: Span,
+) -> List<Outcome> {
+  proved require are_within_jitter(plan, delays)
+  claim result.size == plan.size and every rank, outcome in result {
+    counts_releases(plan[rank].task, delays[rank], horizon, outcome.released)
+      and (outcome.preemptions > 0 or outcome.reload_time == 0)
+  }
+
+  claim if policy == :chosen_points and is_safe(plan) {
+    keeps_bounds(plan, response_bounds(plan), horizon, result)
+  }
+
   spec is_planned = policy == :chosen_points and is_safe(plan)
   spec bounds: [Span] = if is_planned { response_bounds(plan) } else { [] }
-  var kernel = Kernel.new(plan, policy, horizon)
+  var kernel = Kernel.new(plan, delays, policy, horizon)
   proof starts_on_course(kernel, plan, bounds)
   while kernel.now < horizon {
-    invariant is_running(kernel, plan, horizon) and tracks_jobs(kernel)
+    invariant is_running(kernel, plan, delays, horizon) and tracks_jobs(kernel)
     invariant kernel.now <= horizon
     invariant if is_planned { is_on_course(kernel, plan, bounds) }
 
@@ -119,40 +152,37 @@ pub fn run(plan: [Placed], policy: Policy, horizon: Span) -> List<Outcome> {
   kernel.release_due_jobs()
   proof releases_keep_course(last, kernel, plan, bounds)
   prove every rank, thread in kernel.threads {
-    thread.outcome.released == jobs_before(plan[rank].task, horizon)
+    counts_releases(plan[rank].task, delays[rank], horizon, thread.outcome.released)
   } by {
-    all_are_released(kernel, plan, horizon, rank)
+    all_are_released(kernel, plan, delays, horizon, rank)
   }
 
   kernel.threads.map(thread => thread.outcome_at(horizon))
 }
 
-fn Kernel.new(plan: [Placed], policy: Policy, horizon: Span) -> Kernel {
-  claim is_running(result, plan, horizon) and tracks_jobs(result)
+fn Kernel.new(plan: [Placed], delays: [Delays], policy: Policy, horizon: Span) -> Kernel {
+  proved require are_within_jitter(plan, delays)
+  claim is_running(result, plan, delays, horizon) and tracks_jobs(result)
   claim if policy == :chosen_points and is_safe(plan) { is_at_start(result, plan) }
 
+  threads = List.filled_by(plan.size, rank => Thread.new(plan[rank], delays[rank], policy))
   var releases = List<Release>()
-  for rank, placed in plan {
+  for rank, thread in threads {
     invariant every release in releases {
       release.rank < rank
-        and release.time == plan[release.rank].task.offset
+        and release.time == next_release_of(threads[release.rank])
         and release.time < horizon
     }
 
     invariant every other in 0..plan.size {
       releases.count(release => release.rank == other)
-        == Int(other < rank and plan[other].task.offset < horizon)
+        == Int(other < rank and next_release_of(threads[other]) < horizon)
     }
 
-    if placed.task.offset < horizon { releases.push(Release { time: placed.task.offset, rank }) }
+    if thread.next_release(horizon) is some(time) { releases.push(Release { time, rank }) }
   }
 
-  Kernel {
-    horizon,
-    threads: plan.map(placed => Thread.new(placed, policy)),
-    releases: Heap.of(releases, is_earlier),
-    ready: RankSet(plan.size),
-  }
+  Kernel { horizon, threads, releases: Heap.of(releases, is_earlier), ready: RankSet(plan.size) }
 }
 
 fn is_earlier(a: Release, b: Release) -> Bool { a.time < b.time }
@@ -172,11 +202,10 @@ fn Kernel.release_due_jobs(edit self) {
     spec releases = @releases.items()
     spec threads = @threads
     edit thread = @threads[rank]
-    if not thread.has_job() { thread.oldest_release = time }
     thread.outcome.released += 1
     @ready.add(rank)
-    if thread.period < @horizon - time {
-      @releases.replace_first(Release { time: time + thread.period, rank }, is_earlier)
+    if thread.next_release(@horizon) is some(next) {
+      @releases.replace_first(Release { time: next, rank }, is_earlier)
     } else {
       @releases.pop(is_earlier)
     }
@@ -226,9 +255,9 @@ fn Kernel.dispatch(edit self) {
   }
 }
 
-fn Thread.new(placed: Placed, policy: Policy) -> Thread {
+fn Thread.new(placed: Placed, take delays: Delays, policy: Policy) -> Thread {
   claim result.period == placed.task.period and result.offset == placed.task.offset
-  claim result.outcome == Outcome {}
+  claim result.delays == old delays and result.outcome == Outcome {}
   claim if policy == :chosen_points and is_priced(placed) {
     runs_as_placed(result, placed) and is_at_stop(result) and result.work_done == 0
   }
@@ -268,6 +297,7 @@ fn Thread.new(placed: Placed, policy: Policy) -> Thread {
     period: placed.task.period,
     deadline: placed.task.deadline,
     offset: placed.task.offset,
+    delays,
     switch,
     stops,
     stops_anywhere: policy == :unrestricted,
@@ -277,6 +307,22 @@ fn Thread.new(placed: Placed, policy: Policy) -> Thread {
 }
 
 fn Thread.has_job(self) -> Bool { @outcome.finished < @outcome.released }
+
+// Returns when the next job is released, if that's before the horizon.
+fn Thread.next_release(self, horizon: Span) -> Ticks? {
+  claim if result is some(time) {
+    time == next_release_of(self) and time < horizon
+  } else {
+    next_release_of(self) >= horizon
+  }
+
+  job = @outcome.released
+  time = i128(job) * @period + @offset + @delays[job % @delays.size]
+  if time < horizon { Int(time) } else { none }
+}
+
+// How long ago the oldest unfinished job was scheduled.
+fn Thread.age(self, now: Ticks) -> Ticks { now - (@offset + @outcome.finished * @period) }
 
 fn Thread.time_left(self) -> Ticks { @overhead_left + (@stops[@stops.size - 1].at - @work_done) }
 
@@ -329,19 +375,18 @@ fn Thread.interrupt(edit self) {
 }
 
 fn Thread.finish_job(edit self, now: Ticks) {
-  response = now - @oldest_release
+  response = @age(now)
   @outcome.worst_response = max(@outcome.worst_response, response)
   @outcome.missed += Int(response > @deadline)
   @outcome.finished += 1
   @work_done = 0
   (@overhead_left, @switch_left) = (@switch, @switch)  // The next job starts with a switch.
-  if @has_job() { @oldest_release += @period }
 }
 
 // An unfinished job counts as missed if its deadline has come.
 fn Thread.outcome_at(self, horizon: Span) -> Outcome {
   if not @has_job() { return @outcome }
-  age = horizon - @oldest_release
+  age = @age(horizon)
   overdue = if age < @deadline { 0 } else { (age - @deadline) / @period + 1 }
   Outcome { ..@outcome, missed: @outcome.missed + overdue, unfinished_age: age }
 }

@@ -5,7 +5,7 @@ import ./task_set { Task }
 
 type PlainJob {
   rank: Size,
-  release: Int,
+  scheduled: Int,
   block: Size = 0,
   into_block: Int = 0,
   switch: Int,
@@ -22,17 +22,33 @@ fn PlainJob.may_stop(self, placed: Placed, policy: Policy) -> Bool {
 
 // The plain kernel keeps every job in a list, and decides afresh at each tick.
 fn run_by_ticks(plan: [Placed], policy: Policy, horizon: Int) -> List<Outcome> {
+  run_by_ticks_with(plan, policy, horizon, (rank, nth) => if nth % 2 == 1 {
+    plan[rank].task.jitter
+  } else {
+    0
+  })
+}
+
+// `delay` says how late a task's nth job is, counting from 1.
+fn run_by_ticks_with(
+  plan: [Placed],
+  policy: Policy,
+  horizon: Int,
+  delay: fn(Size, Int) -> Int,
+) -> List<Outcome> {
   var outcomes = List.filled(plan.size, Outcome {}), jobs = List<PlainJob>()
   var running: Size? = none, may_stop = true
   for now in 0..horizon {
     for rank, Placed { task, .. } in plan {
-      if now >= task.offset and (now - task.offset) % task.period == 0 {
-        jobs.push(PlainJob { rank, release: now, switch: task.switch })
+      if now < task.offset { continue }
+      lateness = (now - task.offset) % task.period
+      if lateness == delay(rank, (now - task.offset) / task.period + 1) {
+        jobs.push(PlainJob { rank, scheduled: now - lateness, switch: task.switch })
         outcomes[rank].released += 1
       }
     }
 
-    var at = jobs.find_min_by(job => (job.rank, job.release)) else continue
+    var at = jobs.find_min_by(job => (job.rank, job.scheduled)) else continue
     if running is some(previous) and previous != at {
       if may_stop {
         edit job = jobs[previous]
@@ -73,8 +89,8 @@ fn run_by_ticks(plan: [Placed], policy: Policy, horizon: Int) -> List<Outcome> {
     may_stop = job.may_stop(plan[job.rank], policy)
     if job.block == task.blocks.size {
       outcome.finished += 1
-      outcome.worst_response = max(outcome.worst_response, now + 1 - job.release)
-      if now >= job.release + task.deadline { outcome.missed += 1 }
+      outcome.worst_response = max(outcome.worst_response, now + 1 - job.scheduled)
+      if now >= job.scheduled + task.deadline { outcome.missed += 1 }
       _ = jobs.remove(at)
       running = none
     }
@@ -82,8 +98,8 @@ fn run_by_ticks(plan: [Placed], policy: Policy, horizon: Int) -> List<Outcome> {
 
   for job in jobs {
     edit outcome = outcomes[job.rank]
-    outcome.unfinished_age = max(outcome.unfinished_age, horizon - job.release)
-    if job.release + plan[job.rank].task.deadline <= horizon { outcome.missed += 1 }
+    outcome.unfinished_age = max(outcome.unfinished_age, horizon - job.scheduled)
+    if job.scheduled + plan[job.rank].task.deadline <= horizon { outcome.missed += 1 }
   }
 
   outcomes
@@ -122,6 +138,17 @@ test "only unrestricted preemption interrupts a switch, which is then paid again
     == Outcome { released: 1, finished: 1, switch_time: 3, worst_response: 13 }
 }
 
+test "every other job is released late, and its time counts from when it was scheduled" {
+  plan = planner.make([Task { ..periodic("a", 10, [(0, 2)]), offset: 1, jitter: 4 }])
+  policy = each(Policy.all)
+
+  // The jobs are scheduled at 1, 11 and 21, and released at 5, 11 and 25.
+  expect [5, 6, 11, 12, 25, 26].map(horizon => Int(run(plan, policy, horizon)[0].released))
+    == [0, 1, 1, 2, 2, 3]
+  expect run(plan, policy, 6) == [Outcome { released: 1, unfinished_age: 5 }]
+  expect run(plan, policy, 25) == [Outcome { released: 2, finished: 2, worst_response: 6 }]
+}
+
 test "a job that never gets past its reload is counted as missed" {
   plan =
     planner.make([periodic("fast", 10, [(0, 2)]), periodic("slow", 40, [(0, 5), (1, 3), (9, 4)])])
@@ -146,6 +173,15 @@ test "the largest switches don't overflow" {
   outcomes = run(planner.make([fast, slow]), policy, most)
   expect outcomes.map(outcome => Int(outcome.switch_time))
     == [most / 2 - 1, most / 2 - 1 + Int(policy == :unrestricted)]
+}
+
+test "a release that jitter puts past the largest time doesn't overflow" {
+  most = Int.max_value()
+  task = Task { ..periodic("a", most, [(0, 1)]), jitter: most - 1 }
+  expect run(planner.make([task]), :chosen_points, most)
+    == [Outcome { released: 1, finished: 1, worst_response: most }]
+  expect run(planner.make([Task { ..task, offset: most - 1 }]), :chosen_points, most)
+    == [Outcome {}]
 }
 
 test "more tasks than one word of ready bits holds" {
@@ -194,4 +230,32 @@ test "with the chosen points, no job is late or outlasts its bound" {
   }
 
   expect late_without_points > 100  // The sets are tight enough for the points to matter.
+}
+
+// Draws how late each job is. The ends of the range do the most harm, so they come up often.
+fn random_delays(edit rng: random.Rng, task: Task) -> Delays {
+  var delays = List<Ticks>()
+  for _ in 0..1 + rng.below(40) {
+    delays.push([0, task.jitter, rng.below(task.jitter + 1)][rng.below(3)])
+  }
+
+  delays
+}
+
+test "the guarantee holds wherever within its jitter each job is released" {
+  var rng = random.new(5)
+  settings: Settings = each(:jitter, :both)
+  for _ in 0..300 {
+    plan = random_plan(edit rng, settings)
+    delays = plan.map(placed => random_delays(edit rng, placed.task))
+    outcomes = run_with_delays(plan, delays, :chosen_points, 1000)
+    expect outcomes == run_by_ticks_with(plan, :chosen_points, 1000, (rank, nth) => {
+      delays[rank][(nth - 1) % delays[rank].size]
+    })
+
+    for rank, bound in planner.response_bounds(plan) {
+      expect outcomes[rank].missed == 0 and outcomes[rank].finished > 0
+      expect outcomes[rank].worst_response <= bound and outcomes[rank].unfinished_age < bound
+    }
+  }
 }

@@ -2,7 +2,7 @@
 import random
 import server/scenarios { CommandResult, run_command, start_command }
 import ./plan { Placed, Reason, Refusal }
-import ./samples { Settings, random_tasks, text_of }
+import ./samples { random_tasks, text_of }
 import ./task_set { Task }
 
 // The numbers in this set's report were worked out by hand.
@@ -394,10 +394,10 @@ fn expect_true_refusal(message: Str, refusal: Refusal) {
   )
 }
 
-test "what's printed keeps the rules, and a refusal prints no plan" (seed: u16, settings: Settings)
+test "what's printed keeps the rules, and a refusal prints no plan" (seed: u16, has_switch: Bool)
     with scenarios {
   var rng = random.new(seed)
-  tasks = random_tasks(edit rng, settings)
+  tasks = random_tasks(edit rng, if has_switch { :switch } else { :neither })
   with_tool(() => {
     answer = run_command("--horizon 500", input: text_of(tasks))
     planned = plan.make(tasks) catch refusal {

@@ -1,5 +1,5 @@
 import random
-import ./samples { Settings, random_tasks, text_of }
+import ./samples { random_tasks, text_of }
 
 const every_part = """
   # A comment
@@ -111,9 +111,9 @@ test "mistakes in the file as a whole" {
   expect_mistake("task a period 5\nblock x 1\ntask a period 6", 3, :repeated_task)
 }
 
-test "a task set that's written out reads back" (seed: u16, settings: Settings) {
+test "a task set that's written out reads back" (seed: u16, has_switch: Bool) {
   var rng = random.new(seed)
-  tasks = random_tasks(edit rng, settings)
+  tasks = random_tasks(edit rng, if has_switch { :switch } else { :neither })
   expect parse(text_of(tasks)) == tasks
 }
 
@@ -124,12 +124,9 @@ const comments: List<Text> = ["", "#", " # block z 9 reload 0", "\t# Å, … and
 
 fn pick(edit rng: random.Rng, texts: [Text]) -> Text { texts[rng.below(texts.size)] }
 
-test "no line is lost, whatever comments it has and however it ends" (
-  seed: u64,
-  settings: Settings,
-) {
+test "no line is lost, whatever comments it has and however it ends" (seed: u64, has_switch: Bool) {
   var rng = random.new(seed)
-  tasks = random_tasks(edit rng, settings)
+  tasks = random_tasks(edit rng, if has_switch { :switch } else { :neither })
   var input = "", first_odd_line: Size? = none
   for at, line in text_of(tasks).lines() {
     is_odd = rng.below(16) == 0

@@ -33,12 +33,12 @@ pub fn periodic(name: Str, period: Int, blocks: [(Int, Int)]) -> Task {
 }
 
 // Which of the optional settings a drawn set uses.
-pub type Settings = neither | switch
+pub type Settings = neither | switch | jitter | both
 
 // Makes two to four tasks, which are busy enough that many sets only just fit, and many don't.
 pub fn random_tasks(edit rng: random.Rng, settings: Settings) -> List<Task> {
   var tasks = List<Task>()
-  switch = if settings == :switch { 1 + rng.below(3) } else { 0 }
+  switch = if settings is :switch | :both { 1 + rng.below(3) } else { 0 }
   for index in 0..2 + rng.below(3) {
     var blocks = chain([(0, 1 + rng.below(3))])
     for _ in 0..rng.below(2 + 3 * index) {
@@ -53,7 +53,8 @@ pub fn random_tasks(edit rng: random.Rng, settings: Settings) -> List<Task> {
     period = 6 + 14 * index + rng.below(6 + 20 * index) + switch * (2 + 5 * index)
     deadline = period - rng.below(period / 3)
     offset = rng.below(2) * rng.below(period)
-    tasks.push(Task { name: "t{index}", period, deadline, offset, switch, blocks })
+    jitter = if settings is :jitter | :both { rng.below(2) * rng.below(deadline / 2) } else { 0 }
+    tasks.push(Task { name: "t{index}", period, deadline, offset, jitter, switch, blocks })
   }
 
   rng.shuffle(edit tasks)

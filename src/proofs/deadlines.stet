@@ -1,14 +1,15 @@
 // Why no job outlasts its bound with the chosen points.
 //
-// Each task is always inside a window, which ends within its bound of its oldest job's release, and
-// has time left for all the work that it and the tasks above it bring before then. Running any of
-// them keeps that so. When none of them has a job, or the window ends, a new one opens, and the
-// response-time test says that it has room for their work and for one less urgent stretch.
+// Each task is always inside a window, which ends within its bound of when its oldest job was
+// scheduled, and has time left for all the work that it and the tasks above it schedule before
+// then. Running any of them keeps that so. When none of them has a job, or the window ends, a new
+// one opens, and the response-time test says that it has room for their work and for one less
+// urgent stretch. That work includes jobs that were scheduled up to a jitter before it opened.
 part of kernel
 
 spec data Window { end: Int }
 
-// The most time that the task's unfinished jobs can take, of those that are released before `end`.
+// The most time that the task's unfinished jobs can take, of those that are scheduled before `end`.
 spec fn work_until(thread: Thread, end: Int) -> Int {
   if waits_from(thread) >= end { return 0 }
   time_owed(thread) + (end - waits_from(thread) - 1) / thread.period * most_left(thread.stops, 0)
@@ -44,7 +45,10 @@ spec fn keeps_up(kernel: Kernel, rank: Int, bound: Int) -> Bool {
 
 spec fn runs_plan(kernel: Kernel, plan: [Placed]) -> Bool {
   kernel.threads.size == plan.size
-    and (every rank, thread in kernel.threads { runs_as_placed(thread, plan[rank]) })
+    and (every rank, thread in kernel.threads {
+      runs_as_placed(thread, plan[rank])
+        and every delay in thread.delays { delay <= plan[rank].task.jitter }
+    })
     and (kernel.now >= kernel.horizon or are_at_stops(kernel.threads))
 }
 
@@ -64,22 +68,25 @@ spec fn is_at_start(kernel: Kernel, plan: [Placed]) -> Bool {
     and every thread in kernel.threads { thread.outcome == Outcome {} }
 }
 
-// Whether a window of this length has room for the level's work, after this much blocking.
+// Whether this bound, less the task's jitter, has room for the level's work after this much
+// blocking.
 spec fn has_time(plan: [Placed], rank: Int, longest: Int, bound: Int) -> Bool {
   0 <= rank < plan.size
     and 0 <= longest
-    and 1 <= bound <= plan[rank].task.deadline
+    and plan[rank].task.jitter < bound <= plan[rank].task.deadline
     and is_longest_from(plan, rank + 1, longest)
     and blocking.demand(
       load_of(plan[rank].task, plan[rank].cost),
       loads_of(plan[..rank]),
       longest,
-      bound,
-    ) <= bound
+      bound - plan[rank].task.jitter,
+    ) <= bound - plan[rank].task.jitter
 }
 
-spec fn is_clear_until(threads: [Thread], rank: Int, start: Int) -> Bool {
-  rank < threads.size and every above in 0..=rank { waits_from(threads[above]) >= start }
+spec fn is_clear_until(threads: [Thread], plan: [Placed], rank: Int, start: Int) -> Bool {
+  rank < threads.size and rank < plan.size and every above in 0..=rank {
+    waits_from(threads[above]) + plan[above].task.jitter >= start
+  }
 }
 
 // Whether every job that's due has been released.
@@ -88,7 +95,7 @@ spec fn is_up_to_date(kernel: Kernel) -> Bool {
     if is_waiting(thread) {
       waits_from(thread) <= kernel.now
     } else {
-      waits_from(thread) >= next_event(kernel)
+      waits_from(thread) + delay_of(thread.delays, thread.outcome.finished) >= next_event(kernel)
     }
   }
 }
@@ -109,24 +116,26 @@ proof fn window_opens(
   start: Int,
 ) {
   require runs_plan(kernel, plan), kernel.now < kernel.horizon, has_time(plan, rank, longest, bound)
-  require is_clear_until(kernel.threads, rank, start), kernel.now <= start + longest
+  require is_clear_until(kernel.threads, plan, rank, start), kernel.now <= start + longest
   claim any window: Window { is_inside(window, kernel, rank, bound) }
 
   threads = kernel.threads
   loads = loads_of(plan[..rank])
+  length = bound - plan[rank].task.jitter
   prove every above in 0..=rank {
-    work_until(threads[above], start + bound)
-      <= bound.ceil_div(plan[above].task.period) * plan[above].cost
+    work_until(threads[above], start + length)
+      <= (length + plan[above].task.jitter).ceil_div(plan[above].task.period) * plan[above].cost
   } by {
-    work_is_within_demand(threads[above], start, bound)
+    jitter = plan[above].task.jitter
+    work_is_within_demand(threads[above], start - jitter, length + jitter)
   }
 
-  prove threads[..rank].sum(thread => work_until(thread, start + bound))
-    <= loads.sum(other => bound.ceil_div(other.period) * other.cost)
-  prove level_work(threads, rank, start + bound) <= bound - longest
+  prove threads[..rank].sum(thread => work_until(thread, start + length))
+    <= loads.sum(other => (length + other.jitter).ceil_div(other.period) * other.cost)
+  prove level_work(threads, rank, start + length) <= length - longest
 
-  // The new window runs for one bound from `start`.
-  prove is_inside(Window { end: start + bound }, kernel, rank, bound)
+  // The new window runs from `start` for one bound, less the task's own jitter.
+  prove is_inside(Window { end: start + length }, kernel, rank, bound)
 }
 
 proof fn starts_on_course(kernel: Kernel, plan: [Placed], bounds: [Span]) {
@@ -184,7 +193,7 @@ proof fn idle_level_keeps_up(
 
   start = next_event(before)
   prove after.now <= start + longest
-  prove longest < bound
+  prove longest < bound - plan[rank].task.jitter
   if after.now < after.horizon { window_opens(after, plan, rank, longest, bound, start) }
 }
 

@@ -15,6 +15,7 @@ spec fn has_same_task(before: Thread, after: Thread) -> Bool {
   after.period == before.period
     and after.deadline == before.deadline
     and after.offset == before.offset
+    and after.delays == before.delays
     and after.stops == before.stops
 }
 
