@@ -14,11 +14,13 @@ const lost_output_code: u8 = 3
 // Chooses the cheapest preemption points for the periodic tasks in FILE, or on standard input.
 //
 //   switch N                             at most once, before the first task
-//   task NAME period N [deadline N] [offset N]
+//   task NAME period N [deadline N] [offset N] [jitter N]
 //   block NAME TIME                      a task's first block
 //   block NAME TIME reload N [locked]    each later one, with the boundary before it
 //
-// The kernel spends `switch` ticks whenever a job starts or resumes. The default is 0.
+// The kernel spends `switch` ticks whenever a job starts or resumes. A job may be released up to
+// `jitter` ticks after it's scheduled, which must be below its deadline. Its deadline and response
+// time still count from the scheduled time. Both settings default to 0.
 data Options {
   file: cli.FileOrDash?,
   horizon: Span?,  // simulate N ticks, in place of one full cycle of the periods

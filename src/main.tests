@@ -2,7 +2,7 @@
 import random
 import server/scenarios { CommandResult, run_command, start_command }
 import ./plan { Placed, Reason, Refusal }
-import ./samples { random_tasks, text_of }
+import ./samples { Settings, random_tasks, text_of }
 import ./task_set { Task }
 
 // The numbers in this set's report were worked out by hand.
@@ -296,9 +296,191 @@ test "a late task's time includes its switches" with scenarios {
   with_tool(() => expect_refused("switch 2\ntask a period 10\nblock x 9", message))
 }
 
+test "jitter gets its own column, and a longer cycle" with scenarios {
+  input = """
+    switch 0
+    task a jitter 4 period 10
+      block x 2
+    task b period 20 jitter 3 offset 1
+      block p 3
+      block q 3 reload 1
+    task c period 40 jitter 0
+      block y 2
+    """
+  stdout = """
+    Tasks, most urgent first
+    task  period  deadline  jitter  work  points  reloads  longest  limit  tolerates
+    a         10        10       4     2       0        0        2      -          4
+    b         20        20       3     6       1        1        4      4          5
+    c         40        40       0     2       0        0        2      4         12
+
+    Chosen points
+    task  point before  runs through  reload  stretch
+    a     (start)       x                  0        2
+    b     (start)       p                  0        3
+    b     q             q                  1        4
+    c     (start)       y                  0        2
+
+    Simulation of 15 jobs in 84 ticks
+    policy         preemptions  reload time  missed deadlines
+    chosen points            2            2                 0
+    unrestricted             4            4                 0
+    no preemption            0            0                 0
+
+    Worst response times
+    task  deadline  guaranteed  chosen points  unrestricted  no preemption
+    a           10          10              6             6              9
+    b           20          16             11            14             11
+    c           40          13              2             2              2
+
+    """
+  with_tool(() => {
+    expect run_command("", input: input) == CommandResult { stdout }
+  })
+}
+
+test "a job that's released after the horizon isn't counted, and an unfinished switch is"
+    with scenarios {
+  input = """
+    switch 3
+    task a period 20 offset 1
+      block x 2
+    task b period 40
+      block p 4
+      block q 6 reload 2
+    task c period 50 offset 20 jitter 5
+      block y 1
+    """
+  stdout = """
+    Tasks, most urgent first
+    task  period  deadline  jitter  work  points  reloads  switches  longest  limit  tolerates
+    a         20        20       0     2       0        0         3        5      -         15
+    b         40        40       0    10       0        0         3       13     15         17
+    c         50        50       5     1       0        0         3        4     15         13
+
+    Chosen points
+    task  point before  runs through  reload  stretch
+    a     (start)       x                  0        5
+    b     (start)       q                  0       13
+    c     (start)       y                  0        4
+
+    Simulation of 3 jobs in 23 ticks (less than a full cycle)
+    policy         preemptions  reload time  switch time  missed deadlines
+    chosen points            0            0            8                 0
+    unrestricted             1            0            9                 0
+    no preemption            0            0            8                 0
+
+    Worst response times
+    task  deadline  guaranteed  chosen points  unrestricted  no preemption
+    a           20          18             17             5             17
+    b           40          27             13            19             13
+    c           50          32              -             -              -
+
+    """
+  with_tool(() => {
+    expect run_command("--horizon 23", input: input) == CommandResult { stdout }
+  })
+}
+
+test "the mixer with a switch and jitter" with scenarios {
+  input = "switch 3\n" + mixer.replace("deadline 200", "deadline 200 jitter 10")
+  stdout = """
+    Tasks, most urgent first
+    task       period  deadline  jitter  work  points  reloads  switches  longest  limit  tolerates
+    monitors      250       200      10    60       0        0         3       63      -        127
+    equalizer    1000      1000       0   225       2       15         9       99    127        489
+    reverb       4000      4000       0   505       5       65        18      125    127       1398
+    meters       8000      8000       0   370       4       97        15      121    127       2324
+
+    Chosen points
+    task       point before  runs through  reload  stretch
+    monitors   (start)       write              0       63
+    equalizer  (start)       low                0       78
+    equalizer  mid           high               6       99
+    equalizer  compress      store              9       72
+    reverb     (start)       predelay           0       63
+    reverb     comb-1        comb-2             8      121
+    reverb     comb-3        comb-4            12      125
+    reverb     allpass-1     allpass-2         10      113
+    reverb     damp          swap              15       83
+    reverb     blend         blend             20       83
+    meters     (start)       window             0       73
+    meters     fft-1         fft-1             30       93
+    meters     fft-2         fft-2             45      108
+    meters     fft-3         peaks             18      121
+    meters     draw          draw               4       87
+
+    Simulation of 89 jobs in 16,010 ticks
+    policy         preemptions  reload time  switch time  missed deadlines
+    chosen points           28          314          345                 0
+    unrestricted            54         1566          423                 0
+    no preemption            0            0          261                28
+
+    Worst response times
+    task       deadline  guaranteed  chosen points  unrestricted    no preemption
+    monitors        200         198            141            73  (28 missed) 425
+    equalizer      1000         563            396           413              715
+    reverb         4000        1648           1030          1670              862
+    meters         8000        2447           1950          2680             1361
+
+    """
+  with_tool(() => {
+    expect run_command("", input: input) == CommandResult { stdout }
+  })
+}
+
+test "a block that's too long is quoted with its switch" with scenarios {
+  input = """
+    switch 2
+    task a period 12 jitter 1
+      block x 3
+    task b period 100
+      block fft 5
+      block fits 3 reload 1
+      block out 2 reload 3
+    task c period 200
+      block u 2
+      block v 3 reload 0 locked
+    """
+  message = """
+    refused: block fft of task b is too long: it takes 7 with a switch of 2, but task a tolerates only 6
+    refused: block out of task b is too long: it takes 7 with a reload of 3 and a switch of 2, but task a tolerates only 6
+    refused: block v of task c is too long: it takes 7 from the start of block u with a switch of 2, but task a tolerates only 6
+    """
+  with_tool(() => expect_refused(input, message))
+}
+
+test "a late task is quoted with its switches and jitter" with scenarios {
+  input = """
+    switch 1
+    task a period 10
+      block x 3
+    task b period 20 jitter 4
+      block p 4
+      block q 3 reload 1
+    task c period 100
+      block fir 6
+    """
+  message = """
+    refused: task b may miss its deadline of 20, even if nothing blocks it: it takes 10 with its reloads and switches, has a jitter of 4, and waits for any more urgent tasks
+    refused: block fir of task c is too long: it takes 7 with a switch of 1, but task a tolerates only 6
+    """
+  with_tool(() => expect_refused(input, message))
+}
+
+test "a jitter that isn't below the deadline is bad input" with scenarios {
+  input =
+    "switch 1\ntask a period 10\nblock x 1\ntask b jitter 15 period 20 deadline 15\nblock y 1\n"
+  stderr = "preempt: line 4: the jitter isn't below the deadline\n"
+  with_tool(() => {
+    expect run_command("", input: input) == CommandResult { exit_code: 2, stderr }
+  })
+}
+
 test "a setting of 0 changes nothing" with scenarios {
   with_tool(() => {
-    expect run_command("", input: "switch 0\n" + pair) == CommandResult { stdout: pair_report }
+    expect run_command("", input: "switch 0\n" + pair.replace("period", "jitter 0 period"))
+      == CommandResult { stdout: pair_report }
   })
 }
 
@@ -344,6 +526,7 @@ fn expect_true_report(output: Str, tasks: [Task]) {
     longest = lengths.max() else panic("no stretches")
     switches = lengths.size * task.switch
     var numbers: List<Int> = [task.period, task.deadline]
+    if tasks.any(other => other.jitter > 0) { numbers.push(task.jitter) }
     numbers.extend([work, lengths.size - 1, lengths.sum() - work - switches])
     if has_switch { numbers.push(switches) }
     numbers.push(longest)
@@ -355,7 +538,7 @@ fn expect_true_report(output: Str, tasks: [Task]) {
 
     expect responses[rank][..2] == [task.name, "{task.deadline}"]
     worst = number(responses[rank][3].trim_prefix(">"))
-    expect work <= worst <= number(responses[rank][2]) <= task.deadline
+    expect task.jitter + task.switch + work <= worst <= number(responses[rank][2]) <= task.deadline
   }
 }
 
@@ -370,6 +553,9 @@ fn expect_proved_numbers(output: Str, planned: [Placed]) {
 // Returns the names and numbers that each of a reason's lines should have.
 fn facts_of(reason: Reason) -> List<List<Text>> {
   match reason {
+    :late(task, cost) if task.jitter > 0 => [
+      [task.name, "{task.deadline}", "{cost}", "{task.jitter}"],
+    ]
     :late(task, cost) => [[task.name, "{task.deadline}", "{cost}"]]
     :too_long(task, limit, misfits) => misfits.map(misfit => {
       first = task.blocks[misfit.start]
@@ -394,10 +580,10 @@ fn expect_true_refusal(message: Str, refusal: Refusal) {
   )
 }
 
-test "what's printed keeps the rules, and a refusal prints no plan" (seed: u16, has_switch: Bool)
+test "what's printed keeps the rules, and a refusal prints no plan" (seed: u16, settings: Settings)
     with scenarios {
   var rng = random.new(seed)
-  tasks = random_tasks(edit rng, if has_switch { :switch } else { :neither })
+  tasks = random_tasks(edit rng, settings)
   with_tool(() => {
     answer = run_command("--horizon 500", input: text_of(tasks))
     planned = plan.make(tasks) catch refusal {
@@ -448,6 +634,7 @@ test "the help gives the format" with scenarios {
     help = run_command("--help").stdout
     expect help.contains("block NAME TIME reload N")
     expect help.contains("switch N") and help.contains("whenever a job starts or resumes")
+    expect help.contains("[jitter N]") and help.contains("after it's scheduled")
   })
 }
 

@@ -1,7 +1,7 @@
 // Reads a task set. Each line is blank or one of these, and `#` starts a comment:
 //
 //   switch N                              at most once, before the first task
-//   task NAME period N [deadline N] [offset N]
+//   task NAME period N [deadline N] [offset N] [jitter N]
 //   block NAME TIME                       a task's first block
 //   block NAME TIME reload N [locked]     each later one, with the boundary before it
 import ./task_set { Block, Span, Task, Ticks }
@@ -12,13 +12,14 @@ pub table Problem   | message: Str {
   unknown_line      | "expected a line that starts with 'switch', 'task' or 'block'"
   bad_switch        | "expected 'switch N'"
   misplaced_switch  | "'switch' may only come once, before the first task"
-  bad_task          | "expected 'task NAME period N [deadline N] [offset N]'"
+  bad_task          | "expected 'task NAME period N [deadline N] [offset N] [jitter N]'"
   bad_first_block   | "expected 'block NAME TIME', as a task's first block has no boundary before it"
   bad_later_block   | "expected 'block NAME TIME reload N [locked]'"
   bad_name          | "a name can't contain control characters"
   bad_number        | "expected a whole number of ticks, in digits and below 2^63"
   zero              | "a period, a deadline or a block's time must be at least 1"
   long_deadline     | "the deadline is longer than the period"
+  long_jitter       | "the jitter isn't below the deadline"
   repeated_task     | "an earlier task has this name"
   repeated_block    | "an earlier block of this task has this name"
   block_before_task | "a block must come after a 'task' line"
@@ -30,7 +31,8 @@ pub table Problem   | message: Str {
 
 pub data Mistake { line: Size, problem: Problem }
 
-type Header { name: Str, period: Span, deadline: Span, offset: Ticks } where deadline <= period
+type Header { name: Str, period: Span, deadline: Span, offset: Ticks, jitter: Ticks }
+  where jitter < deadline <= period
 
 // A task whose blocks are still being read.
 type Draft {
@@ -102,12 +104,13 @@ fn read_switch(words: [Str]) -> Ticks fails Problem {
 
 fn read_header(words: [Str]) -> Header fails Problem {
   if words.size % 2 == 0 { fail :bad_task }
-  var period: Span? = none, deadline: Span? = none, offset: Ticks? = none
+  var period: Span? = none, deadline: Span? = none, offset: Ticks? = none, jitter: Ticks? = none
   for setting in words[1..].chunks(2) {
     match setting {
       ["period", value] if period is none => period = read_positive(value)
       ["deadline", value] if deadline is none => deadline = read_positive(value)
       ["offset", value] if offset is none => offset = read_number(value)
+      ["jitter", value] if jitter is none => jitter = read_number(value)
       else => fail :bad_task
     }
   }
@@ -115,7 +118,15 @@ fn read_header(words: [Str]) -> Header fails Problem {
   interval = period else fail :bad_task
   due = deadline else interval
   if due > interval { fail :long_deadline }
-  Header { name: read_name(words[0]), period: interval, deadline: due, offset: offset else 0 }
+  most_delay = jitter else 0
+  if most_delay >= due { fail :long_jitter }
+  Header {
+    name: read_name(words[0]),
+    period: interval,
+    deadline: due,
+    offset: offset else 0,
+    jitter: most_delay,
+  }
 }
 
 fn Draft.add_block(edit self, words: [Str]) fails Problem {
@@ -133,10 +144,10 @@ fn Draft.add_block(edit self, words: [Str]) fails Problem {
 
 fn Draft.finish(take self) -> Task fails Mistake {
   if @blocks.is_empty() { fail Mistake { line: @line, problem: :no_blocks } }
-  Header { name, period, deadline, offset } = @header
+  Header { name, period, deadline, offset, jitter } = @header
 
   // allow(slow-guard): it's one pass for each task, and `parse` is proved never to fail it.
-  Task { name, period, deadline, offset, switch: @switch, blocks: @blocks }
+  Task { name, period, deadline, offset, jitter, switch: @switch, blocks: @blocks }
 }
 
 fn read_first_block(words: [Str]) -> Block fails Problem {

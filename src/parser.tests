@@ -1,10 +1,10 @@
 import random
-import ./samples { random_tasks, text_of }
+import ./samples { Settings, random_tasks, text_of }
 
 const every_part = """
   # A comment
   switch 2
-  task tone offset 3 period 20 deadline 15  # and another
+  task tone offset 3 jitter 4 period 20 deadline 15  # and another
 
     block load 2
     block shelf 4 reload 1
@@ -29,7 +29,7 @@ test "every part of the format" {
     Block { name: "store", time: 1, reload: 0, is_locked: true },
   ]
   expect parse(every_part) == [
-    Task { name: "tone", period: 20, deadline: 15, offset: 3, switch: 2, blocks },
+    Task { name: "tone", period: 20, deadline: 15, offset: 3, jitter: 4, switch: 2, blocks },
     Task {
       name: "écho",
       period: 50,
@@ -61,6 +61,15 @@ test "mistakes in a task's line" {
   expect_mistake("task a period 5 deadline 0", 1, :zero)
   expect_mistake("task a period 5 deadline 6", 1, :long_deadline)
   expect_mistake("task a\u{1b}[2J period 5", 1, :bad_name)
+}
+
+test "a jitter comes once, and is below the deadline" {
+  expect parse("task a period 5 jitter 4\nblock x 1")[0].jitter == 4
+  expect_mistake("task a period 5 jitter 5", 1, :long_jitter)
+  expect_mistake("task a jitter 3 period 5 deadline 3", 1, :long_jitter)
+  expect_mistake("task a period 5 jitter 0 jitter 0", 1, :bad_task)
+  expect_mistake("task a period 5 jitter", 1, :bad_task)
+  expect_mistake("task a period 5 jitter -1", 1, :bad_number)
 }
 
 test "mistakes with a switch" {
@@ -111,9 +120,9 @@ test "mistakes in the file as a whole" {
   expect_mistake("task a period 5\nblock x 1\ntask a period 6", 3, :repeated_task)
 }
 
-test "a task set that's written out reads back" (seed: u16, has_switch: Bool) {
+test "a task set that's written out reads back" (seed: u16, settings: Settings) {
   var rng = random.new(seed)
-  tasks = random_tasks(edit rng, if has_switch { :switch } else { :neither })
+  tasks = random_tasks(edit rng, settings)
   expect parse(text_of(tasks)) == tasks
 }
 
@@ -124,9 +133,12 @@ const comments: List<Text> = ["", "#", " # block z 9 reload 0", "\t# Å, … and
 
 fn pick(edit rng: random.Rng, texts: [Text]) -> Text { texts[rng.below(texts.size)] }
 
-test "no line is lost, whatever comments it has and however it ends" (seed: u64, has_switch: Bool) {
+test "no line is lost, whatever comments it has and however it ends" (
+  seed: u64,
+  settings: Settings,
+) {
   var rng = random.new(seed)
-  tasks = random_tasks(edit rng, if has_switch { :switch } else { :neither })
+  tasks = random_tasks(edit rng, settings)
   var input = "", first_odd_line: Size? = none
   for at, line in text_of(tasks).lines() {
     is_odd = rng.below(16) == 0

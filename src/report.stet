@@ -36,6 +36,7 @@ fn of_reason(reason: Reason) -> Text {
 fn of_lateness(task: Task, cost: Span) -> Text {
   var needs = "it takes {cost} with its reloads"
   if task.switch > 0 { needs += " and switches" }
+  if task.jitter > 0 { needs += ", has a jitter of {task.jitter}" }
   "refused: task {task.name} may miss its deadline of {task.deadline}, even if nothing blocks it: "
     + "{needs}, and waits for any more urgent tasks"
 }
@@ -56,8 +57,8 @@ fn of_misfit(task: Task, limit: Limit, misfit: Misfit) -> Text {
 fn task_table(plan: [Placed]) -> Text {
   var rows: List<List<Text>> = [
     [
-      "task", "period", "deadline", "work", "points", "reloads", "switches", "longest", "limit",
-      "tolerates",
+      "task", "period", "deadline", "jitter", "work", "points", "reloads", "switches", "longest",
+      "limit", "tolerates",
     ],
   ]
 
@@ -68,6 +69,7 @@ fn task_table(plan: [Placed]) -> Text {
       placed.task.name,
       "{placed.task.period}",
       "{placed.task.deadline}",
+      "{placed.task.jitter}",
       "{work}",
       "{placed.points.size}",
       "{placed.cost - work - switches}",
@@ -78,6 +80,7 @@ fn task_table(plan: [Placed]) -> Text {
     ])
   }
 
+  if not has_jitter(plan) { remove_column(edit rows, "jitter") }
   if not has_switch(plan) { remove_column(edit rows, "switches") }
   table_of(rows, name_columns: 1)
 }
@@ -152,6 +155,8 @@ table title(policy: Policy) -> Str {
 }
 
 fn has_switch(plan: [Placed]) -> Bool { plan.any(placed => placed.task.switch > 0) }
+
+fn has_jitter(plan: [Placed]) -> Bool { plan.any(placed => placed.task.jitter > 0) }
 
 fn remove_column(edit rows: List<List<Text>>, heading: Str) {
   column = rows[0].find_where(cell => cell == heading) else panic("the table has no such column")

@@ -65,9 +65,8 @@ pub fn random_tasks(edit rng: random.Rng, settings: Settings) -> List<Task> {
 pub fn text_of(tasks: [Task]) -> Text {
   var text = if tasks[0].switch > 0 { "switch {tasks[0].switch}\n" } else { "" }
   for task in tasks {
-    text.add(
-      "task {task.name} period {task.period} deadline {task.deadline} offset {task.offset}\n"
-    )
+    text.add("task {task.name} period {task.period} deadline {task.deadline} offset {task.offset}")
+    text.add(if task.jitter > 0 { " jitter {task.jitter}\n" } else { "\n" })
     for at, block in task.blocks {
       text.add("block {block.name} {block.time}")
       if at > 0 { text.add(" reload {block.reload}") }
