@@ -16,6 +16,11 @@ awk 'BEGIN {
 expect_line '^long +10000100 +10000100 +1000000 +18 +18 +100000 +100000 '
 expect_line '^chosen points +[0-9]+ +[0-9]+ +0$'
 
+# With a switch and jitter, a stretch holds 10 ticks less, so every cheap boundary is a point.
+{ echo 'switch 3'; sed '1s/$/ jitter 4/' long; } | "$PROGRAM" > out
+expect_line '^long +10000100 +10000100 +0 +1000000 +19 +19 +60 +50004 +99993 '
+expect_line '^chosen points +[0-9]+ +[0-9]+ +[0-9]+ +0$'
+
 # A thousand tasks whose periods never line up, so the simulation runs millions of jobs.
 awk 'BEGIN {
   for (task = 0; task < 1000; task++) {
@@ -31,6 +36,13 @@ printf 'task a period 2\nblock x 1\ntask b period 19999998\nblock y 1\n' | "$PRO
 expect_line '^Simulation of 10,000,000 jobs in 19,999,998 ticks$'
 printf 'task a period 2\nblock x 1\ntask b period 20000000\nblock y 1\n' | "$PROGRAM" > out
 expect_line '^Simulation of 5,000,001 jobs in 10,000,000 ticks \(less than a full cycle\)$'
+
+# A job that's released at the horizon doesn't count toward the ten million.
+jittery='task a period 4 jitter 1\nblock x 1\ntask b period 19999992 offset 1\nblock y 1'
+printf "$jittery\ntask c period 19999992 offset 1\nblock z 1\n" | "$PROGRAM" > out
+expect_line '^Simulation of 10,000,000 jobs in 39,999,985 ticks$'
+printf "$jittery\ntask c period 19999992\nblock z 1\n" | "$PROGRAM" > out
+expect_line '^Simulation of 2,500,002 jobs in 10,000,000 ticks \(less than a full cycle\)$'
 
 # A million blocks in 100,000 tasks, of which every other task has one block that's too long.
 awk 'BEGIN {
