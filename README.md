@@ -10,13 +10,28 @@ result on a simulated kernel beside unrestricted preemption and none.
 
 ## The input
 
-    task equalizer period 1000 deadline 800 offset 50  # deadline and offset are optional
+    switch 3                            # optional, and at most once, before the first task
+    task equalizer period 1000 deadline 800 offset 50 jitter 10  # only period is required
       block load   30
-      block filter 45 reload 28                        # resuming before this block costs 28
-      block store  20 reload 14 locked                 # this boundary may not be chosen
+      block filter 45 reload 28         # resuming before this block costs 28
+      block store  20 reload 14 locked  # this boundary may not be chosen
 
 Times are whole ticks, of any unit. A deadline is at most the period, which is its default. The task
 with the shorter deadline is more urgent.
+
+**`switch N`** is what the kernel spends whenever a job starts, even on an idle processor, or resumes
+after an interruption. Any reload follows that, and passing a point uninterrupted is free. So every
+stretch counts one switch, the first too, and a point costs its reload plus a switch. Only
+unrestricted preemption can interrupt a switch, and the job then pays a whole one again. A task's
+times and reloads, with a switch for each block, must total below 2^63.
+
+**`jitter N`** says that a task's jobs may be released up to N ticks late, and must be below its
+deadline. They're still scheduled every period from the offset, and a job's deadline, response time
+and wait all count from its scheduled time. Jitter doesn't change a task's urgency. The simulation
+releases each task's first, third, fifth job and so on the whole jitter late, and the rest on time. It
+only counts jobs that are released before the horizon.
+
+Both default to 0, and a 0 changes nothing.
 
 ## The report
 
@@ -56,10 +71,15 @@ with the shorter deadline is more urgent.
     reverb         4000        1580            997          1438             850
     meters         8000        1947           1905          1980            1340
 
-- `reloads` is what a job pays if it's interrupted at every point. That's the cost to be minimized.
-- `longest` is the task's longest stretch, with its reload.
+- `reloads` is what a job pays to reload if it's interrupted at every point. With a switch above 0,
+  a column `switches` gives its switch time in that case. Their sum is the cost to be minimized.
+- `longest` is the task's longest stretch. Like `stretch`, it includes the switch and the reload.
+  `work` and the reload columns include no switches.
 - `limit` is the least that any more urgent task `tolerates`.
-- `guaranteed` bounds the response time with the chosen points, whatever the offsets are.
+- `guaranteed` bounds the response time with the chosen points, whatever the offsets are, and wherever
+  within its jitter each job is released.
+- With a switch above 0, the policies gain `switch time`: the ticks spent switching before the
+  horizon, unfinished switches included. If any task has jitter, the first table gains `jitter`.
 
 The comparison flatters unrestricted preemption. The input only prices boundaries, so an interruption
 inside a block costs the dearer of those on either side, which is nothing in a task of one block.
@@ -69,6 +89,8 @@ A set that can't be placed is refused:
     $ printf 'task a period 10\nblock x 4\ntask b period 90\nblock fft 7\ntask c period 100\nblock fir 8\n' | tmp/preempt
     refused: block fft of task b is too long: it takes 7, but task a tolerates only 6
     refused: block fir of task c is too long: it takes 8, but task a tolerates only 6
+
+The times that it quotes include any switches, as in `it takes 7 with a reload of 3 and a switch of 2`.
 
 A refusal begins with the most urgent task that fails, for length or for lateness. Every less urgent
 task is then held to that task's limit, and each block that's too long for it is named, in order of
@@ -84,18 +106,19 @@ couldn't be written.
 ## What's proved
 
 Reading any input ends without a panic. Each task that's read has a first block with no reload or
-lock, and times and reloads that can't overflow. Planning those tasks also ends without a panic, in a
-plan or a refusal, though not always soon (see Speed).
+lock, a jitter below its deadline, and times, reloads and switches that can't overflow. Planning those
+tasks also ends without a panic, in a plan or a refusal, though not always soon (see Speed).
 
 **A plan**
 - Every task is planned once, in order of deadline, with ties in the input's order.
-- No stretch, with its reload, exceeds the task's limit, and no locked boundary is chosen.
-- No other permitted points within that limit cost less, or cost the same and are fewer.
+- No stretch, with its switch and reload, exceeds the task's limit, and no locked boundary is chosen.
+- No other permitted points within that limit cost less, or cost the same and are fewer. A point
+  costs its reload and a switch.
 - A task's limit is the least tolerance of the tasks above it. Each tolerance is the most blocking
-  that passes the response-time test, with reloads counted.
+  that passes the response-time test, with reloads, switches and jitter counted.
 - No other points for the whole set that pass the test cost any task less.
-- `guaranteed` is the test's response time after the longest stretch of any task below. It's within
-  the deadline, and working it out can't panic.
+- `guaranteed` is the test's response time after the longest stretch of any task below, plus the
+  task's jitter. It's within the deadline, and working it out can't panic.
 
 **A refusal**
 - A set is refused only if no permitted points at all would let every task pass the test. The test is
@@ -103,9 +126,9 @@ plan or a refusal, though not always soon (see Speed).
 - It begins with the most urgent task of the input that fails, under the limit that those above it
   set.
 - One for length names every block of that task that no stretch could finish within the limit, for
-  its own time, a reload or a lock. It names at least one, and no others, and gives each one's
-  shortest stretch. A block that only lacks room because later ones are locked to it isn't named, but
-  lies in the stretch that's given for one of them.
+  its own time, a switch, a reload or a lock. It names at least one, and no others, and gives each
+  one's shortest stretch. A block that only lacks room because later ones are locked to it isn't
+  named, but lies in the stretch that's given for one of them.
 - One for lateness gives the task's time with its cheapest points, which fails the test even with no
   blocking.
 - Either way, it goes on to name just those blocks of less urgent tasks that are too long for the same
@@ -114,19 +137,21 @@ plan or a refusal, though not always soon (see Speed).
 
 **The simulation,** whenever it ends without a panic
 - With the chosen points, no job misses its deadline or takes longer than `guaranteed`, at any
-  offsets and any horizon.
-- Each policy releases the same jobs, which are all that come before the horizon. A task that's never
-  interrupted pays no reloads.
+  offsets and any horizon. That holds wherever within its jitter each job is released, and not just
+  for the releases that the report simulates.
+- Each policy releases the same jobs, which are all whose release comes before the horizon. A task
+  that's never interrupted pays no reloads.
 
 ## What's only tested
 
-- That the kernel makes each job take its full time, and charges the right reload for each
-  interruption. The proof only shows that with the chosen points, jobs take no longer than planned.
-  It says nothing of the other two policies' response times or misses. The kernel's results are
-  compared with those of one that goes a tick at a time, under each policy.
+- That the kernel makes each job take its full time, and charges the right switch and reload for
+  each start and interruption. The proof only shows that with the chosen points, jobs take no longer
+  than planned. It says nothing of the other two policies' response times or misses. The kernel's
+  results are compared with those of one that goes a tick at a time, under each policy.
 - That the tasks that are read are the ones that were written, and that bad input is refused.
 - That what's printed matches the plan or the refusal, and the exit codes. The proofs stop before the
   text, so generated reports and refusals are read back and checked.
+- That a switch or a jitter of 0 changes nothing in what's printed.
 - The default horizon, and which of two tasks that tolerate the same is said to set a limit.
 
 In the simulation and the report, overflow and indexes are checked at run time.

@@ -96,8 +96,9 @@ pub spec fn keeps_bounds(
   }
 }
 
-// Runs the tasks from time 0 to the horizon, and returns their outcomes in the plan's order. Every
-// other job is released its whole jitter late, starting with the first.
+// Runs the tasks from time 0 to the horizon, and returns their outcomes in the plan's order. A
+// task's first, third, fifth job and so on are released its whole jitter late, and the rest on
+// time.
 pub fn run(plan: [Placed], policy: Policy, horizon: Span) -> List<Outcome> {
   claim is_fair_run(plan, horizon, result)
   claim if policy == :chosen_points and is_safe(plan) {
@@ -113,8 +114,8 @@ spec fn are_within_jitter(plan: [Placed], delays: [Delays]) -> Bool {
   }
 }
 
-// A real kernel's releases follow no pattern, so this takes any, and the guarantee is proved for
-// all.
+// Real releases may fall anywhere within the jitter. This takes any such delays, so that the
+// guarantee is proved for all of them, and not just for those that `run` tries.
 fn run_with_delays(
   plan: [Placed],
   delays: [Delays],
