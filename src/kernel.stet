@@ -198,6 +198,8 @@ fn Kernel.release_due_jobs(edit self) {
   while @releases.peek() is some(Release { time, rank }) and time <= @now {
     invariant is_queued(@releases.items(), @threads, @horizon)
       and has_same_tasks(@threads, old @threads)
+
+    // A release leaves every job's progress and results alone.
     invariant tracks_jobs(self) and only_releases(old @threads, @threads)
 
     spec releases = @releases.items()
@@ -237,13 +239,10 @@ fn Kernel.dispatch(edit self) {
   if @running is some(previous) and previous != rank { @threads[previous].interrupt() }
   spec before = @threads[rank]
   prove rank == first_waiting(old @threads)
-  prove if are_at_stops(old @threads) { are_at_stops(@threads) }
   edit thread = @threads[rank]
   ticks = min(thread.time_to_stop(next_release - @now), @horizon - @now)
   prove if is_at_stop(before) {
     pays_its_way(before, before.time_to_stop(next_release - @now))
-  } by {
-    stop_is_progress(before, before.time_to_stop(next_release - @now))
   }
 
   thread.advance(ticks)

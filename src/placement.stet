@@ -255,6 +255,7 @@ pub fn misfits(blocks: [Block], switch: Ticks, limit: Ticks) -> List<Misfit> {
   var found = List<Misfit>(), start: Size = 0, length: Ticks = 0
   spec var points: [Size] = []  // Every start so far. They're allowed if no block is named.
   for at, block in blocks {
+    // `start` and `length` give the shortest stretch that finishes the block before this one.
     invariant if at == 0 {
       start == 0 and points.size == 0
     } else {
@@ -275,7 +276,6 @@ pub fn misfits(blocks: [Block], switch: Ticks, limit: Ticks) -> List<Misfit> {
     }
 
     overhead = switch + block.reload
-    prove most_time(blocks[..at], switch) + block.time + overhead <= most_time(blocks, switch)
     if at == 0 or (not block.is_locked and overhead <= length) {
       spec points = if at == 0 { points } else { points + [at] }
       start = at

@@ -102,7 +102,6 @@ proof fn first_is_released(
   first = old_releases[0]
   next = next_release_of(threads[first.rank])
 
-  prove old_releases[1..].count(release => release.rank == first.rank) == 0
   prove every release in old_releases[1..] { release.rank != first.rank }
   prove every release in releases {
     if release.rank == first.rank {

@@ -88,6 +88,4 @@ proof fn last_stop_completes(stops: [Stop], placed: Placed, work: Ticks) {
 
   prove stops[1..].sum(stop => stop.overhead)
     == placement.total_overhead(blocks, placed.task.switch, placed.points)
-  prove all.sum(stop => stop.overhead)
-    == placed.task.switch + placement.total_overhead(blocks, placed.task.switch, placed.points)
 }

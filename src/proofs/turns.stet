@@ -83,9 +83,3 @@ spec fn pays_its_way(thread: Thread, ticks: Int) -> Bool {
       <= most_left(thread.stops, work_done)
       <= time_owed(thread) - ticks
 }
-
-proof fn stop_is_progress(thread: Thread, ticks: Int) {
-  require is_at_stop(thread), ticks > thread.overhead_left
-  require any stop in thread.stops { stop.at == thread.work_done + ticks - thread.overhead_left }
-  claim pays_its_way(thread, ticks)
-}
