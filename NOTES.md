@@ -1,12 +1,13 @@
 # Notes
 
 ## Open questions about the spec
-None.
+- May a boundary be both `locked` and `kept`? The ticket for `kept` doesn't say. No plan could keep
+  both rules 4 and 10, so for now such a line is bad input, in either order and in any task.
 
 ## Rules that must always hold
 1. No stretch between chosen points, including its switch and its reload, exceeds the blocking limit.
-2. The chosen points have the lowest total cost for that task and limit. A point costs its reload and
-   a switch.
+2. The chosen points have the lowest total cost for that task and limit, of all choices that include
+   its kept boundaries. A point costs its reload and a switch.
 3. A set with a block too long to fit is refused. A refusal names every block, in the first task
    that fails and all below it, that's too long for that task's limit, and names each once. No block
    that could fit is blamed.
@@ -19,6 +20,8 @@ None.
 8. A set is refused only if no permitted points would let every task pass the response-time test.
 9. A switch or a jitter of 0 changes nothing: such a set gets the report or refusal that it would
    without the setting.
+10. In every plan, each kept boundary below the most urgent task is a point.
+11. A set with no kept boundary gets the report or refusal that it did before there was `kept`.
 
 ## Other rules
 - There's one processor, with fixed priorities: the shorter deadline is more urgent.
@@ -28,11 +31,14 @@ None.
 - That test is cautious: it takes no credit for offsets, or for a task's last stretch being
   uninterruptible.
 - The planner never gives up. It finds the exact tolerance, and README.md says when that's slow.
-- A permitted boundary is one that isn't `locked`.
+- A permitted boundary is one that isn't `locked`. Below the most urgent task, a permitted choice of
+  points includes every boundary that's `kept`.
 - Of two tasks with the same deadline, the one that's first in the input is more urgent.
-- The most urgent task has no limit, and gets no points.
+- The most urgent task has no limit, and gets no points, even at kept boundaries.
 - Of equally cheap choices, one with the fewest points is taken.
-- A block is also too long if it can't fit after its reload, nor joined to the blocks before it.
+- A block is also too long if it can't fit after its reload, nor joined to the blocks before it. It
+  can't be joined across a kept boundary, so a kept point's reload alone can get a set refused, for
+  length or for lateness. The refusal doesn't say that the point is kept.
 - Of blocks that are locked together, only those that would end past the limit are named.
 - Of two tasks that tolerate the same, a refusal says that the more urgent one sets the limit.
 - A set is also refused if a task may be late with no blocking at all.
@@ -48,6 +54,7 @@ None.
   a task of one block.
 - Unrestricted preemption ignores locks. It may interrupt a switch or a reload, which counts as a
   preemption, and the job later pays both again in full.
+- With no preemption, a job isn't interrupted even at a kept boundary.
 - A late job runs to its end, and its task's later jobs wait behind it.
 - The simulation stops at the horizon. An unfinished job has missed if its deadline has come. If it
   has already waited as long as the worst finished one, the report shows `>` and its wait. A task
