@@ -501,7 +501,9 @@ fn printed_stretches(output: Str, task: Task) -> List<Int> {
     last = task.blocks.find_where(block => block.name == row[2]) else panic("no such block")
     length = task.switch + first.reload + task.blocks[start..last + 1].sum(block => block.time)
     expect row[1] == if start == 0 { "(start)" } else { first.name }
-    expect not first.is_locked and number(row[3]) == first.reload and number(row[4]) == length
+    expect first.boundary is not :locked
+      and number(row[3]) == first.reload
+      and number(row[4]) == length
     lengths.push(length)
     start = last + 1
   }

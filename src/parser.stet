@@ -4,7 +4,7 @@
 //   task NAME period N [deadline N] [offset N] [jitter N]
 //   block NAME TIME                       a task's first block
 //   block NAME TIME reload N [locked]     each later one, with the boundary before it
-import ./task_set { Block, Span, Task, Ticks }
+import ./task_set { Block, Boundary, Span, Task, Ticks }
 
 pub table Problem   | message: Str {
   not_utf8          | "the line isn't UTF-8"
@@ -43,7 +43,7 @@ type Draft {
   block_names: Set<Str> = Set(),
   total: Ticks = 0,
 }
-  claim if @blocks.size > 0 { @blocks[0].reload == 0 and not @blocks[0].is_locked }
+  claim if @blocks.size > 0 { @blocks[0].reload == 0 and @blocks[0].boundary is :free }
   claim @total == @blocks.sum(block => block.time + block.reload + @switch)
 
 pub fn parse(input: [u8]) -> List<Task> fails Mistake {
@@ -156,9 +156,14 @@ fn read_first_block(words: [Str]) -> Block fails Problem {
 }
 
 fn read_later_block(words: [Str]) -> Block fails Problem {
-  is_locked = words is [_, _, _, _, "locked"]
-  [name, time, "reload", reload] = words[..words.size - Int(is_locked)] else fail :bad_later_block
-  Block { name: read_name(name), time: read_positive(time), reload: read_number(reload), is_locked }
+  [name, time, "reload", reload, ..] = words else fail :bad_later_block
+  boundary: Boundary = match words[4..] {
+    [] => :free
+    ["locked"] => :locked
+    else => fail :bad_later_block
+  }
+
+  Block { name: read_name(name), time: read_positive(time), reload: read_number(reload), boundary }
 }
 
 // Names are printed as they are, so they mustn't hold anything that a terminal would act on.

@@ -26,7 +26,7 @@ test "every part of the format" {
   blocks: List<Block> = [
     Block { name: "load", time: 2 },
     Block { name: "shelf", time: 4, reload: 1 },
-    Block { name: "store", time: 1, reload: 0, is_locked: true },
+    Block { name: "store", time: 1, reload: 0, boundary: :locked },
   ]
   expect parse(every_part) == [
     Task { name: "tone", period: 20, deadline: 15, offset: 3, jitter: 4, switch: 2, blocks },

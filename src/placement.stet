@@ -9,7 +9,7 @@ import ./task_set { Block, Ticks }
 // is within the limit with its overhead.
 pub spec fn fits(blocks: [Block], switch: Ticks, limit: Int, start: Int, end: Int) -> Bool {
   0 <= start < end <= blocks.size
-    and (start == 0 or not blocks[start].is_locked)
+    and (start == 0 or blocks[start].boundary is not :locked)
     and switch + blocks[start].reload + blocks[start..end].sum(block => block.time) <= limit
 }
 
@@ -108,7 +108,7 @@ pub fn cheapest_points(blocks: [Block], switch: Ticks, limit: Ticks) -> List<Siz
       <= most_time(blocks, switch)
     work_left += block.time
     prove work_left == work_from(blocks, start)
-    if block.is_locked and start > 0 { continue }
+    if block.boundary is :locked and start > 0 { continue }
 
     at = routes.partition_point(route => overhead + work_left - route.work_left > limit)
     proof first_in_reach(blocks, switch, limit, best, routes, start, at)
@@ -184,10 +184,10 @@ pub spec fn is_too_long(blocks: [Block], switch: Ticks, limit: Int, block: Int) 
 // Of the stretches that end at `end`, the one from `start` is the shortest, and takes `length`.
 pub spec fn is_shortest(blocks: [Block], switch: Ticks, start: Int, end: Int, length: Int) -> Bool {
   0 <= start < end <= blocks.size
-    and (start == 0 or not blocks[start].is_locked)
+    and (start == 0 or blocks[start].boundary is not :locked)
     and length == switch + blocks[start].reload + blocks[start..end].sum(block => block.time)
     and every other in 0..end {
-      if other == 0 or not blocks[other].is_locked {
+      if other == 0 or blocks[other].boundary is not :locked {
         length <= switch + blocks[other].reload + blocks[other..end].sum(block => block.time)
       }
     }
@@ -210,7 +210,8 @@ pub spec fn are_misfits(blocks: [Block], switch: Ticks, limit: Int, found: [Misf
 pub spec fn has_room(blocks: [Block], switch: Ticks, limit: Int, block: Int) -> Bool {
   any start in 0..=block {
     any end in block + 1..=blocks.size {
-      fits(blocks, switch, limit, start, end) and (end == blocks.size or not blocks[end].is_locked)
+      fits(blocks, switch, limit, start, end)
+        and (end == blocks.size or blocks[end].boundary is not :locked)
     }
   }
 }
@@ -229,7 +230,7 @@ pub proof fn misfits_cover(
   decreases blocks.size - block
   claim any misfit in found { misfit.start <= block <= misfit.block }
 
-  if block + 1 < blocks.size and blocks[block + 1].is_locked {
+  if block + 1 < blocks.size and blocks[block + 1].boundary is :locked {
     misfits_cover(blocks, switch, limit, found, block + 1)
   }
 }
@@ -276,7 +277,7 @@ pub fn misfits(blocks: [Block], switch: Ticks, limit: Ticks) -> List<Misfit> {
     }
 
     overhead = switch + block.reload
-    if at == 0 or (not block.is_locked and overhead <= length) {
+    if at == 0 or (block.boundary is not :locked and overhead <= length) {
       spec points = if at == 0 { points } else { points + [at] }
       start = at
       length = overhead

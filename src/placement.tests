@@ -1,5 +1,5 @@
 import random
-import ./samples { SmallBlock, chain, small_chain }
+import ./samples { SmallBlock, chain, random_boundary, small_chain }
 
 type SmallSwitch = Int where 0 <= it <= 3
 type SmallLimit = Int where 0 <= it <= 24
@@ -9,7 +9,7 @@ fn score(blocks: [Block], switch: Ticks, limit: Int, points: [Size]) -> (Int, In
   var cost = 0, stretch: Int = switch, met = 0
   for at, block in blocks {
     if at > 0 and points.get(met) == at {
-      if block.is_locked { return none }
+      if block.boundary is :locked { return none }
       met += 1
       cost += block.reload + switch
       stretch = block.reload + switch
@@ -45,7 +45,7 @@ fn best_score_of_all_stretches(blocks: [Block], switch: Ticks, limit: Int) -> (I
       block = blocks[start]
       work += block.time
       (cost, count) = best[start] else continue
-      if not block.is_locked and switch + block.reload + work <= limit {
+      if block.boundary is not :locked and switch + block.reload + work <= limit {
         scores.push((cost + block.reload + switch, count + 1))
       }
     }
@@ -94,7 +94,7 @@ test "a switch can make one dear point cheaper than two cheap ones" {
 test "a locked boundary is passed over, however cheap" {
   var blocks = chain([(0, 3), (0, 3), (2, 3)])
   expect cheapest_points(blocks, 0, 6) == [1]
-  blocks[1].is_locked = true
+  blocks[1].boundary = :locked
   expect cheapest_points(blocks, 0, 6) == [2]
 }
 
@@ -119,8 +119,8 @@ test "long chains match the plain dynamic program" {
   var rng = random.new(each(0..40))
   var blocks = chain([(0, 1)])
   for _ in 0..200 {
-    is_locked = rng.below(8) == 0
-    blocks.push(Block { name: "b", time: 1 + rng.below(9), reload: rng.below(30), is_locked })
+    boundary = random_boundary(edit rng)
+    blocks.push(Block { name: "b", time: 1 + rng.below(9), reload: rng.below(30), boundary })
   }
 
   switch = each(0, 2, 11)
@@ -141,7 +141,7 @@ test "a short block doesn't fit if both its reload and the blocks before it are 
 test "a short block doesn't fit if it's locked to a long one" {
   var blocks = chain([(0, 5), (1, 4), (0, 1)])
   expect misfits(blocks, 0, 5) == []
-  blocks[2].is_locked = true
+  blocks[2].boundary = :locked
   expect misfits(blocks, 0, 5) == [Misfit { block: 2, start: 1, length: 6 }]
 }
 
@@ -156,7 +156,7 @@ test "a block is named exactly when every stretch that finishes it is too long" 
   for at in 0..blocks.size {
     lengths = List
       .filled_by(at + 1, start => start)
-      .filter(start => not blocks[start].is_locked)
+      .filter(start => blocks[start].boundary is not :locked)
       .map(start => switch + blocks[start].reload + blocks[start..at + 1].sum(block => block.time))
     expect found.filter(misfit => misfit.block == at).map(misfit => Int(misfit.length))
       == lengths.sorted().first_items(1).filter(shortest => shortest > limit)

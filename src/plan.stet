@@ -91,7 +91,7 @@ pub spec fn is_priced(placed: Placed) -> Bool {
   placement.is_cut(placed.task.blocks, placed.task.switch, placed.points, placed.stretches)
     and placed.cost == cost_with(placed.task, placed.points)
     and every stretch in placed.stretches {
-      stretch.start < stretch.end and not placed.task.blocks[stretch.start].is_locked
+      stretch.start < stretch.end and placed.task.blocks[stretch.start].boundary is not :locked
     }
 }
 

@@ -26,7 +26,7 @@ fn shortest_stretch(task: Task, last: Size) -> Misfit {
   var stretches = List<Misfit>(), work = 0
   for start, first in reverse task.blocks[..last + 1] {
     work += first.time
-    if not first.is_locked {
+    if first.boundary is not :locked {
       stretches.push(Misfit { block: last, start, length: task.switch + first.reload + work })
     }
   }

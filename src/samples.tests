@@ -1,6 +1,6 @@
 // Small inputs for the tests, whose numbers are close enough together to tie and to just fit.
 import random
-import ./task_set { Block, Task }
+import ./task_set { Block, Boundary, Task }
 
 type SmallTime = Int where 1 <= it <= 6
 type SmallReload = Int where 0 <= it <= 5
@@ -12,7 +12,8 @@ pub data SmallBlock { time: SmallTime, reload: SmallReload, lock_roll: Die }
 pub fn small_chain(first: SmallBlock, rest: [SmallBlock], max_rest: Size) -> List<Block> {
   var blocks: List<Block> = [Block { name: "b0", time: first.time }]
   for SmallBlock { time, reload, lock_roll } in rest.first_items(max_rest) {
-    blocks.push(Block { name: "b{blocks.size}", time, reload, is_locked: lock_roll == 4 })
+    boundary: Boundary = if lock_roll == 4 { :locked } else { :free }
+    blocks.push(Block { name: "b{blocks.size}", time, reload, boundary })
   }
 
   blocks
@@ -32,6 +33,10 @@ pub fn periodic(name: Str, period: Int, blocks: [(Int, Int)]) -> Task {
   Task { name, period, deadline: period, blocks: chain(blocks) }
 }
 
+pub fn random_boundary(edit rng: random.Rng) -> Boundary {
+  if rng.below(8) == 0 { :locked } else { :free }
+}
+
 // Which of the optional settings a drawn set uses.
 pub type Settings = neither | switch | jitter | both
 
@@ -46,7 +51,7 @@ pub fn random_tasks(edit rng: random.Rng, settings: Settings) -> List<Task> {
         name: "b{blocks.size}",
         time: 1 + rng.below(3),
         reload: rng.below(4),
-        is_locked: rng.below(8) == 0,
+        boundary: random_boundary(edit rng),
       })
     }
 
@@ -70,7 +75,7 @@ pub fn text_of(tasks: [Task]) -> Text {
     for at, block in task.blocks {
       text.add("block {block.name} {block.time}")
       if at > 0 { text.add(" reload {block.reload}") }
-      text.add(if block.is_locked { " locked\n" } else { "\n" })
+      text.add(if block.boundary is :locked { " locked\n" } else { "\n" })
     }
   }
 

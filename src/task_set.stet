@@ -3,16 +3,21 @@
 pub type Ticks = Int where it >= 0
 pub type Span = Int where it >= 1
 
+// What the code allows between two blocks.
+pub type Boundary =
+  | free    // It may be chosen as a preemption point.
+  | locked  // It may not.
+
 // A piece of a task's code, with the boundary just before it.
 pub data Block {
   name: Text,
   time: Span,
-  reload: Ticks = 0,        // What it costs to resume here after an interruption.
-  is_locked: Bool = false,  // The boundary may not be chosen as a preemption point.
+  reload: Ticks = 0,  // What it costs to resume here after an interruption.
+  boundary: Boundary = :free,
 }
 
 // A task's first block has no boundary before it, so there's nothing to reload or to lock.
-pub type Chain = List<Block> where it.size > 0 and it[0].reload == 0 and not it[0].is_locked
+pub type Chain = List<Block> where it.size > 0 and it[0].reload == 0 and it[0].boundary is :free
 
 // A job is scheduled at `offset`, and again after each period. It's released up to `jitter` after
 // that time, and is due `deadline` after it.

@@ -110,7 +110,7 @@ proof fn first_in_reach(
   require 0 <= start < blocks.size,
     is_stack(blocks, best, routes, start + 1),
     0 <= at <= routes.size
-  require start == 0 or not blocks[start].is_locked
+  require start == 0 or blocks[start].boundary is not :locked
   require at == 0
     or switch + blocks[start].reload + work_from(blocks, start) - routes[at - 1].work_left > limit
   require at == routes.size
