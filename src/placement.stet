@@ -49,13 +49,13 @@ type Route {
   stretch_count: Size,
 }
 
-// Returns the cheapest points that keep every stretch within the limit, or none if no points do.
-// Among equally cheap choices, it takes one with the fewest points.
+// Returns the cheapest points that include the kept boundaries and keep every stretch within the
+// limit, or none if no points do. Among equally cheap choices, it takes one with the fewest points.
 //
 // This works back from the task's end, in O(n log n). The best route from a boundary continues with
 // the best route that one stretch can reach. A route is no use once a nearer one is better, so the
 // useful ones form a stack, with the farthest and best at the bottom, and a binary search finds the
-// first that's in reach.
+// first that's in reach. No stretch runs past a kept boundary, so the stack starts afresh there.
 pub fn cheapest_points(blocks: [Block], switch: Ticks, limit: Ticks) -> List<Size>? {
   require blocks.size > 0
   proved require most_time(blocks, switch) <= Int.max_value()
@@ -112,7 +112,9 @@ pub fn cheapest_points(blocks: [Block], switch: Ticks, limit: Ticks) -> List<Siz
 
     at = routes.partition_point(route => overhead + work_left - route.work_left > limit)
     proof first_in_reach(blocks, switch, limit, best, routes, start, at)
-    rest = routes.get(at) else continue
+    in_reach = routes.get(at)
+    if block.boundary is :kept { routes.clear() }
+    rest = in_reach else continue
 
     proof solve_one(blocks, switch, limit, best, next_stop, start, rest.start)
     next_stop[start] = rest.start
@@ -135,7 +137,7 @@ pub fn cheapest_points(blocks: [Block], switch: Ticks, limit: Ticks) -> List<Siz
     costs_at_least_best(blocks, switch, limit, best, next_stop, other, 0)
   }
 
-  if routes[routes.size - 1].start != 0 { return none }
+  if routes.last()?.start != 0 { return none }
   points = follow(next_stop)
   proof path_costs_best(blocks, switch, limit, best, next_stop, points, points.size)
   points
@@ -277,7 +279,7 @@ pub fn misfits(blocks: [Block], switch: Ticks, limit: Ticks) -> List<Misfit> {
     }
 
     overhead = switch + block.reload
-    if at == 0 or (block.boundary is not :locked and overhead <= length) {
+    if at == 0 or block.boundary is :kept or (block.boundary is :free and overhead <= length) {
       spec points = if at == 0 { points } else { points + [at] }
       start = at
       length = overhead

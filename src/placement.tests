@@ -13,6 +13,8 @@ fn score(blocks: [Block], switch: Ticks, limit: Int, points: [Size]) -> (Int, In
       met += 1
       cost += block.reload + switch
       stretch = block.reload + switch
+    } else if block.boundary is :kept {
+      return none
     }
 
     stretch += block.time
@@ -42,6 +44,7 @@ fn best_score_of_all_stretches(blocks: [Block], switch: Ticks, limit: Int) -> (I
   for end in 1..=blocks.size {
     var scores = List<(Int, Int)>(), work = 0
     for start in reverse 0..end {
+      if start + 1 < end and blocks[start + 1].boundary is :kept { break }
       block = blocks[start]
       work += block.time
       (cost, count) = best[start] else continue
@@ -98,6 +101,34 @@ test "a locked boundary is passed over, however cheap" {
   expect cheapest_points(blocks, 0, 6) == [2]
 }
 
+fn with_kept(take blocks: List<Block>, kept: [Size]) -> List<Block> {
+  for at in kept { blocks[at].boundary = :kept }
+  blocks
+}
+
+test "kept boundaries are points, even if the task fits whole" {
+  blocks = chain([(0, 3), (9, 3), (0, 3), (2, 3)])
+  expect cheapest_points(with_kept(blocks, [1]), 0, 99) == [1]
+  expect cheapest_points(with_kept(blocks, [1, 2, 3]), 0, 99) == [1, 2, 3]
+}
+
+test "the other points are chosen around a kept one" {
+  blocks = chain([(0, 4), (1, 4), (3, 4), (1, 4)])
+  expect cheapest_points(blocks, 0, 11) == [1, 3]
+  expect cheapest_points(with_kept(blocks, [2]), 0, 11) == [2]
+  expect cheapest_points(with_kept(blocks, [2]), 0, 10) == [2, 3]
+  expect cheapest_points(with_kept(blocks, [2]), 0, 7) == [1, 2, 3]
+}
+
+test "a block can't escape a kept boundary's reload by joining the blocks before it" {
+  blocks = chain([(0, 1), (6, 2), (9, 1)])
+  expect cheapest_points(blocks, 0, 7) == []
+  expect cheapest_points(with_kept(blocks, [1]), 0, each(7, 8)) is none
+  expect misfits(with_kept(blocks, [1]), 0, 8) == [Misfit { block: 2, start: 1, length: 9 }]
+  expect misfits(with_kept(blocks, [1]), 0, 7)
+    == [Misfit { block: 1, start: 1, length: 8 }, Misfit { block: 2, start: 1, length: 9 }]
+}
+
 test "times near the largest number don't overflow" {
   third = Int.max_value() / 3
   blocks = chain([(0, third), (third, third)])
@@ -110,16 +141,18 @@ test "no subset of the boundaries does better" (
   rest: List<SmallBlock>,
   switch: SmallSwitch,
   limit: SmallLimit,
+  may_keep: Bool,
 ) {
-  blocks = small_chain(first, rest, 9)
+  blocks = small_chain(first, rest, 9, may_keep)
   expect_score(blocks, switch, limit, best_score_of_all_subsets(blocks, switch, limit))
 }
 
 test "long chains match the plain dynamic program" {
   var rng = random.new(each(0..40))
   var blocks = chain([(0, 1)])
+  may_keep = each(false, true)
   for _ in 0..200 {
-    boundary = random_boundary(edit rng)
+    boundary = random_boundary(edit rng, may_keep)
     blocks.push(Block { name: "b", time: 1 + rng.below(9), reload: rng.below(30), boundary })
   }
 
@@ -150,13 +183,15 @@ test "a block is named exactly when every stretch that finishes it is too long" 
   rest: List<SmallBlock>,
   switch: SmallSwitch,
   limit: SmallLimit,
+  may_keep: Bool,
 ) {
-  blocks = small_chain(first, rest, 12)
+  blocks = small_chain(first, rest, 12, may_keep)
   found = misfits(blocks, switch, limit)
   for at in 0..blocks.size {
     lengths = List
       .filled_by(at + 1, start => start)
       .filter(start => blocks[start].boundary is not :locked)
+      .filter(start => blocks[start + 1..at + 1].all(block => block.boundary is not :kept))
       .map(start => switch + blocks[start].reload + blocks[start..at + 1].sum(block => block.time))
     expect found.filter(misfit => misfit.block == at).map(misfit => Int(misfit.length))
       == lengths.sorted().first_items(1).filter(shortest => shortest > limit)

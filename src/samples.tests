@@ -6,13 +6,24 @@ type SmallTime = Int where 1 <= it <= 6
 type SmallReload = Int where 0 <= it <= 5
 type Die = Int where 1 <= it <= 6
 
-pub data SmallBlock { time: SmallTime, reload: SmallReload, lock_roll: Die }
+pub data SmallBlock { time: SmallTime, reload: SmallReload, roll: Die }
 
-// Makes a chain with a first block and up to `max_rest` others, of which a few are locked.
-pub fn small_chain(first: SmallBlock, rest: [SmallBlock], max_rest: Size) -> List<Block> {
+// Makes a chain with a first block and up to `max_rest` others, of which a few are locked. With
+// `may_keep`, a few are kept too.
+pub fn small_chain(
+  first: SmallBlock,
+  rest: [SmallBlock],
+  max_rest: Size,
+  may_keep: Bool,
+) -> List<Block> {
   var blocks: List<Block> = [Block { name: "b0", time: first.time }]
-  for SmallBlock { time, reload, lock_roll } in rest.first_items(max_rest) {
-    boundary: Boundary = if lock_roll == 4 { :locked } else { :free }
+  for SmallBlock { time, reload, roll } in rest.first_items(max_rest) {
+    boundary: Boundary = match roll {
+      4 => :locked
+      5 if may_keep => :kept
+      else => :free
+    }
+
     blocks.push(Block { name: "b{blocks.size}", time, reload, boundary })
   }
 
@@ -33,8 +44,12 @@ pub fn periodic(name: Str, period: Int, blocks: [(Int, Int)]) -> Task {
   Task { name, period, deadline: period, blocks: chain(blocks) }
 }
 
-pub fn random_boundary(edit rng: random.Rng) -> Boundary {
-  if rng.below(8) == 0 { :locked } else { :free }
+pub fn random_boundary(edit rng: random.Rng, may_keep: Bool) -> Boundary {
+  match rng.below(8) {
+    0 => :locked
+    1 if may_keep => :kept
+    else => :free
+  }
 }
 
 // Which of the optional settings a drawn set uses.
@@ -51,7 +66,7 @@ pub fn random_tasks(edit rng: random.Rng, settings: Settings) -> List<Task> {
         name: "b{blocks.size}",
         time: 1 + rng.below(3),
         reload: rng.below(4),
-        boundary: random_boundary(edit rng),
+        boundary: random_boundary(edit rng, may_keep: false),
       })
     }
 

@@ -7,6 +7,7 @@ pub type Span = Int where it >= 1
 pub type Boundary =
   | free    // It may be chosen as a preemption point.
   | locked  // It may not.
+  | kept    // The code already yields here, so it's a point if anything can interrupt the task.
 
 // A piece of a task's code, with the boundary just before it.
 pub data Block {
@@ -16,7 +17,7 @@ pub data Block {
   boundary: Boundary = :free,
 }
 
-// A task's first block has no boundary before it, so there's nothing to reload or to lock.
+// A task's first block has no boundary before it, so there's nothing to reload, lock or keep.
 pub type Chain = List<Block> where it.size > 0 and it[0].reload == 0 and it[0].boundary is :free
 
 // A job is scheduled at `offset`, and again after each period. It's released up to `jitter` after

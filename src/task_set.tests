@@ -4,7 +4,7 @@ test "a chain has a first block, with no boundary before it" {
   expect Chain.of(chain([(0, 1), (1, 1)])) is not none
   expect Chain.of(chain([])) is none
   expect Chain.of(chain([(1, 1), (1, 1)])) is none
-  expect Chain.of([Block { name: "b", time: 1, boundary: :locked }]) is none
+  expect Chain.of([Block { name: "b", time: 1, boundary: each(:locked, :kept) }]) is none
 }
 
 test "a task's times, reloads and switches add up to an Int" {
