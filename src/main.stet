@@ -13,10 +13,13 @@ const lost_output_code: u8 = 3
 
 // Chooses the cheapest preemption points for the periodic tasks in FILE, or on standard input.
 //
-//   switch N                             at most once, before the first task
+//   switch N                                  at most once, before the first task
 //   task NAME period N [deadline N] [offset N] [jitter N]
-//   block NAME TIME                      a task's first block
-//   block NAME TIME reload N [locked]    each later one, with the boundary before it
+//   block NAME TIME                           a task's first block
+//   block NAME TIME reload N [locked | kept]  each later one, with the boundary before it
+//
+// A `locked` boundary is never a point. A `kept` one is where the code already yields, so it's
+// always a point, and the others are chosen around it. It has no effect in the most urgent task.
 //
 // The kernel spends `switch` ticks whenever a job starts or resumes. A job may be released up to
 // `jitter` ticks after it's scheduled, which must be below its deadline. Its deadline and response

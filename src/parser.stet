@@ -1,9 +1,9 @@
 // Reads a task set. Each line is blank or one of these, and `#` starts a comment:
 //
-//   switch N                              at most once, before the first task
+//   switch N                                  at most once, before the first task
 //   task NAME period N [deadline N] [offset N] [jitter N]
-//   block NAME TIME                       a task's first block
-//   block NAME TIME reload N [locked]     each later one, with the boundary before it
+//   block NAME TIME                           a task's first block
+//   block NAME TIME reload N [locked | kept]  each later one, with the boundary before it
 import ./task_set { Block, Boundary, Span, Task, Ticks }
 
 pub table Problem   | message: Str {
@@ -14,7 +14,8 @@ pub table Problem   | message: Str {
   misplaced_switch  | "'switch' may only come once, before the first task"
   bad_task          | "expected 'task NAME period N [deadline N] [offset N] [jitter N]'"
   bad_first_block   | "expected 'block NAME TIME', as a task's first block has no boundary before it"
-  bad_later_block   | "expected 'block NAME TIME reload N [locked]'"
+  bad_later_block   | "expected 'block NAME TIME reload N [locked | kept]'"
+  locked_and_kept   | "a boundary can't be both locked and kept"
   bad_name          | "a name can't contain control characters"
   bad_number        | "expected a whole number of ticks, in digits and below 2^63"
   zero              | "a period, a deadline or a block's time must be at least 1"
@@ -160,6 +161,8 @@ fn read_later_block(words: [Str]) -> Block fails Problem {
   boundary: Boundary = match words[4..] {
     [] => :free
     ["locked"] => :locked
+    ["kept"] => :kept
+    ["locked", "kept"] | ["kept", "locked"] => fail :locked_and_kept
     else => fail :bad_later_block
   }
 

@@ -9,6 +9,7 @@ const every_part = """
     block load 2
     block shelf 4 reload 1
     block store 1 reload 0 locked
+    block send 3 reload 2 kept
   task écho period 50
     block load 9
   """
@@ -27,6 +28,7 @@ test "every part of the format" {
     Block { name: "load", time: 2 },
     Block { name: "shelf", time: 4, reload: 1 },
     Block { name: "store", time: 1, reload: 0, boundary: :locked },
+    Block { name: "send", time: 3, reload: 2, boundary: :kept },
   ]
   expect parse(every_part) == [
     Task { name: "tone", period: 20, deadline: 15, offset: 3, jitter: 4, switch: 2, blocks },
@@ -108,6 +110,35 @@ test "mistakes in a block's line" {
   expect_mistake(start + "block x 1 reload 1", 3, :repeated_block)
   expect parse(start + "block y 1 reload 9223372036854775805").size == 1
   expect_mistake(start + "block y 1 reload 9223372036854775806", 3, :too_much_work)
+}
+
+test "`kept` comes once, after a later block's reload" {
+  expect_mistake("task a period 5 kept", 1, :bad_task)
+  for line in ["block x 1 kept", "block x 1 reload 0 kept"] {
+    expect_mistake("task a period 5\n{line}", 2, :bad_first_block)
+  }
+
+  start = "task a period 5\nblock x 1\n"
+  for line in ["block y 1 kept", "block y 1 kept reload 1", "block y 1 reload 1 kept kept"] {
+    expect_mistake(start + line, 3, :bad_later_block)
+  }
+
+  expect_mistake(start + "block y 1 reload kept", 3, :bad_number)
+}
+
+test "a boundary can't be both locked and kept" {
+  marks = each("locked kept", "kept locked")
+  expect_mistake("task a period 5\nblock x 1\nblock y 1 reload 1 {marks}", 3, :locked_and_kept)
+}
+
+test "a task or a block may be named kept" {
+  start = "task kept period 5\nblock "
+  expect parse(start + "kept 1")
+    == [Task { name: "kept", period: 5, deadline: 5, blocks: [Block { name: "kept", time: 1 }] }]
+  expect parse(start + "x 1\nblock kept 2 reload 3")[0].blocks[1]
+    == Block { name: "kept", time: 2, reload: 3 }
+  expect parse(start + "x 1\nblock kept 2 reload 3 kept")[0].blocks[1]
+    == Block { name: "kept", time: 2, reload: 3, boundary: :kept }
 }
 
 test "mistakes in the file as a whole" {
