@@ -215,6 +215,28 @@ test "the kernel matches at every horizon, wherever that cuts a job" (
   }
 }
 
+fn without_kept(take tasks: List<Task>) -> List<Task> {
+  for edit task in tasks {
+    task.blocks = task.blocks.map(block => if block.boundary is :kept {
+      Block { ..block, boundary: :free }
+    } else {
+      block
+    })
+  }
+
+  tasks
+}
+
+test "kept boundaries change nothing for unrestricted preemption, or for none" {
+  var rng = random.new(6)
+  policy: Policy = each(:unrestricted, :no_preemption)
+  for _ in 0..300 {
+    plan = random_plan(edit rng, :both_and_kept)
+    plain = planner.make(without_kept(plan.map(placed => placed.task)))
+    expect run(plan, policy, 500) == run(plain, policy, 500)
+  }
+}
+
 test "with the chosen points, no job is late or outlasts its bound" {
   var rng = random.new(3), late_without_points = 0
   settings = each(Settings.all)
@@ -244,7 +266,7 @@ fn random_delays(edit rng: random.Rng, task: Task) -> Delays {
 
 test "the guarantee holds wherever within its jitter each job is released" {
   var rng = random.new(5)
-  settings: Settings = each(:jitter, :both)
+  settings: Settings = each(:jitter, :both, :both_and_kept)
   for _ in 0..300 {
     plan = random_plan(edit rng, settings)
     delays = plan.map(placed => random_delays(edit rng, placed.task))

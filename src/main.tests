@@ -647,6 +647,51 @@ test "kept points cost a switch, and lower the limit of the tasks below" with sc
   })
 }
 
+test "the mixer's equalizer needs no other point if it yields before high" with scenarios {
+  input = mixer.replace("reload 25", "reload 25 kept")
+  with_tool(() => {
+    output = run_command("", input: input).stdout
+    expect table_rows(output, "Tasks")[1]
+      == ["equalizer", "1000", "1000", "225", "1", "25", "130", "140", "510"]
+    expect table_rows(output, "Chosen points").filter(row => row[0] == "equalizer")
+      == [["equalizer", "(start)", "mid", "0", "120"], ["equalizer", "high", "store", "25", "130"]]
+  })
+}
+
+test "a kept point's reload can make a block too long, in any task but the most urgent"
+    with scenarios {
+  input = """
+    task a period 10
+      block x 2
+      block y 2 reload 50 kept
+    task b period 90
+      block p 1
+      block q 3 reload 4 kept
+    task c period 100
+      block u 1
+      block v 2 reload 4 kept
+      block w 1 reload 9
+    """
+  message = """
+    refused: block q of task b is too long: it takes 7 with a reload of 4, but task a tolerates only 6
+    refused: block w of task c is too long: it takes 7 from the start of block v with a reload of 4, but task a tolerates only 6
+    """
+  with_tool(() => {
+    expect_refused(input, message)
+    expect run_command("", input: input.replace(" kept", "")).exit_code == 0
+  })
+}
+
+test "a kept point's reload can make its task late" with scenarios {
+  input = "task a period 10\nblock x 4\ntask b period 12\nblock p 3\nblock q 3 reload 1"
+  message = "refused: task b may miss its deadline of 12, even if nothing blocks it: "
+    + "it takes 7 with its reloads, and waits for any more urgent tasks"
+  with_tool(() => {
+    expect_refused(input + " kept", message)
+    expect run_command("", input: input).exit_code == 0
+  })
+}
+
 test "`kept` on a first block, or without a reload, is bad input" with scenarios {
   start = "task a period 20\nblock x 4\ntask b period 40\n"
   with_tool(() => {
@@ -702,6 +747,14 @@ fn expect_true_report(output: Str, tasks: [Task]) {
   var limit: Int? = none
   for rank, task in tasks.sorted_by(task => task.deadline) {
     lengths = printed_stretches(output, task)
+    points =
+      table_rows(output, "Chosen points").filter(row => row[0] == task.name).map(row => row[1])
+    if rank == 0 {
+      expect points == ["(start)"]
+    } else {
+      expect task.blocks.all(block => block.boundary is not :kept or points.has(block.name))
+    }
+
     work = task.blocks.sum(block => block.time)
     longest = lengths.max() else panic("no stretches")
     switches = lengths.size * task.switch

@@ -29,6 +29,8 @@ fn shortest_stretch(task: Task, last: Size) -> Misfit {
     if first.boundary is not :locked {
       stretches.push(Misfit { block: last, start, length: task.switch + first.reload + work })
     }
+
+    if first.boundary is :kept { break }
   }
 
   stretches.min_by(stretch => stretch.length) else panic("the first block is locked")

@@ -52,13 +52,14 @@ pub fn random_boundary(edit rng: random.Rng, may_keep: Bool) -> Boundary {
   }
 }
 
-// Which of the optional settings a drawn set uses.
-pub type Settings = neither | switch | jitter | both
+// Which of the optional settings a drawn set uses. `both` is a switch and jitter.
+pub type Settings = neither | switch | jitter | both | kept | both_and_kept
 
 // Makes two to four tasks, which are busy enough that many sets only just fit, and many don't.
 pub fn random_tasks(edit rng: random.Rng, settings: Settings) -> List<Task> {
   var tasks = List<Task>()
-  switch = if settings is :switch | :both { 1 + rng.below(3) } else { 0 }
+  switch = if settings is :switch | :both | :both_and_kept { 1 + rng.below(3) } else { 0 }
+  has_jitter = settings is :jitter | :both | :both_and_kept
   for index in 0..2 + rng.below(3) {
     var blocks = chain([(0, 1 + rng.below(3))])
     for _ in 0..rng.below(2 + 3 * index) {
@@ -66,14 +67,14 @@ pub fn random_tasks(edit rng: random.Rng, settings: Settings) -> List<Task> {
         name: "b{blocks.size}",
         time: 1 + rng.below(3),
         reload: rng.below(4),
-        boundary: random_boundary(edit rng, may_keep: false),
+        boundary: random_boundary(edit rng, may_keep: settings is :kept | :both_and_kept),
       })
     }
 
     period = 6 + 14 * index + rng.below(6 + 20 * index) + switch * (2 + 5 * index)
     deadline = period - rng.below(period / 3)
     offset = rng.below(2) * rng.below(period)
-    jitter = if settings is :jitter | :both { rng.below(2) * rng.below(deadline / 2) } else { 0 }
+    jitter = if has_jitter { rng.below(2) * rng.below(deadline / 2) } else { 0 }
     tasks.push(Task { name: "t{index}", period, deadline, offset, jitter, switch, blocks })
   }
 
@@ -90,7 +91,11 @@ pub fn text_of(tasks: [Task]) -> Text {
     for at, block in task.blocks {
       text.add("block {block.name} {block.time}")
       if at > 0 { text.add(" reload {block.reload}") }
-      text.add(if block.boundary is :locked { " locked\n" } else { "\n" })
+      text.add(match block.boundary {
+        :free => "\n"
+        :locked => " locked\n"
+        :kept => " kept\n"
+      })
     }
   }
 

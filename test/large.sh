@@ -21,6 +21,16 @@ expect_line '^chosen points +[0-9]+ +[0-9]+ +0$'
 expect_line '^long +10000100 +10000100 +0 +1000000 +19 +19 +60 +50004 +99993 '
 expect_line '^chosen points +[0-9]+ +[0-9]+ +[0-9]+ +0$'
 
+# A kept boundary halfway between two cheap ones takes the place of both.
+sed '/^block b525000 /s/$/ kept/' long | "$PROGRAM" > out
+expect_line '^long +10000100 +10000100 +1000000 +17 +116 +100000 +100000 '
+expect_line '^long +b525000 +b599999 +100 +75100$'
+
+# Every boundary is kept, so the report has a million rows.
+sed 's/reload .*/reload 2 kept/' long | "$PROGRAM" > out
+expect_line '^long +10000100 +10000100 +1000000 +999999 +1999998 +3 +100000 '
+expect_line '^chosen points +[0-9]+ +[0-9]+ +0$'
+
 # A thousand tasks whose periods never line up, so the simulation runs millions of jobs.
 awk 'BEGIN {
   for (task = 0; task < 1000; task++) {
