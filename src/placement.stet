@@ -5,11 +5,19 @@ part proofs/placement
 
 import ./task_set { Block, Ticks }
 
-// Whether the blocks `start..end` may run as one stretch: it begins at a permitted boundary, and
-// is within the limit with its overhead.
+// Whether none of the boundaries between the blocks `start..end` is kept.
+pub spec fn is_unbroken(blocks: [Block], start: Int, end: Int) -> Bool {
+  every at, block in blocks {
+    if start < at < end { block.boundary is not :kept }
+  }
+}
+
+// Whether the blocks `start..end` may run as one stretch: it begins at a permitted boundary, runs
+// past no kept one, and is within the limit with its overhead.
 pub spec fn fits(blocks: [Block], switch: Ticks, limit: Int, start: Int, end: Int) -> Bool {
   0 <= start < end <= blocks.size
     and (start == 0 or blocks[start].boundary is not :locked)
+    and is_unbroken(blocks, start, end)
     and switch + blocks[start].reload + blocks[start..end].sum(block => block.time) <= limit
 }
 
@@ -25,6 +33,22 @@ pub spec fn stretch_end(blocks: [Block], points: [Size], at: Int) -> Int {
 pub spec fn is_allowed(blocks: [Block], switch: Ticks, limit: Int, points: [Size]) -> Bool {
   every at in 0..=points.size {
     fits(blocks, switch, limit, stretch_start(points, at), stretch_end(blocks, points, at))
+  }
+}
+
+// Whether the points cut the whole task into stretches, whatever the boundaries and lengths are.
+pub spec fn are_in_order(blocks: [Block], points: [Size]) -> Bool {
+  every at in 0..=points.size {
+    stretch_start(points, at) < stretch_end(blocks, points, at) <= blocks.size
+  }
+}
+
+// Whether each kept boundary is one of the points.
+pub spec fn includes_kept(blocks: [Block], points: [Size]) -> Bool {
+  every at in 1..blocks.size {
+    if blocks[at].boundary is :kept {
+      any point in points { point == at }
+    }
   }
 }
 
@@ -62,7 +86,7 @@ pub fn cheapest_points(blocks: [Block], switch: Ticks, limit: Ticks) -> List<Siz
   claim never panics
   claim terminates
 
-  // No stretch exceeds the limit, and no locked boundary is chosen.
+  // No stretch exceeds the limit, no locked boundary is chosen, and no kept one is passed over.
   claim if result is some(points) { is_allowed(blocks, switch, limit, points) }
 
   // If any points would do, it finds some that cost no more.
@@ -187,9 +211,10 @@ pub spec fn is_too_long(blocks: [Block], switch: Ticks, limit: Int, block: Int) 
 pub spec fn is_shortest(blocks: [Block], switch: Ticks, start: Int, end: Int, length: Int) -> Bool {
   0 <= start < end <= blocks.size
     and (start == 0 or blocks[start].boundary is not :locked)
+    and is_unbroken(blocks, start, end)
     and length == switch + blocks[start].reload + blocks[start..end].sum(block => block.time)
     and every other in 0..end {
-      if other == 0 or blocks[other].boundary is not :locked {
+      if (other == 0 or blocks[other].boundary is not :locked) and is_unbroken(blocks, other, end) {
         length <= switch + blocks[other].reload + blocks[other..end].sum(block => block.time)
       }
     }
@@ -243,7 +268,7 @@ pub fn misfits(blocks: [Block], switch: Ticks, limit: Ticks) -> List<Misfit> {
   claim never panics
 
   // No block that could fit is blamed, and none that can't is left out, whether that's for its own
-  // time, its overhead or a lock.
+  // time, its overhead, a lock or a kept boundary.
   claim are_misfits(blocks, switch, limit, result)
 
   claim every at in 0..blocks.size {
@@ -312,7 +337,8 @@ pub spec fn is_cut(blocks: [Block], switch: Ticks, points: [Size], pieces: [Stre
 
 // Cuts the blocks at the points.
 pub fn stretches(blocks: [Block], switch: Ticks, points: [Size]) -> List<Stretch> {
-  proved require is_allowed(blocks, switch, Int.max_value(), points)
+  proved require are_in_order(blocks, points)
+  proved require most_time(blocks, switch) <= Int.max_value()
   claim is_cut(blocks, switch, points, result)
   claim never panics
 

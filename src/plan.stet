@@ -31,8 +31,8 @@ pub data Refusal {
   below: List<Reason>,  // Each less urgent one with blocks too long for that task's limit.
 }
 
-// Whether the points keep every stretch within the limit, and no others that do so cost less, or
-// cost the same and are fewer.
+// Whether the points are permitted and keep every stretch within the limit, and no others that do
+// so cost less, or cost the same and are fewer. With no limit, there are none, whatever is kept.
 spec fn is_cheapest(task: Task, limit: Limit?, points: [Size]) -> Bool {
   given = limit else return points.size == 0
   placement.is_allowed(task.blocks, task.switch, given.ticks, points) and every other: List<Size> {
@@ -116,6 +116,13 @@ pub spec fn is_safe(plan: [Placed]) -> Bool {
     }
 }
 
+// Whether each kept boundary below the most urgent task is a point.
+spec fn has_kept_points(plan: [Placed]) -> Bool {
+  every rank in 1..plan.size {
+    placement.includes_kept(plan[rank].task.blocks, plan[rank].points)
+  }
+}
+
 // Whether `other` begins with the same tasks, and each costs at least as much there.
 spec fn costs_no_more(plan: [Placed], other: [Placed]) -> Bool {
   plan.size <= other.size and every rank, placed in plan {
@@ -187,6 +194,9 @@ pub fn make(take tasks: List<Task>) -> List<Placed> fails Refusal {
   claim if succeeds { result.map(placed => placed.task) == by_urgency(old tasks) }
   claim if succeeds { is_plan(result) and is_safe(result) }
 
+  // Wherever the code already yields, the plan has a point, and so pays for an interruption there.
+  claim if succeeds { has_kept_points(result) }
+
   // No task can keep a more urgent one waiting for longer than that one tolerates.
   claim if succeeds {
     every rank, placed in result {
@@ -205,10 +215,12 @@ pub fn make(take tasks: List<Task>) -> List<Placed> fails Refusal {
     }
   }
 
-  // Going a task at a time loses nothing. If any points for the whole set would be safe, it's
-  // accepted, and no task pays more than it would with those.
+  // Going a task at a time loses nothing. If any points for the whole set include the kept ones and
+  // would be safe, it's accepted, and no task pays more than it would with those.
   claim every other: List<Placed> {
-    if other.map(placed => placed.task) == by_urgency(old tasks) and is_safe(other) {
+    if other.map(placed => placed.task) == by_urgency(old tasks)
+        and is_safe(other)
+        and has_kept_points(other) {
       succeeds and costs_no_more(result, other)
     }
   }
@@ -236,13 +248,13 @@ pub fn make(take tasks: List<Task>) -> List<Placed> fails Refusal {
     // The tasks so far are well placed, and no safe choice is cheaper for any of them.
     invariant is_plan(plan)
     invariant every other: List<Placed> {
-      if other.map(placed => placed.task) == sorted and is_safe(other) {
+      if other.map(placed => placed.task) == sorted and is_safe(other) and has_kept_points(other) {
         costs_no_more(plan, other)
       }
     }
 
     prove every other: List<Placed> {
-      if other.map(placed => placed.task) == sorted and is_safe(other) {
+      if other.map(placed => placed.task) == sorted and is_safe(other) and has_kept_points(other) {
         would_do(task, limit, more_urgent, other[plan.size].points, other[plan.size].cost)
       }
     } by {
@@ -259,6 +271,7 @@ pub fn make(take tasks: List<Task>) -> List<Placed> fails Refusal {
   }
 
   proof plan_is_safe(plan)
+  proof plan_has_kept_points(plan)
   plan
 }
 
@@ -278,7 +291,7 @@ fn place(take task: Task, limit: Limit?, more_urgent: [Load]) -> Placed fails Re
   }
 
   points = choose_points(task, limit)
-  prove placement.is_allowed(task.blocks, task.switch, Int.max_value(), points)
+  prove placement.are_in_order(task.blocks, points)
   stretches = placement.stretches(task.blocks, task.switch, points)
   proof cost_is_exact(task, points, stretches)
   cost = stretches.sum(stretch => stretch.length)

@@ -20,12 +20,13 @@ spec fn work_from(blocks: [Block], start: Int) -> Int {
 }
 
 // The routes get nearer and dearer toward the top. Each is the cheapest of all the routes that are
-// nearer than the one below it, and the top one is the nearest that there is.
+// nearer than the one below it, and the top one is the nearest that there is. Only those count that
+// start no later than the first kept boundary from `from` on.
 spec fn is_stack(blocks: [Block], best: [Int], routes: [Route], from: Int) -> Bool {
-  routes.size > 0
-    and best.size == blocks.size + 1
+  best.size == blocks.size + 1
     and (every route in routes {
       from <= route.start <= blocks.size
+        and is_unbroken(blocks, from - 1, route.start)
         and route.work_left == work_from(blocks, route.start)
         and score_of(route) == best[route.start]
     })
@@ -36,10 +37,19 @@ spec fn is_stack(blocks: [Block], best: [Int], routes: [Route], from: Int) -> Bo
     })
     and (every i in 0..routes.size {
       every k in 0..best.size {
-        if best[k] >= 0 and (i == 0 or k < routes[i - 1].start) { score_of(routes[i]) <= best[k] }
+        if best[k] >= 0
+            and is_unbroken(blocks, from - 1, k)
+            and (i == 0 or k < routes[i - 1].start) {
+          score_of(routes[i]) <= best[k]
+        }
       }
     })
-    and (every k in 0..routes[routes.size - 1].start { best[k] < 0 })
+    and (every k in 0..best.size {
+      if best[k] >= 0 and is_unbroken(blocks, from - 1, k) {
+        routes.size > 0 and routes[routes.size - 1].start <= k
+      }
+    })
+    and (every k in 0..min(from, best.size) { best[k] < 0 })
 }
 
 spec fn is_push(before: [Route], after: [Route], route: Route) -> Bool {
@@ -219,20 +229,44 @@ pub proof fn stretches_add_up(
   if at > 0 { stretches_add_up(blocks, switch, points, pieces, at - 1) }
 }
 
-// Allowed points are all different, so the overheads as far as stretch `at` are no more than those
+// Points in order are all different, so the overheads as far as stretch `at` are no more than those
 // of all the blocks so far.
-pub proof fn overheads_are_bounded(
-  blocks: [Block],
-  switch: Ticks,
-  limit: Int,
-  points: [Size],
-  at: Int,
-) {
-  require is_allowed(blocks, switch, limit, points), 0 <= at <= points.size
+pub proof fn overheads_are_bounded(blocks: [Block], switch: Ticks, points: [Size], at: Int) {
+  require are_in_order(blocks, points), 0 <= at <= points.size
   decreases at
   claim at < stretch_end(blocks, points, at) <= blocks.size
   claim switch + total_overhead(blocks, switch, points[..at])
     <= blocks[..stretch_end(blocks, points, at)].sum(block => switch + block.reload)
 
-  if at > 0 { overheads_are_bounded(blocks, switch, limit, points, at - 1) }
+  if at > 0 { overheads_are_bounded(blocks, switch, points, at - 1) }
+}
+
+// Points in order include the kept boundaries exactly when no stretch runs past one.
+pub proof fn kept_are_points(blocks: [Block], points: [Size]) {
+  require are_in_order(blocks, points)
+  claim includes_kept(blocks, points) == every at in 0..=points.size {
+    is_unbroken(blocks, stretch_start(points, at), stretch_end(blocks, points, at))
+  }
+
+  prove every j in 0..points.size {
+    every i in 0..j { points[i] < points[j] }
+  }
+
+  prove every block in 0..blocks.size {
+    any at in 0..=points.size {
+      stretch_start(points, at) <= block < stretch_end(blocks, points, at)
+    }
+  } by {
+    lies_in_a_stretch(blocks, points, block, points.size)
+  }
+}
+
+proof fn lies_in_a_stretch(blocks: [Block], points: [Size], block: Int, last: Int) {
+  require 0 <= last <= points.size, 0 <= block < stretch_end(blocks, points, last)
+  decreases last
+  claim any at in 0..=last {
+    stretch_start(points, at) <= block < stretch_end(blocks, points, at)
+  }
+
+  if block < stretch_start(points, last) { lies_in_a_stretch(blocks, points, block, last - 1) }
 }

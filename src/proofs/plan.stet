@@ -17,6 +17,17 @@ proof fn plan_is_safe(plan: [Placed]) {
   }
 }
 
+proof fn plan_has_kept_points(plan: [Placed]) {
+  require is_plan(plan)
+  claim has_kept_points(plan)
+
+  prove every rank in 1..plan.size {
+    placement.includes_kept(plan[rank].task.blocks, plan[rank].points)
+  } by {
+    placement.kept_are_points(plan[rank].task.blocks, plan[rank].points)
+  }
+}
+
 // Whether these points keep the limit, and pass the response-time test at their cost.
 spec fn would_do(
   task: Task,
@@ -35,7 +46,7 @@ spec fn would_do(
 // A safe plan whose tasks so far cost no less can't tolerate more, so its next task would do here.
 proof fn safe_points_would_do(plan: [Placed], limit: Limit?, other: [Placed]) {
   require is_plan(plan), is_limit_of(limit, plan)
-  require is_safe(other), plan.size < other.size, costs_no_more(plan, other)
+  require is_safe(other), has_kept_points(other), plan.size < other.size, costs_no_more(plan, other)
   claim would_do(
     other[plan.size].task,
     limit,
@@ -45,6 +56,7 @@ proof fn safe_points_would_do(plan: [Placed], limit: Limit?, other: [Placed]) {
   )
 
   next = other[plan.size]
+  placement.kept_are_points(next.task.blocks, next.points)
   blocking.less_work_is_on_time(
     load_of(next.task, next.cost),
     loads_of(plan),
@@ -75,7 +87,7 @@ proof fn tolerates_no_more(plan: [Placed], other: [Placed], rank: Int, ticks: In
 
 // The stretches add up to the task's cost, and the sum doesn't overflow on the way.
 proof fn cost_is_exact(task: Task, points: [Size], stretches: [Stretch]) {
-  require placement.is_allowed(task.blocks, task.switch, Int.max_value(), points)
+  require placement.are_in_order(task.blocks, points)
   require placement.is_cut(task.blocks, task.switch, points, stretches)
   claim stretches.sum(stretch => stretch.length) == cost_with(task, points)
   claim every at in 0..=stretches.size {
@@ -83,5 +95,5 @@ proof fn cost_is_exact(task: Task, points: [Size], stretches: [Stretch]) {
   }
 
   placement.stretches_add_up(task.blocks, task.switch, points, stretches, points.size)
-  placement.overheads_are_bounded(task.blocks, task.switch, Int.max_value(), points, points.size)
+  placement.overheads_are_bounded(task.blocks, task.switch, points, points.size)
 }
