@@ -290,6 +290,7 @@ pub fn misfits(blocks: [Block], switch: Ticks, limit: Ticks) -> List<Misfit> {
       is_shortest(blocks, switch, start, at, length)
     }
 
+    // Each block so far that's too long has been named.
     invariant every done in 0..at {
       if is_too_long(blocks, switch, limit, done) { found.any(misfit => misfit.block == done) }
     }

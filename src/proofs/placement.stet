@@ -247,26 +247,4 @@ pub proof fn kept_are_points(blocks: [Block], points: [Size]) {
   claim includes_kept(blocks, points) == every at in 0..=points.size {
     is_unbroken(blocks, stretch_start(points, at), stretch_end(blocks, points, at))
   }
-
-  prove every j in 0..points.size {
-    every i in 0..j { points[i] < points[j] }
-  }
-
-  prove every block in 0..blocks.size {
-    any at in 0..=points.size {
-      stretch_start(points, at) <= block < stretch_end(blocks, points, at)
-    }
-  } by {
-    lies_in_a_stretch(blocks, points, block, points.size)
-  }
-}
-
-proof fn lies_in_a_stretch(blocks: [Block], points: [Size], block: Int, last: Int) {
-  require 0 <= last <= points.size, 0 <= block < stretch_end(blocks, points, last)
-  decreases last
-  claim any at in 0..=last {
-    stretch_start(points, at) <= block < stretch_end(blocks, points, at)
-  }
-
-  if block < stretch_start(points, last) { lies_in_a_stretch(blocks, points, block, last - 1) }
 }
