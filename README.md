@@ -15,6 +15,7 @@ result on a simulated kernel beside unrestricted preemption and none.
       block load   30
       block filter 45 reload 28         # resuming before this block costs 28
       block store  20 reload 14 locked  # this boundary may not be chosen
+      block send   10 reload 5 kept     # the code already yields at this one
 
 Times are whole ticks, of any unit. A deadline is at most the period, which is its default. The task
 with the shorter deadline is more urgent.
@@ -32,6 +33,16 @@ releases each task's first, third, fifth job and so on the whole jitter late, an
 only counts jobs that are released before the horizon.
 
 Both default to 0, and a 0 changes nothing.
+
+**`kept`** says that the code already yields before this block, as a bought filter might. That
+boundary is then a point, even if the task would fit without it, and the task's other points are the
+cheapest around it. It's a point like any other: it starts a stretch, costs its reload and a switch,
+and has an unmarked row in the report. So its reload can make a block too long, or a task late. It
+changes nothing for unrestricted preemption or for none, nor in the most urgent task of all, which
+nothing can interrupt.
+
+Any block but a task's first may be `kept`, once, after its reload. A boundary can't be both `locked`
+and `kept`.
 
 ## The report
 
@@ -105,18 +116,23 @@ couldn't be written.
 
 ## What's proved
 
-Reading any input ends without a panic. Each task that's read has a first block with no reload or
-lock, a jitter below its deadline, and times, reloads and switches that can't overflow. Planning those
-tasks also ends without a panic, in a plan or a refusal, though not always soon (see Speed).
+Reading any input ends without a panic. Each task that's read has a first block with no reload,
+`locked` or `kept`, a jitter below its deadline, and times, reloads and switches that can't overflow.
+Planning those tasks also ends without a panic, in a plan or a refusal, though not always soon (see
+Speed).
+
+Here, points are *permitted* if none is locked and, below the most urgent task, they include every
+kept boundary.
 
 **A plan**
 - Every task is planned once, in order of deadline, with ties in the input's order.
 - No stretch, with its switch and reload, exceeds the task's limit, and no locked boundary is chosen.
+- Each kept boundary below the most urgent task is a point. That task has no points.
 - No other permitted points within that limit cost less, or cost the same and are fewer. A point
   costs its reload and a switch.
 - A task's limit is the least tolerance of the tasks above it. Each tolerance is the most blocking
   that passes the response-time test, with reloads, switches and jitter counted.
-- No other points for the whole set that pass the test cost any task less.
+- No other permitted points for the whole set that pass the test cost any task less.
 - `guaranteed` is the test's response time after the longest stretch of any task below, plus the
   task's jitter. It's within the deadline, and working it out can't panic.
 
@@ -126,9 +142,10 @@ tasks also ends without a panic, in a plan or a refusal, though not always soon 
 - It begins with the most urgent task of the input that fails, under the limit that those above it
   set.
 - One for length names every block of that task that no stretch could finish within the limit, for
-  its own time, a switch, a reload or a lock. It names at least one, and no others, and gives each
-  one's shortest stretch. A block that only lacks room because later ones are locked to it isn't
-  named, but lies in the stretch that's given for one of them.
+  its own time, a switch, a reload, a lock or a kept boundary, which no stretch may run past. It names
+  at least one, and no others, and gives each one's shortest stretch. A block that only lacks room
+  because later ones are locked to it isn't named, but lies in the stretch that's given for one of
+  them.
 - One for lateness gives the task's time with its cheapest points, which fails the test even with no
   blocking.
 - Either way, it goes on to name just those blocks of less urgent tasks that are too long for the same
@@ -152,6 +169,8 @@ tasks also ends without a panic, in a plan or a refusal, though not always soon 
 - That what's printed matches the plan or the refusal, and the exit codes. The proofs stop before the
   text, so generated reports and refusals are read back and checked.
 - That a switch or a jitter of 0 changes nothing in what's printed.
+- That `kept` changes nothing for unrestricted preemption or for none, and that a set without it
+  gets the report or refusal that it did before there was such a word.
 - The default horizon, and which of two tasks that tolerate the same is said to set a limit.
 
 In the simulation and the report, overflow and indexes are checked at run time.
@@ -160,7 +179,8 @@ In the simulation and the report, overflow and indexes are checked at run time.
 
 Choosing points takes O(n log n) for n blocks. A million blocks take about half a second and 125 MB,
 and a thousand tasks with 4.5 million simulated jobs about a second. The exact response-time test is
-the slow part on extreme sets: 10,000 tasks took 44 s.
+the slow part on extreme sets: 10,000 tasks took 44 s. Keeping all of a million boundaries makes a
+report of a million rows, in under a second and 370 MB.
 
 That test also slows down without limit as the load nears 100%, if the periods are far apart. Tasks
 of one tick each, with periods of 2, 4, 8 and so on, took half a second for 24 tasks (a load of
