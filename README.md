@@ -116,55 +116,60 @@ couldn't be written.
 
 ## What's proved
 
-Reading any input ends without a panic. Each task that's read has a first block with no reload,
-`locked` or `kept`, a jitter below its deadline, and times, reloads and switches that can't overflow.
-Planning those tasks also ends without a panic, in a plan or a refusal, though not always soon (see
-Speed).
+A *point* is a boundary where a job may be interrupted, and the points cut a task into *stretches*.
+Points are *permitted* if none is locked and, below the most urgent task, they include every kept
+boundary. A task passes *the test* if its jitter, any blocking by a less urgent task, its own time and
+the more urgent jobs that could arrive meanwhile all fit within its deadline, with reloads and switches
+counted. NOTES.md has the formula.
 
-Here, points are *permitted* if none is locked and, below the most urgent task, they include every
-kept boundary.
+**The input**
+- Parsing any text ends without a panic.
+- In each task that's read, the first block has no reload, `locked` or `kept`, the jitter is below the
+  deadline, and the times, reloads and switches total below 2^63.
+- Planning those tasks ends in a plan or a refusal, without a panic, though not always soon (see
+  Speed).
 
 **A plan**
 - Every task is planned once, in order of deadline, with ties in the input's order.
 - No stretch, with its switch and reload, exceeds the task's limit, and no locked boundary is chosen.
-- Each kept boundary below the most urgent task is a point. That task has no points.
-- No other permitted points within that limit cost less, or cost the same and are fewer. A point
-  costs its reload and a switch.
-- A task's limit is the least tolerance of the tasks above it. Each tolerance is the most blocking
-  that passes the response-time test, with reloads, switches and jitter counted.
-- No other permitted points for the whole set that pass the test cost any task less.
-- `guaranteed` is the test's response time after the longest stretch of any task below, plus the
-  task's jitter. It's within the deadline, and working it out can't panic.
+- The most urgent task has no points. In every other task, each kept boundary is a point.
+- A task's points are the cheapest permitted ones within its limit, and of equally cheap choices, the
+  fewest. A point costs its reload and a switch.
+- A task tolerates the most blocking with which it still passes the test. Its limit is the least that
+  any more urgent task tolerates.
+- Changing several tasks' points at once wouldn't help: no permitted choice that lets every task pass
+  the test is cheaper for any task.
+- `guaranteed` is the response time that the test gives, jitter included, when the longest stretch of
+  any less urgent task blocks the job. It's within the deadline, and working it out can't panic.
 
 **A refusal**
-- A set is refused only if no permitted points at all would let every task pass the test. The test is
-  cautious, so such a set might still meet its deadlines.
-- It begins with the most urgent task of the input that fails, under the limit that those above it
-  set.
-- One for length names every block of that task that no stretch could finish within the limit, for
-  its own time, a switch, a reload, a lock or a kept boundary, which no stretch may run past. It names
-  at least one, and no others, and gives each one's shortest stretch. A block that only lacks room
-  because later ones are locked to it isn't named, but lies in the stretch that's given for one of
-  them.
-- One for lateness gives the task's time with its cheapest points, which fails the test even with no
-  blocking.
-- Either way, it goes on to name just those blocks of less urgent tasks that are too long for the same
-  limit, each once and in order, and calls none of those tasks late. Each such block's shortest
-  stretch would make a more urgent task fail the test. With no limit, it names none.
+- A set is refused only if no permitted points would let every task pass the test, in that order of
+  urgency. Another order might pass, even one that only swaps tasks with the same deadline. And the
+  test is cautious, so a refused set might still meet its deadlines.
+- It begins with the most urgent task that fails, under the limit that those above it set.
+- If that task fails for length, it names the blocks that no stretch could finish within the limit:
+  at least one, all of them, and no others. It gives each one's shortest stretch. A block that only
+  lacks room because later ones are locked to it isn't named, but lies in a stretch that's given.
+- If that task fails for lateness, it gives the task's time with its cheapest points, which fails the
+  test even with no blocking.
+- It then names just those blocks of less urgent tasks that are too long for the same limit, each once
+  and in order. Each would make a more urgent task fail the test. None of those tasks is called late.
+- If the most urgent task of all is late, no block is named.
 
 **The simulation,** whenever it ends without a panic
 - With the chosen points, no job misses its deadline or takes longer than `guaranteed`, at any
   offsets and any horizon. That holds wherever within its jitter each job is released, and not just
   for the releases that the report simulates.
-- Each policy releases the same jobs, which are all whose release comes before the horizon. A task
-  that's never interrupted pays no reloads.
+- Each policy gets the same jobs: all that are released before the horizon.
+- A task with no preemptions counted pays no reloads.
 
 ## What's only tested
 
-- That the kernel makes each job take its full time, and charges the right switch and reload for
-  each start and interruption. The proof only shows that with the chosen points, jobs take no longer
-  than planned. It says nothing of the other two policies' response times or misses. The kernel's
-  results are compared with those of one that goes a tick at a time, under each policy.
+- That the simulation's figures are exact: that each job takes its full time, each interruption is
+  counted, and the right switches and reloads are charged. The proof only shows that with the chosen
+  points, jobs take no longer than planned. It says nothing of the other two policies' response times
+  or misses. The kernel's results are compared with those of one that goes a tick at a time, under
+  each policy.
 - That the tasks that are read are the ones that were written, and that bad input is refused.
 - That what's printed matches the plan or the refusal, and the exit codes. The proofs stop before the
   text, so generated reports and refusals are read back and checked.
