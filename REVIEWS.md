@@ -51,3 +51,45 @@ inputs, `/` stands for a line break.
 7. **A file that's cut short can still be a valid set.** Is an end marker wanted?
    `task a period 10 / block x 4 / task b period 100 / block p 4 / block q 4 reload 1 locked` is refused.
    If the last word is lost, it's accepted, with a point before q.
+
+## 2027-01-09, at e39399c
+
+**No bug found.** This review looked where the one above didn't.
+
+### What was tried
+- Older builds. 10,000 drawn sets without `kept` gave the same output, byte for byte, as 872e6b3 did.
+  Another 10,000 gave the same as 8251a7c, with and without `switch 0` and `jitter 0`.
+- Feeding a plan back in. In 5,940 accepted sets, marking chosen points `kept` and other boundaries
+  `locked`, some or all of them, left the report unchanged.
+- The default horizon against one 40 or 100 times as long, in about 370,000 accepted sets. No policy
+  went from no misses to some, and no exact worst response changed with the chosen points or with no
+  preemption. For unrestricted preemption, see 8.
+- 20,000 inputs, half of them damaged at random, were called bad input just when a separate reader
+  said so. The release build gave the same output on all of them.
+- Arguments: 17 odd values of `--horizon`, a repeated option, two files, `--`, and file names with a
+  dash, a line break or bytes that aren't UTF-8. Closed standard streams, one core, a small stack and
+  an empty environment. Names with joiners, accents and no-break spaces.
+- Sets of 50 to 3,000 tasks, with periods up to a million times apart and loads of up to about 99.9%.
+  The slowest took 2 s.
+
+### For the owner to decide
+These go on from the list above, and none breaks a rule in SPEC.md, README.md or NOTES.md.
+
+8. **A "full cycle" can hide that unrestricted preemption starves a task.** Should the report say when
+   work is left over at the cycle's end, so that the next cycle will differ? In
+   `task a period 10 / block x 1 / task b period 15 / block p 3 / block q 3 reload 9 / task c period 60 / block r 1 / block s 1 reload 5`,
+   unrestricted preemption shows c with a worst response of 9 and no miss, though b does show misses.
+   With `--horizon 6000`, c never finishes another job, and shows `(99 missed) >5940`.
+9. **A tie in cost can use up a more urgent task's whole margin for nothing.** Should the shorter
+   longest stretch break such a tie? With
+   `task a period 100 / block x 10 / task b period 1000 / block p 50 / block q 40 reload 1 / block r 10 reload 1`,
+   the point is before r, and a is guaranteed 100, which is its deadline. One point before q costs the
+   same, and would guarantee 61.
+10. **Tightening a deadline can turn a refusal into a plan,** since jitter doesn't count toward urgency.
+    So 1 isn't only about ties. Should the order go by the deadline less the jitter?
+    `task a period 20 deadline 19 / block x 4 / block z 4 reload 0 / task b period 20 jitter 10 / block y 4`
+    is refused, as "task b may miss its deadline of 20". Give b `deadline 18`, and it's accepted.
+11. **The default horizon can end before a task starts,** and the comparison then leaves that task out.
+    The only signs are "less than a full cycle" and a row of `-`. Is that enough? In
+    `task a period 20833 deadline 6000 / block x 5000 / task b period 3600000000000 offset 600000000000 / block p 900 / block q 900 reload 10`,
+    which is an hourly job in nanoseconds, only a runs, so all three policies look alike.
