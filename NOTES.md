@@ -1,8 +1,7 @@
 # Notes
 
 ## Open questions about the spec
-- May a boundary be both `locked` and `kept`? The ticket for `kept` doesn't say. No plan could keep
-  both rules 4 and 10, so for now such a line is bad input, in either order and in any task.
+None.
 
 ## Rules that must always hold
 1. No stretch between chosen points, including its switch and its reload, exceeds the blocking limit.

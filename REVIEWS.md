@@ -93,3 +93,7 @@ These go on from the list above, and none breaks a rule in SPEC.md, README.md or
     The only signs are "less than a full cycle" and a row of `-`. Is that enough? In
     `task a period 20833 deadline 6000 / block x 5000 / task b period 3600000000000 offset 600000000000 / block p 900 / block q 900 reload 10`,
     which is an hourly job in nanoseconds, only a runs, so all three policies look alike.
+
+## The owner's answers
+The rules change for 1, 2, the first half of 4, 8 and 9. The other questions are settled as the
+program stands.

@@ -707,6 +707,15 @@ test "`kept` on a first block, or without a reload, is bad input" with scenarios
   })
 }
 
+test "a boundary that's both locked and kept is bad input" with scenarios {
+  input =
+    "task a period 20\nblock x 4\ntask b period 40\nblock p 3\nblock q 5 reload 2 locked kept\n"
+  stderr = "preempt: line 5: a boundary can't be both locked and kept\n"
+  with_tool(() => {
+    expect run_command("", input: input) == CommandResult { exit_code: 2, stderr }
+  })
+}
+
 // Returns the words of each row of the table under this heading.
 fn table_rows(output: Str, heading: Str) -> List<List<Text>> {
   section = output.split_text("\n\n").first_where(text => text.starts_with(heading))
