@@ -716,6 +716,98 @@ test "a boundary that's both locked and kept is bad input" with scenarios {
   })
 }
 
+test "no preemption gets a warning if it only misses nothing by luck" with scenarios {
+  input = """
+    task a period 20 deadline 10
+      block x 4
+    task b period 100
+      block p 5
+      block q 5 reload 1
+    """
+  stdout = """
+    Tasks, most urgent first
+    task  period  deadline  work  points  reloads  longest  limit  tolerates
+    a         20        10     4       0        0        4      -          6
+    b        100       100    10       1        1        6      6         69
+
+    Chosen points
+    task  point before  runs through  reload  stretch
+    a     (start)       x                  0        4
+    b     (start)       p                  0        5
+    b     q             q                  1        6
+
+    Simulation of 6 jobs in 100 ticks
+    policy         preemptions  reload time  missed deadlines
+    chosen points            0            0                 0
+    unrestricted             0            0                 0
+    no preemption            0            0                 0
+
+    Worst response times
+    task  deadline  guaranteed  chosen points  unrestricted  no preemption
+    a           10          10              4             4              4
+    b          100          15             14            14             14
+
+    warning: no preemption could still miss a deadline: task b would run unbroken for 10, but task a tolerates only 6
+
+    """
+  with_tool(() => {
+    expect run_command("", input: input) == CommandResult { stdout }
+  })
+}
+
+test "the warning counts a switch, and names the first task that's too long, and who sets its limit"
+    with scenarios {
+  input = """
+    switch 1
+    task a period 40 deadline 14
+      block x 3
+    task b period 40 deadline 22
+      block y 9
+    task c period 80
+      block p 4
+      block q 4 reload 1
+    task d period 160
+      block u 6
+      block v 6 reload 1
+    """
+  stdout = """
+    Tasks, most urgent first
+    task  period  deadline  work  points  reloads  switches  longest  limit  tolerates
+    a         40        14     3       0        0         1        4      -         10
+    b         40        22     9       0        0         1       10     10          8
+    c         80        80     8       1        1         2        6      8         41
+    d        160       160    12       1        1         2        8      8         67
+
+    Chosen points
+    task  point before  runs through  reload  stretch
+    a     (start)       x                  0        4
+    b     (start)       y                  0       10
+    c     (start)       p                  0        5
+    c     q             q                  1        6
+    d     (start)       u                  0        7
+    d     v             v                  1        8
+
+    Simulation of 11 jobs in 160 ticks
+    policy         preemptions  reload time  switch time  missed deadlines
+    chosen points            0            0           11                 0
+    unrestricted             0            0           11                 0
+    no preemption            0            0           11                 0
+
+    Worst response times
+    task  deadline  guaranteed  chosen points  unrestricted  no preemption
+    a           14          14              4             4              4
+    b           22          22             14            14             14
+    c           80          33             23            23             23
+    d          160          40             36            36             36
+
+    warning: no preemption could still miss a deadline: task c would run unbroken for 9, but task b tolerates only 8
+
+    """
+  with_tool(() => {
+    expect run_command("", input: input) == CommandResult { stdout }
+  })
+}
+
 // Returns the words of each row of the table under this heading.
 fn table_rows(output: Str, heading: Str) -> List<List<Text>> {
   section = output.split_text("\n\n").first_where(text => text.starts_with(heading))
