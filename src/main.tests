@@ -1,6 +1,7 @@
 // These tests run the real main on a simulated machine.
 import random
 import server/scenarios { CommandResult, run_command, start_command }
+import ./kernel
 import ./plan { Placed, Reason, Refusal }
 import ./samples { Settings, random_tasks, text_of }
 import ./task_set { Task }
@@ -932,6 +933,47 @@ test "what's printed keeps the rules, and a refusal prints no plan" (seed: u16, 
     expect_true_report(answer.stdout, tasks)
     expect_proved_numbers(answer.stdout, planned)
   })
+}
+
+// Returns the report's warnings about this policy.
+fn warnings_of(output: Str, policy: Str) -> List<Text> {
+  output.lines().filter(line => line.starts_with("warning: {policy} ")).map(line => "{line}")
+}
+
+fn shows_miss(output: Str, policy: Str) -> Bool {
+  row = table_rows(output, "Simulation").first_where(row => row.join(" ").starts_with(policy))
+    else panic("no such policy")
+  row[row.size - 1] != "0"
+}
+
+// Whether a job is late without points, if each task in turn starts a tick before all the others.
+fn misses_at_other_offsets(tasks: [Task]) -> Bool {
+  start = tasks.sum(task => task.jitter)
+  tasks.any(first => {
+    moved =
+      tasks.map(task => Task { ..task, offset: start - task.jitter + Int(task.name != first.name) })
+    kernel.run(plan.make(moved), :no_preemption, 500).any(outcome => outcome.missed > 0)
+  })
+}
+
+test "if no preemption shows no miss and gets no warning, other offsets bring none" with scenarios {
+  var rng = random.new(7), trusted = 0, lucky = 0
+  settings = each(Settings.all)
+  with_tool(() => {
+    for _ in 0..400 {
+      tasks = random_tasks(edit rng, settings)
+      answer = run_command("--horizon 60", input: text_of(tasks))
+      if answer.exit_code == 1 or shows_miss(answer.stdout, "no preemption") { continue }
+      if misses_at_other_offsets(tasks) {
+        expect warnings_of(answer.stdout, "no preemption").size == 1
+        lucky += 1
+      }
+
+      trusted += Int(warnings_of(answer.stdout, "no preemption").is_empty())
+    }
+  })
+
+  expect trusted > 20 and lucky > 5
 }
 
 test "the README shows the example's true report" with scenarios {
