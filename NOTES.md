@@ -20,7 +20,9 @@ None.
 9. A switch or a jitter of 0 changes nothing: such a set gets the report or refusal that it would
    without the setting.
 10. In every plan, each kept boundary below the most urgent task is a point.
-11. A set with no kept boundary gets the report or refusal that it did before there was `kept`.
+11. In a set with no kept boundary, `kept` plays no part in the report or the refusal.
+12. If `no preemption` shows no miss and gets no warning, it meets every deadline, at any offsets and
+    any releases within the jitter.
 
 ## Other rules
 - There's one processor, with fixed priorities: the shorter deadline is more urgent.

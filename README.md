@@ -95,6 +95,19 @@ and `kept`.
 The comparison flatters unrestricted preemption. The input only prices boundaries, so an interruption
 inside a block costs the dearer of those on either side, which is nothing in a task of one block.
 
+### Warnings
+
+Any warnings end the report, after a blank line, in the order of the policies. The exit code is still 0.
+
+    warning: no preemption could still miss a deadline: task b would run unbroken for 10, but task a tolerates only 6
+
+The simulation only tries the offsets that you gave, so `no preemption` may miss nothing by luck. If it
+shows no miss, but some task's work and one switch exceed its `limit`, this names the most urgent such
+task, and the task that sets its limit. With no miss and no warning, `no preemption` meets every
+deadline, at any offsets and any releases within the jitter.
+
+## Refusals
+
 A set that can't be placed is refused:
 
     $ printf 'task a period 10\nblock x 4\ntask b period 90\nblock fft 7\ntask c period 100\nblock fir 8\n' | tmp/preempt
@@ -174,8 +187,8 @@ counted. NOTES.md has the formula.
 - That what's printed matches the plan or the refusal, and the exit codes. The proofs stop before the
   text, so generated reports and refusals are read back and checked.
 - That a switch or a jitter of 0 changes nothing in what's printed.
-- That `kept` changes nothing for unrestricted preemption or for none, and that a set without it
-  gets the report or refusal that it did before there was such a word.
+- That `kept` changes nothing for unrestricted preemption or for none, and that it plays no part in
+  the report or refusal of a set without it.
 - The default horizon, and which of two tasks that tolerate the same is said to set a limit.
 
 In the simulation and the report, overflow and indexes are checked at run time.

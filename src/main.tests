@@ -39,6 +39,8 @@ const pair_report = """
   fast        10          10              6             2              6
   slow        40          17             14            18             14
 
+  warning: no preemption could still miss a deadline: task slow would run unbroken for 12, but task fast tolerates only 8
+
   """
 
 const mixer: Str = embed "../examples/mixer.tasks"
@@ -277,6 +279,8 @@ test "a switch counts in every stretch, and gets its own columns" with scenarios
     a           20          20             12             8             12
     b           60          37             24            37             24
 
+    warning: no preemption could still miss a deadline: task b would run unbroken for 16, but task a tolerates only 12
+
     """
   with_tool(() => {
     expect run_command("", input: input) == CommandResult { stdout }
@@ -333,6 +337,8 @@ test "jitter gets its own column, and a longer cycle" with scenarios {
     a           10          10              6             6              9
     b           20          16             11            14             11
     c           40          13              2             2              2
+
+    warning: no preemption could still miss a deadline: task b would run unbroken for 6, but task a tolerates only 4
 
     """
   with_tool(() => {
@@ -556,6 +562,8 @@ test "the other points are chosen around a kept one" with scenarios {
     a           14          14              6             4             10
     b           60          27             21            22             16
 
+    warning: no preemption could still miss a deadline: task b would run unbroken for 16, but task a tolerates only 10
+
     """
   with_tool(() => {
     expect run_command("", input: input) == CommandResult { stdout }
@@ -641,6 +649,8 @@ test "kept points cost a switch, and lower the limit of the tasks below" with sc
     a           30          14              6             5             12
     b           40          39             18            18             18
     c          120          54             45            45             37
+
+    warning: no preemption could still miss a deadline: task c would run unbroken for 19, but task b tolerates only 10
 
     """
   with_tool(() => {
@@ -809,6 +819,15 @@ test "the warning counts a switch, and names the first task that's too long, and
   })
 }
 
+test "a task that runs unbroken for exactly its limit gets no warning" with scenarios {
+  input = "switch 1\ntask a period 20 deadline 10\nblock x 3\ntask b period 100\nblock p 2\nblock q 3 reload 1"
+  with_tool(() => {
+    expect run_command("", input: input).stdout.ends_with(" 10\n")
+    expect run_command("", input: input.replace("q 3", "q 4")).stdout
+      .ends_with("task b would run unbroken for 7, but task a tolerates only 6\n")
+  })
+}
+
 // Returns the words of each row of the table under this heading.
 fn table_rows(output: Str, heading: Str) -> List<List<Text>> {
   section = output.split_text("\n\n").first_where(text => text.starts_with(heading))
@@ -885,6 +904,26 @@ fn expect_proved_numbers(output: Str, planned: [Placed]) {
     == plan.response_bounds(planned).map(bound => Int(bound))
 }
 
+// Works out the warning about other offsets from the input and the printed limits.
+fn expect_true_warning(output: Str, tasks: [Task]) {
+  rows = table_rows(output, "Tasks")
+  var too_long = List<Text>()
+  for rank, task in tasks.sorted_by(task => task.deadline) {
+    length = task.switch + task.blocks.sum(block => block.time)
+    tightest = rows[..rank].min_by(row => number(row[row.size - 1])) else continue
+    limit = number(tightest[tightest.size - 1])
+    if length > limit {
+      too_long.push(
+        "warning: no preemption could still miss a deadline: task {task.name} would run unbroken "
+          + "for {length}, but task {tightest[0]} tolerates only {limit}"
+      )
+    }
+  }
+
+  expect warnings_of(output, "no preemption").filter(line => line.contains("could still miss"))
+    == too_long.first_items(if shows_miss(output, "no preemption") { 0 } else { 1 })
+}
+
 // Returns the names and numbers that each of a reason's lines should have.
 fn facts_of(reason: Reason) -> List<List<Text>> {
   match reason {
@@ -932,6 +971,7 @@ test "what's printed keeps the rules, and a refusal prints no plan" (seed: u16, 
     expect answer.exit_code == 0 and answer.stderr == ""
     expect_true_report(answer.stdout, tasks)
     expect_proved_numbers(answer.stdout, planned)
+    expect_true_warning(answer.stdout, tasks)
   })
 }
 

@@ -5,6 +5,7 @@ import ./kernel { Outcome, Policy }
 import ./placement { Misfit }
 import ./plan { Limit, Placed, Reason, Refusal, is_safe, response_bounds }
 import ./task_set { Span, Task }
+import ./warning { Warning }
 
 pub fn of_plan(plan: [Placed]) -> Text {
   "Tasks, most urgent first\n{task_table(plan)}\nChosen points\n{stretch_table(plan)}"
@@ -17,7 +18,29 @@ pub fn of_comparison(plan: [Placed], comparison: Comparison) -> Text {
   var heading = "Simulation of {jobs.with_noun("job", "jobs")} in {comparison.horizon.with_noun("tick", "ticks")}"
   if not comparison.covers_cycle { heading += " (less than a full cycle)" }
   "{heading}\n{policy_table(plan, comparison)}\nWorst response times\n{response_table(plan, comparison)}"
+    + warning_lines(plan, comparison)
 }
+
+// The warnings follow a blank line, if there are any.
+fn warning_lines(plan: [Placed], comparison: Comparison) -> Text {
+  var lines = ""
+  for run in comparison.runs {
+    if warning.of_run(plan, run) is some(found) {
+      lines.add("warning: {title(run.policy)} {of_warning(found)}\n")
+    }
+  }
+
+  if lines.is_empty() { "" } else { "\n{lines}" }
+}
+
+fn of_warning(found: Warning) -> Text {
+  match found {
+    :could_miss(task, length, limit) =>
+      "could still miss a deadline: task {task} would run unbroken for {length}, {of_limit(limit)}"
+  }
+}
+
+fn of_limit(limit: Limit) -> Text { "but task {limit.set_by} tolerates only {limit.ticks}" }
 
 pub fn of_refusal(refusal: Refusal) -> Text {
   var text = of_reason(refusal.first)
@@ -51,7 +74,7 @@ fn of_misfit(task: Task, limit: Limit, misfit: Misfit) -> Text {
   }
 
   "refused: block {task.blocks[misfit.block].name} of task {task.name} is too long: {needs}, "
-    + "but task {limit.set_by} tolerates only {limit.ticks}"
+    + of_limit(limit)
 }
 
 fn task_table(plan: [Placed]) -> Text {
