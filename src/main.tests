@@ -828,6 +828,50 @@ test "a task that runs unbroken for exactly its limit gets no warning" with scen
   })
 }
 
+test "a policy that ends with late work unfinished gets a warning" with scenarios {
+  input = """
+    task a period 10
+      block x 1
+    task b period 15
+      block p 3
+      block q 3 reload 9
+    task c period 60
+      block r 1
+      block s 1 reload 5
+    """
+  stdout = """
+    Tasks, most urgent first
+    task  period  deadline  work  points  reloads  longest  limit  tolerates
+    a         10        10     1       0        0        1      -          9
+    b         15        15     6       0        0        6      9          7
+    c         60        60     2       0        0        2      7         28
+
+    Chosen points
+    task  point before  runs through  reload  stretch
+    a     (start)       x                  0        1
+    b     (start)       q                  0        6
+    c     (start)       s                  0        2
+
+    Simulation of 11 jobs in 60 ticks
+    policy         preemptions  reload time  missed deadlines
+    chosen points            0            0                 0
+    unrestricted             4           36                 3
+    no preemption            0            0                 0
+
+    Worst response times
+    task  deadline  guaranteed  chosen points    unrestricted  no preemption
+    a           10           7              2               1              2
+    b           15           9              7  (3 missed) >45              7
+    c           60           9              9               9              9
+
+    warning: unrestricted ends with late work unfinished, so a longer run may be worse for any task
+
+    """
+  with_tool(() => {
+    expect run_command("", input: input) == CommandResult { stdout }
+  })
+}
+
 // Returns the words of each row of the table under this heading.
 fn table_rows(output: Str, heading: Str) -> List<List<Text>> {
   section = output.split_text("\n\n").first_where(text => text.starts_with(heading))
