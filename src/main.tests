@@ -1,7 +1,7 @@
 // These tests run the real main on a simulated machine.
 import random
 import server/scenarios { CommandResult, run_command, start_command }
-import ./kernel
+import ./kernel { Policy }
 import ./plan { Placed, Reason, Refusal }
 import ./samples { Settings, random_tasks, text_of }
 import ./task_set { Task }
@@ -1058,6 +1058,45 @@ test "if no preemption shows no miss and gets no warning, other offsets bring no
   })
 
   expect trusted > 20 and lucky > 5
+}
+
+const policy_titles: List<Text> = ["chosen points", "unrestricted", "no preemption"]
+
+test "a policy is said to end with late work just when a job that's due is unfinished"
+    with scenarios {
+  var rng = random.new(8), behind = 0, caught_up = 0
+  settings = each(Settings.all)
+  with_tool(() => {
+    for _ in 0..600 {
+      tasks = random_tasks(edit rng, settings)
+      planned = plan.make(tasks) catch _ { continue }
+      horizon = 1 + rng.below(200)
+      output = run_command("--horizon {horizon}", input: text_of(tasks)).stdout
+      var expected = List<Text>()
+      for at, policy in Policy.all {
+        outcomes = kernel.run(planned, policy, horizon)
+        first_due = List.filled_by(planned.size, rank => {
+          task = planned[rank].task
+          task.offset + outcomes[rank].finished * task.period + task.deadline
+        })
+
+        if first_due.any(due => due <= horizon) {
+          expected.push(
+            "warning: {policy_titles[at]} ends with late work unfinished, "
+              + "so a longer run may be worse for any task"
+          )
+          behind += 1
+        } else {
+          caught_up += Int(shows_miss(output, policy_titles[at]))
+        }
+      }
+
+      expect output.lines().filter(line => line.contains("late work")).map(line => "{line}")
+        == expected
+    }
+  })
+
+  expect behind > 5 and caught_up > 5
 }
 
 test "the README shows the example's true report" with scenarios {
