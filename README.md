@@ -99,6 +99,12 @@ inside a block costs the dearer of those on either side, which is nothing in a t
 
 Any warnings end the report, after a blank line, in the order of the policies. The exit code is still 0.
 
+    warning: unrestricted ends with late work unfinished, so a longer run may be worse for any task
+
+A policy gets this if, at the horizon, it has an unfinished job whose deadline has come. That work
+would carry over, so even a full cycle may show a task with no miss that starves in later ones. Try a
+longer `--horizon`.
+
     warning: no preemption could still miss a deadline: task b would run unbroken for 10, but task a tolerates only 6
 
 The simulation only tries the offsets that you gave, so `no preemption` may miss nothing by luck. If it

@@ -872,6 +872,18 @@ test "a policy that ends with late work unfinished gets a warning" with scenario
   })
 }
 
+test "work is late once its deadline has come, and warnings go in the order of the policies"
+    with scenarios {
+  input = "task a period 10\nblock x 2\ntask b period 40\nblock p 5\nblock q 3 reload 1\nblock r 4 reload 9"
+  late = "warning: unrestricted ends with late work unfinished, so a longer run may be worse for any task"
+  lucky = "warning: no preemption could still miss a deadline: task b would run unbroken for 12, "
+    + "but task a tolerates only 8"
+  with_tool(() => {
+    expect run_command("--horizon 39", input: input).stdout.ends_with(" 14\n\n{lucky}\n")
+    expect run_command("--horizon 40", input: input).stdout.ends_with(" 14\n\n{late}\n{lucky}\n")
+  })
+}
+
 // Returns the words of each row of the table under this heading.
 fn table_rows(output: Str, heading: Str) -> List<List<Text>> {
   section = output.split_text("\n\n").first_where(text => text.starts_with(heading))
@@ -1062,41 +1074,38 @@ test "if no preemption shows no miss and gets no warning, other offsets bring no
 
 const policy_titles: List<Text> = ["chosen points", "unrestricted", "no preemption"]
 
+// Whether some task's oldest unfinished job is due by the horizon.
+fn ends_behind(planned: [Placed], policy: Policy, horizon: Int) -> Bool {
+  for rank, outcome in kernel.run(planned, policy, horizon) {
+    task = planned[rank].task
+    if task.offset + outcome.finished * task.period + task.deadline <= horizon { return true }
+  }
+
+  false
+}
+
+// A late job is seldom unfinished for long, so this tries every horizon, in sets that miss.
 test "a policy is said to end with late work just when a job that's due is unfinished"
     with scenarios {
-  var rng = random.new(8), behind = 0, caught_up = 0
+  var rng = random.new(8), tried = 0
   settings = each(Settings.all)
+  missing: Policy = each(:unrestricted, :no_preemption)
   with_tool(() => {
-    for _ in 0..600 {
+    while tried < 3 {
       tasks = random_tasks(edit rng, settings)
       planned = plan.make(tasks) catch _ { continue }
-      horizon = 1 + rng.below(200)
-      output = run_command("--horizon {horizon}", input: text_of(tasks)).stdout
-      var expected = List<Text>()
-      for at, policy in Policy.all {
-        outcomes = kernel.run(planned, policy, horizon)
-        first_due = List.filled_by(planned.size, rank => {
-          task = planned[rank].task
-          task.offset + outcomes[rank].finished * task.period + task.deadline
-        })
-
-        if first_due.any(due => due <= horizon) {
-          expected.push(
-            "warning: {policy_titles[at]} ends with late work unfinished, "
-              + "so a longer run may be worse for any task"
-          )
-          behind += 1
-        } else {
-          caught_up += Int(shows_miss(output, policy_titles[at]))
+      if kernel.run(planned, missing, 80).all(outcome => outcome.missed == 0) { continue }
+      tried += 1
+      for horizon in 1..=100 {
+        output = run_command("--horizon {horizon}", input: text_of(tasks)).stdout
+        for at, title in policy_titles {
+          expect warnings_of(output, title).has(
+            "warning: {title} ends with late work unfinished, so a longer run may be worse for any task"
+          ) == ends_behind(planned, Policy.all[at], horizon)
         }
       }
-
-      expect output.lines().filter(line => line.contains("late work")).map(line => "{line}")
-        == expected
     }
   })
-
-  expect behind > 5 and caught_up > 5
 }
 
 test "the README shows the example's true report" with scenarios {

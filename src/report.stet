@@ -35,6 +35,7 @@ fn warning_lines(plan: [Placed], comparison: Comparison) -> Text {
 
 fn of_warning(found: Warning) -> Text {
   match found {
+    :late_work => "ends with late work unfinished, so a longer run may be worse for any task"
     :could_miss(task, length, limit) =>
       "could still miss a deadline: task {task} would run unbroken for {length}, {of_limit(limit)}"
   }

@@ -4,10 +4,18 @@ import ./plan { Limit, Placed }
 import ./task_set { Span }
 
 pub type Warning =
+  // A job that was due by the horizon is unfinished, so a longer run wouldn't repeat this one.
+  | late_work
+
   // No job was late, but at other offsets this task could block a more urgent one for too long.
   | could_miss(task: Text, length: Span, limit: Limit)
 
+// Late work counts as a miss, so no run needs both warnings.
 pub fn of_run(plan: [Placed], run: Run) -> Warning? {
+  for rank, outcome in run.outcomes {
+    if outcome.unfinished_age >= plan[rank].task.deadline { return :late_work }
+  }
+
   if run.policy != :no_preemption or run.outcomes.any(outcome => outcome.missed > 0) { return none }
   for Placed { task, limit, .. } in plan {
     length = task.switch + task.blocks.sum(block => block.time)
