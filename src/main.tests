@@ -884,6 +884,47 @@ test "work is late once its deadline has come, and warnings go in the order of t
   })
 }
 
+test "a tie in cost goes to the points that leave more urgent tasks the most margin"
+    with scenarios {
+  input = """
+    task a period 100
+      block x 10
+    task b period 1000
+      block p 50
+      block q 40 reload 1
+      block r 10 reload 1
+    """
+  stdout = """
+    Tasks, most urgent first
+    task  period  deadline  work  points  reloads  longest  limit  tolerates
+    a        100       100    10       0        0       10      -         90
+    b       1000      1000   100       1        1       51     90        799
+
+    Chosen points
+    task  point before  runs through  reload  stretch
+    a     (start)       x                  0       10
+    b     (start)       p                  0       50
+    b     q             r                  1       51
+
+    Simulation of 11 jobs in 1,000 ticks
+    policy         preemptions  reload time  missed deadlines
+    chosen points            0            0                 0
+    unrestricted             1            1                 0
+    no preemption            0            0                 0
+
+    Worst response times
+    task  deadline  guaranteed  chosen points  unrestricted  no preemption
+    a          100          61             20            10             20
+    b         1000         121            110           121            110
+
+    warning: no preemption could still miss a deadline: task b would run unbroken for 100, but task a tolerates only 90
+
+    """
+  with_tool(() => {
+    expect run_command("", input: input) == CommandResult { stdout }
+  })
+}
+
 // Returns the words of each row of the table under this heading.
 fn table_rows(output: Str, heading: Str) -> List<List<Text>> {
   section = output.split_text("\n\n").first_where(text => text.starts_with(heading))
