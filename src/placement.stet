@@ -60,6 +60,20 @@ pub spec fn total_overhead(blocks: [Block], switch: Ticks, points: [Size]) -> In
   points.sum(point => overhead_at(blocks, switch, point))
 }
 
+// Whether the points keep to every tighter limit that others could, at the same cost and in the
+// same number. That is, no such others have a shorter longest stretch.
+pub spec fn is_tightest(blocks: [Block], switch: Ticks, limit: Int, points: [Size]) -> Bool {
+  every other: List<Size> {
+    every tighter in 0..=limit {
+      if is_allowed(blocks, switch, tighter, other)
+          and other.size == points.size
+          and total_overhead(blocks, switch, other) == total_overhead(blocks, switch, points) {
+        is_allowed(blocks, switch, tighter, points)
+      }
+    }
+  }
+}
+
 // A job's time if it were interrupted at every boundary. Nothing that's added up here is more.
 pub spec fn most_time(blocks: [Block], switch: Ticks) -> Int {
   blocks.sum(block => block.time + block.reload + switch)
@@ -104,6 +118,9 @@ pub fn cheapest_points(blocks: [Block], switch: Ticks, limit: Ticks) -> List<Siz
         or points.size <= other.size
     }
   }
+
+  // A tie uses up no more of the more urgent tasks' margin than it has to.
+  claim if result is some(points) { is_tightest(blocks, switch, limit, points) }
 
   var routes: List<Route> = [Route { start: blocks.size, work_left: 0, cost: 0, stretch_count: 0 }]
   var next_stop = List.filled(blocks.size, Size(blocks.size))

@@ -4,9 +4,12 @@ import ./samples { SmallBlock, chain, random_boundary, small_chain }
 type SmallSwitch = Int where 0 <= it <= 3
 type SmallLimit = Int where 0 <= it <= 24
 
-// Walks the task, and returns the cost and the number of these points if they're allowed.
-fn score(blocks: [Block], switch: Ticks, limit: Int, points: [Size]) -> (Int, Int)? {
-  var cost = 0, stretch: Int = switch, met = 0
+// The cost of some points, their number and their longest stretch. The least is the best.
+type Score = (Int, Int, Int)
+
+// Walks the task, and returns the score of these points if they're allowed.
+fn score(blocks: [Block], switch: Ticks, limit: Int, points: [Size]) -> Score? {
+  var cost = 0, stretch: Int = switch, met = 0, longest = 0
   for at, block in blocks {
     if at > 0 and points.get(met) == at {
       if block.boundary is :locked { return none }
@@ -19,13 +22,14 @@ fn score(blocks: [Block], switch: Ticks, limit: Int, points: [Size]) -> (Int, In
 
     stretch += block.time
     if stretch > limit { return none }
+    longest = max(longest, stretch)
   }
 
-  if met == points.size { (cost, met) } else { none }
+  if met == points.size { (cost, met, longest) } else { none }
 }
 
-fn best_score_of_all_subsets(blocks: [Block], switch: Ticks, limit: Int) -> (Int, Int)? {
-  var scores = List<(Int, Int)>()
+fn best_score_of_all_subsets(blocks: [Block], switch: Ticks, limit: Int) -> Score? {
+  var scores = List<Score>()
   for subset in 0..1 << (blocks.size - 1) {
     var points = List<Size>()
     for at in 1..blocks.size {
@@ -39,17 +43,18 @@ fn best_score_of_all_subsets(blocks: [Block], switch: Ticks, limit: Int) -> (Int
 }
 
 // The plain dynamic program, which tries every start for the stretch that ends at each boundary.
-fn best_score_of_all_stretches(blocks: [Block], switch: Ticks, limit: Int) -> (Int, Int)? {
-  var best: List<(Int, Int)?> = [(-switch, -1)]  // The task's start isn't a point.
+fn best_score_of_all_stretches(blocks: [Block], switch: Ticks, limit: Int) -> Score? {
+  var best: List<Score?> = [(-switch, -1, 0)]  // The task's start isn't a point.
   for end in 1..=blocks.size {
-    var scores = List<(Int, Int)>(), work = 0
+    var scores = List<Score>(), work = 0
     for start in reverse 0..end {
       if start + 1 < end and blocks[start + 1].boundary is :kept { break }
       block = blocks[start]
       work += block.time
-      (cost, count) = best[start] else continue
-      if block.boundary is not :locked and switch + block.reload + work <= limit {
-        scores.push((cost + block.reload + switch, count + 1))
+      (cost, count, longest) = best[start] else continue
+      length = switch + block.reload + work
+      if block.boundary is not :locked and length <= limit {
+        scores.push((cost + block.reload + switch, count + 1, max(longest, length)))
       }
     }
 
@@ -59,7 +64,7 @@ fn best_score_of_all_stretches(blocks: [Block], switch: Ticks, limit: Int) -> (I
   best[blocks.size]
 }
 
-fn expect_score(blocks: [Block], switch: Ticks, limit: Ticks, best: (Int, Int)?) {
+fn expect_score(blocks: [Block], switch: Ticks, limit: Ticks, best: Score?) {
   points = cheapest_points(blocks, switch, limit)
   expect (points is none) == (best is none)
   expect misfits(blocks, switch, limit).is_empty() == (best is not none)
@@ -151,9 +156,15 @@ test "long chains match the plain dynamic program" {
   var rng = random.new(each(0..40))
   var blocks = chain([(0, 1)])
   may_keep = each(false, true)
+  reload_count = each(1, 2, 30)  // With few different reloads, many choices tie.
   for _ in 0..200 {
     boundary = random_boundary(edit rng, may_keep)
-    blocks.push(Block { name: "b", time: 1 + rng.below(9), reload: rng.below(30), boundary })
+    blocks.push(Block {
+      name: "b",
+      time: 1 + rng.below(9),
+      reload: rng.below(reload_count),
+      boundary,
+    })
   }
 
   switch = each(0, 2, 11)

@@ -32,16 +32,19 @@ pub data Refusal {
 }
 
 // Whether the points are permitted and keep every stretch within the limit, and no others that do
-// so cost less, or cost the same and are fewer. With no limit, there are none, whatever is kept.
+// so cost less, or cost the same and are fewer, or tie in both and have a shorter longest stretch.
+// With no limit, there are none, whatever is kept.
 spec fn is_cheapest(task: Task, limit: Limit?, points: [Size]) -> Bool {
   given = limit else return points.size == 0
-  placement.is_allowed(task.blocks, task.switch, given.ticks, points) and every other: List<Size> {
-    if placement.is_allowed(task.blocks, task.switch, given.ticks, other) {
-      cost = placement.total_overhead(task.blocks, task.switch, points)
-      other_cost = placement.total_overhead(task.blocks, task.switch, other)
-      cost < other_cost or (cost == other_cost and points.size <= other.size)
+  placement.is_allowed(task.blocks, task.switch, given.ticks, points)
+    and placement.is_tightest(task.blocks, task.switch, given.ticks, points)
+    and every other: List<Size> {
+      if placement.is_allowed(task.blocks, task.switch, given.ticks, other) {
+        cost = placement.total_overhead(task.blocks, task.switch, points)
+        other_cost = placement.total_overhead(task.blocks, task.switch, other)
+        cost < other_cost or (cost == other_cost and points.size <= other.size)
+      }
     }
-  }
 }
 
 // A job's time if it's interrupted at each of these points. Its start takes a switch too.
