@@ -23,6 +23,10 @@ None.
 11. In a set with no kept boundary, `kept` plays no part in the report or the refusal.
 12. If `no preemption` shows no miss and gets no warning, it meets every deadline, at any offsets and
     any releases within the jitter.
+13. Of equally cheap choices, one with the fewest points is taken. No permitted choice that's as
+    cheap, with as few points, has a shorter longest stretch.
+14. How a tie is broken changes neither which sets are accepted nor their costs, and no other way of
+    breaking it among the fewest points gives any task a smaller `guaranteed`.
 
 ## Other rules
 - There's one processor, with fixed priorities: the shorter deadline is more urgent.
@@ -36,7 +40,8 @@ None.
   points includes every boundary that's `kept`.
 - Of two tasks with the same deadline, the one that's first in the input is more urgent.
 - The most urgent task has no limit, and gets no points, even at kept boundaries.
-- Of equally cheap choices, one with the fewest points is taken.
+- Of choices that tie in cost, in number and in their longest stretch, the one with the latest first
+  point is taken, then the latest second, and so on.
 - A block is also too long if it can't fit after its reload, nor joined to the blocks before it. It
   can't be joined across a kept boundary, so a kept point's reload alone can get a set refused, for
   length or for lateness. The refusal doesn't say that the point is kept.

@@ -92,6 +92,9 @@ and `kept`.
 - With a switch above 0, the policies gain `switch time`: the ticks spent switching before the
   horizon, unfinished switches included. If any task has jitter, the first table gains `jitter`.
 
+Of equally cheap choices, it takes those with the fewest points, and of those, one whose longest
+stretch is shortest. That costs nothing, and leaves the more urgent tasks the most margin.
+
 The comparison flatters unrestricted preemption. The input only prices boundaries, so an interruption
 inside a block costs the dearer of those on either side, which is nothing in a task of one block.
 

@@ -85,15 +85,15 @@ type Route {
   work_left: Ticks,  // The time of the blocks from `start` on.
   cost: Ticks,       // The overheads at `start` and at each later point.
   stretch_count: Size,
+  longest: Ticks,
 }
 
+// Some points, and a length that none of their stretches exceeds.
+type Choice { points: List<Size>, longest: Ticks }
+
 // Returns the cheapest points that include the kept boundaries and keep every stretch within the
-// limit, or none if no points do. Among equally cheap choices, it takes one with the fewest points.
-//
-// This works back from the task's end, in O(n log n). The best route from a boundary continues with
-// the best route that one stretch can reach. A route is no use once a nearer one is better, so the
-// useful ones form a stack, with the farthest and best at the bottom, and a binary search finds the
-// first that's in reach. No stretch runs past a kept boundary, so the stack starts afresh there.
+// limit, or none if no points do. Among equally cheap choices, it takes one with the fewest points,
+// then one with the shortest longest stretch, and then the one whose points come latest.
 pub fn cheapest_points(blocks: [Block], switch: Ticks, limit: Ticks) -> List<Size>? {
   require blocks.size > 0
   proved require most_time(blocks, switch) <= Int.max_value()
@@ -122,7 +122,27 @@ pub fn cheapest_points(blocks: [Block], switch: Ticks, limit: Ticks) -> List<Siz
   // A tie uses up no more of the more urgent tasks' margin than it has to.
   claim if result is some(points) { is_tightest(blocks, switch, limit, points) }
 
-  var routes: List<Route> = [Route { start: blocks.size, work_left: 0, cost: 0, stretch_count: 0 }]
+  // The first search also evens out stretches that aren't the longest, which helps nobody. The
+  // second counts them all as equally long, so a point only moves earlier for the sake of the
+  // longest.
+  longest = try search(blocks, switch, limit, short_enough: 0)?.longest
+  search(blocks, switch, longest, short_enough: longest)?.points
+}
+
+// Finds the best points by cost, then number, then longest stretch. No stretch counts as shorter
+// than `short_enough`.
+//
+// This works back from the task's end, in O(n log n). The best route from a boundary continues with
+// a route that one stretch can reach. A route is no use once a nearer one is better, so the useful
+// ones form a stack, with the farthest and best at the bottom, and a binary search finds the first
+// that's in reach. No stretch runs past a kept boundary, so the stack starts afresh there.
+fn search(blocks: [Block], switch: Ticks, limit: Ticks, short_enough: Ticks) -> Choice? {
+  proved require blocks.size > 0 and short_enough <= limit
+  proved require most_time(blocks, switch) <= Int.max_value()
+
+  var routes: List<Route> = [
+    Route { start: blocks.size, work_left: 0, cost: 0, stretch_count: 0, longest: short_enough },
+  ]
   var next_stop = List.filled(blocks.size, Size(blocks.size))
   var work_left: Ticks = 0
 
@@ -153,7 +173,7 @@ pub fn cheapest_points(blocks: [Block], switch: Ticks, limit: Ticks) -> List<Siz
 
     at = routes.partition_point(route => overhead + work_left - route.work_left > limit)
     proof first_in_reach(blocks, switch, limit, best, routes, start, at)
-    in_reach = routes.get(at)
+    in_reach = best_ending(routes[at..], overhead + work_left)
     if block.boundary is :kept { routes.clear() }
     rest = in_reach else continue
 
@@ -164,6 +184,7 @@ pub fn cheapest_points(blocks: [Block], switch: Ticks, limit: Ticks) -> List<Siz
       work_left,
       cost: rest.cost + overhead,
       stretch_count: rest.stretch_count + 1,
+      longest: rest.longest_after(overhead + work_left),
     }
 
     push_route(edit routes, route)
@@ -178,10 +199,36 @@ pub fn cheapest_points(blocks: [Block], switch: Ticks, limit: Ticks) -> List<Siz
     costs_at_least_best(blocks, switch, limit, best, next_stop, other, 0)
   }
 
-  if routes.last()?.start != 0 { return none }
+  whole = try routes.last()
+  if whole.start != 0 { return none }
   points = follow(next_stop)
   proof path_costs_best(blocks, switch, limit, best, next_stop, points, points.size)
-  points
+  Choice { points, longest: whole.longest }
+}
+
+// Picks the best of these routes for a stretch to end at. The stretch would take `unbroken` if it
+// ran on to the task's end.
+//
+// Those that tie with the first come next to it on the stack. The nearer one is, the shorter the
+// stretch to it, but the longer its own longest, so the best is on either side of where those
+// cross.
+fn best_ending(routes: [Route], unbroken: Ticks) -> Route? {
+  first = try routes.first()
+  if first.longest >= unbroken - first.work_left { return first }
+  at = routes.partition_point(
+    route => route.ties_with(first) and route.longest < unbroken - route.work_left
+  )
+  farther = routes[at - 1]
+  nearer = routes.get(at) else return farther
+  is_shorter = nearer.longest_after(unbroken) < farther.longest_after(unbroken)
+  if nearer.ties_with(first) and is_shorter { nearer } else { farther }
+}
+
+// The longest of the route's stretches and the one that leads to it.
+fn Route.longest_after(self, unbroken: Ticks) -> Ticks { max(@longest, unbroken - @work_left) }
+
+fn Route.ties_with(self, other: Route) -> Bool {
+  @cost == other.cost and @stretch_count == other.stretch_count
 }
 
 // Pushes a route that's nearer than all the rest, and drops those that it makes useless.
@@ -194,7 +241,7 @@ fn push_route(edit routes: List<Route>, route: Route) {
 }
 
 fn Route.is_better_than(self, other: Route) -> Bool {
-  (@cost, @stretch_count) < (other.cost, other.stretch_count)
+  (@cost, @stretch_count, @longest) < (other.cost, other.stretch_count, other.longest)
 }
 
 // Lists the stops on the way from the task's start to its end.

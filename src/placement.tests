@@ -99,6 +99,20 @@ test "a switch can make one dear point cheaper than two cheap ones" {
   expect cheapest_points(blocks, 3, 15) == [2]
 }
 
+test "of equally cheap choices, the longest stretch is the shortest, with its reload" {
+  expect cheapest_points(chain([(0, 50), (1, 40), (1, 10)]), 0, 90) == [1]
+  expect cheapest_points(chain([(0, 4), (3, 1), (3, 4)]), 0, 8) == [2]
+}
+
+test "a shorter longest stretch isn't worth any cost, or a further point" {
+  expect cheapest_points(chain([(0, 50), (2, 40), (1, 10)]), 0, 90) == [2]
+  expect cheapest_points(chain([(0, 3), (0, 3), (0, 3)]), 0, 6) == [2]
+}
+
+test "points that don't affect the longest stretch come as late as they can" {
+  expect cheapest_points(chain([(0, 9), (1, 4), (1, 4), (1, 2)]), 0, 9) == [1, 3]
+}
+
 test "a locked boundary is passed over, however cheap" {
   var blocks = chain([(0, 3), (0, 3), (2, 3)])
   expect cheapest_points(blocks, 0, 6) == [1]

@@ -31,6 +31,11 @@ sed 's/reload .*/reload 2 kept/' long | "$PROGRAM" > out
 expect_line '^long +10000100 +10000100 +1000000 +999999 +1999998 +3 +100000 '
 expect_line '^chosen points +[0-9]+ +[0-9]+ +0$'
 
+# With equal reloads, any ten points that fit are as cheap. The best share the work evenly, so that
+# no stretch takes over (1,000,000 + 10 * 2) / 11, rounded up.
+sed 's/reload .*/reload 2/' long | "$PROGRAM" > out
+expect_line '^long +10000100 +10000100 +1000000 +10 +20 +90911 +100000 '
+
 # A thousand tasks whose periods never line up, so the simulation runs millions of jobs.
 awk 'BEGIN {
   for (task = 0; task < 1000; task++) {
