@@ -925,6 +925,21 @@ test "a tie in cost goes to the points that leave more urgent tasks the most mar
   })
 }
 
+test "a refusal says if listing tied tasks by jitter would do" with scenarios {
+  input = """
+    task a period 20
+      block x 4
+      block z 4 reload 0
+    task b period 20 jitter 10
+      block y 4
+    """
+  message = """
+    refused: task b may miss its deadline of 20, even if nothing blocks it: it takes 4 with its reloads, has a jitter of 10, and waits for any more urgent tasks
+    note: the set would be accepted if tasks with the same deadline were listed by jitter, largest first
+    """
+  with_tool(() => expect_refused(input, message))
+}
+
 // Returns the words of each row of the table under this heading.
 fn table_rows(output: Str, heading: Str) -> List<List<Text>> {
   section = output.split_text("\n\n").first_where(text => text.starts_with(heading))
