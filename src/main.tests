@@ -3,7 +3,7 @@ import random
 import server/scenarios { CommandResult, run_command, start_command }
 import ./kernel { Policy }
 import ./plan { Placed, Reason, Refusal }
-import ./samples { Settings, random_tasks, text_of }
+import ./samples { Settings, random_tasks, text_of, tied_tasks }
 import ./task_set { Task }
 
 // The numbers in this set's report were worked out by hand.
@@ -1162,6 +1162,55 @@ test "a policy is said to end with late work just when a job that's due is unfin
       }
     }
   })
+}
+
+const jitter_note = "note: the set would be accepted if tasks with the same deadline were listed by jitter, largest first"
+
+// Does as the note says, by swapping neighbors in the order of urgency.
+fn relisted(tasks: [Task]) -> List<Task> {
+  var listed = tasks.sorted_by(task => task.deadline)
+  for _ in tasks {
+    for at in 1..listed.size {
+      if listed[at - 1].deadline == listed[at].deadline
+          and listed[at - 1].jitter < listed[at].jitter {
+        listed.swap(at - 1, at)
+      }
+    }
+  }
+
+  listed
+}
+
+// Follows each note's advice on the input, and returns the notes whose advice gets it accepted.
+fn true_notes(tasks: [Task]) -> List<Text> {
+  var notes = List<Text>()
+  if run_command("--horizon 1", input: text_of(relisted(tasks))).exit_code == 0 {
+    notes.push(jitter_note)
+  }
+
+  notes
+}
+
+test "a refusal ends with just those notes whose advice would get the set accepted" with scenarios {
+  var rng = random.new(9), seen = List<Text>()
+  settings: Settings = each(:kept, :both_and_kept)
+  with_tool(() => {
+    for _ in 0..2000 {
+      tasks = tied_tasks(edit rng, settings)
+      answer = run_command("--horizon 1", input: text_of(tasks))
+      _ = plan.make(tasks) catch refusal {
+        notes = true_notes(tasks)
+        stderr = ([report.of_refusal(refusal)] + notes).join("\n") + "\n"
+        expect answer == CommandResult { exit_code: 1, stderr }
+        seen.append(notes)
+        continue
+      }
+
+      expect answer.exit_code == 0 and answer.stderr == ""
+    }
+  })
+
+  expect seen.count(note => note == jitter_note) > 20
 }
 
 test "the README shows the example's true report" with scenarios {

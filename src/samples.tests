@@ -82,6 +82,22 @@ pub fn random_tasks(edit rng: random.Rng, settings: Settings) -> List<Task> {
   tasks
 }
 
+// Makes a set in which tasks share a deadline, and some of those share a jitter too.
+pub fn tied_tasks(edit rng: random.Rng, settings: Settings) -> List<Task> {
+  tasks = random_tasks(edit rng, settings)
+  deadline = tasks[0].deadline
+  tasks.map(task => if rng.below(4) == 0 {
+    task
+  } else {
+    Task {
+      ..task,
+      period: max(task.period, deadline),
+      deadline,
+      jitter: rng.below(3) * deadline / 3,
+    }
+  })
+}
+
 // Writes the tasks in the input's format.
 pub fn text_of(tasks: [Task]) -> Text {
   var text = if tasks[0].switch > 0 { "switch {tasks[0].switch}\n" } else { "" }
