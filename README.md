@@ -133,6 +133,15 @@ all is late, there's no limit, so its line is the only one.
 The true limits further down may be lower, so mending all that's named can still bring another
 refusal.
 
+Notes may follow the refusal's lines on standard error, whether it's for length or for lateness. Each
+appears just when it's true, which is found by planning the set again with that change alone.
+
+    note: the set would be accepted if tasks with the same deadline were listed by jitter, largest first
+
+Of tasks with the same deadline, the first in the input is more urgent, though one with more jitter has
+less time to spare. Tasks whose jitters are equal too keep their order. The command never reorders
+them for you.
+
 The exit code is 0 for a plan, 1 for a refusal, 2 for bad input or arguments, and 3 if the report
 couldn't be written.
 

@@ -4,6 +4,7 @@ import system
 import ./comparison
 import ./parser
 import ./plan
+import ./remedy
 import ./report
 import ./task_set { Span }
 
@@ -42,7 +43,9 @@ fn main() -> u8 {
   }
 
   placed = plan.make(tasks) catch refusal {
+    // The refusal goes out first, as trying the remedies may take much longer than finding it did.
     io.print_error(report.of_refusal(refusal))
+    for found in remedy.find(tasks) { io.print_error(report.of_remedy(found)) }
     return refused_code
   }
 

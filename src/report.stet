@@ -4,6 +4,7 @@ import ./comparison { Comparison }
 import ./kernel { Outcome, Policy }
 import ./placement { Misfit }
 import ./plan { Limit, Placed, Reason, Refusal, is_safe, response_bounds }
+import ./remedy { Remedy }
 import ./task_set { Span, Task }
 import ./warning { Warning }
 
@@ -47,6 +48,14 @@ pub fn of_refusal(refusal: Refusal) -> Text {
   var text = of_reason(refusal.first)
   for reason in refusal.below { text.add("\n{of_reason(reason)}") }
   text
+}
+
+pub fn of_remedy(remedy: Remedy) -> Text {
+  "note: the set would be accepted if {condition(remedy)}"
+}
+
+table condition(remedy: Remedy) -> Str {
+  :list_by_jitter => "tasks with the same deadline were listed by jitter, largest first"
 }
 
 fn of_reason(reason: Reason) -> Text {
