@@ -940,6 +940,37 @@ test "a refusal says if listing tied tasks by jitter would do" with scenarios {
   with_tool(() => expect_refused(input, message))
 }
 
+test "a refusal says if a kept point is the cause" with scenarios {
+  input = """
+    task a period 10
+      block x 4
+    task b period 100
+      block p 1
+      block q 2 reload 5 kept
+    """
+  message = """
+    refused: block q of task b is too long: it takes 7 with a reload of 5, but task a tolerates only 6
+    note: the set would be accepted if no boundary were kept
+    """
+  with_tool(() => expect_refused(input, message))
+}
+
+test "a refusal may have both notes" with scenarios {
+  input = """
+    task a period 20
+      block x 4
+    task b period 20 jitter 9
+      block y 2
+      block z 2 reload 4 kept
+    """
+  message = """
+    refused: task b may miss its deadline of 20, even if nothing blocks it: it takes 8 with its reloads, has a jitter of 9, and waits for any more urgent tasks
+    note: the set would be accepted if tasks with the same deadline were listed by jitter, largest first
+    note: the set would be accepted if no boundary were kept
+    """
+  with_tool(() => expect_refused(input, message))
+}
+
 // Returns the words of each row of the table under this heading.
 fn table_rows(output: Str, heading: Str) -> List<List<Text>> {
   section = output.split_text("\n\n").first_where(text => text.starts_with(heading))
