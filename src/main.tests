@@ -1196,6 +1196,7 @@ test "a policy is said to end with late work just when a job that's due is unfin
 }
 
 const jitter_note = "note: the set would be accepted if tasks with the same deadline were listed by jitter, largest first"
+const kept_note = "note: the set would be accepted if no boundary were kept"
 
 // Does as the note says, by swapping neighbors in the order of urgency.
 fn relisted(tasks: [Task]) -> List<Task> {
@@ -1217,6 +1218,10 @@ fn true_notes(tasks: [Task]) -> List<Text> {
   var notes = List<Text>()
   if run_command("--horizon 1", input: text_of(relisted(tasks))).exit_code == 0 {
     notes.push(jitter_note)
+  }
+
+  if run_command("--horizon 1", input: text_of(tasks).replace(" kept", "")).exit_code == 0 {
+    notes.push(kept_note)
   }
 
   notes
@@ -1242,6 +1247,7 @@ test "a refusal ends with just those notes whose advice would get the set accept
   })
 
   expect seen.count(note => note == jitter_note) > 20
+  expect seen.count(note => note == kept_note) > 20
 }
 
 test "the README shows the example's true report" with scenarios {
