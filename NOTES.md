@@ -44,7 +44,7 @@ None.
   point is taken, then the latest second, and so on.
 - A block is also too long if it can't fit after its reload, nor joined to the blocks before it. It
   can't be joined across a kept boundary, so a kept point's reload alone can get a set refused, for
-  length or for lateness. The refusal doesn't say that the point is kept.
+  length or for lateness.
 - Of blocks that are locked together, only those that would end past the limit are named.
 - Of two tasks that tolerate the same, a refusal says that the more urgent one sets the limit.
 - A set is also refused if a task may be late with no blocking at all.

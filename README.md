@@ -142,6 +142,12 @@ Of tasks with the same deadline, the first in the input is more urgent, though o
 less time to spare. Tasks whose jitters are equal too keep their order. The command never reorders
 them for you.
 
+    note: the set would be accepted if no boundary were kept
+
+A kept point's reload or switch is the cause, though maybe not in the task that's named. Locked
+boundaries stay locked. If both notes are true, this one comes second, and a set that needs both
+changes at once gets neither.
+
 The exit code is 0 for a plan, 1 for a refusal, 2 for bad input or arguments, and 3 if the report
 couldn't be written.
 

@@ -686,6 +686,7 @@ test "a kept point's reload can make a block too long, in any task but the most 
   message = """
     refused: block q of task b is too long: it takes 7 with a reload of 4, but task a tolerates only 6
     refused: block w of task c is too long: it takes 7 from the start of block v with a reload of 4, but task a tolerates only 6
+    note: the set would be accepted if no boundary were kept
     """
   with_tool(() => {
     expect_refused(input, message)
@@ -696,7 +697,8 @@ test "a kept point's reload can make a block too long, in any task but the most 
 test "a kept point's reload can make its task late" with scenarios {
   input = "task a period 10\nblock x 4\ntask b period 12\nblock p 3\nblock q 3 reload 1"
   message = "refused: task b may miss its deadline of 12, even if nothing blocks it: "
-    + "it takes 7 with its reloads, and waits for any more urgent tasks"
+    + "it takes 7 with its reloads, and waits for any more urgent tasks\n"
+    + "note: the set would be accepted if no boundary were kept"
   with_tool(() => {
     expect_refused(input + " kept", message)
     expect run_command("", input: input).exit_code == 0
@@ -971,6 +973,20 @@ test "a refusal may have both notes" with scenarios {
   with_tool(() => expect_refused(input, message))
 }
 
+test "a set that needs both remedies at once gets neither note" with scenarios {
+  a = "task a period 20\nblock x 4\nblock z 4 reload 0\n"
+  b = "task b period 20 jitter 10\nblock y 4\n"
+  c = "task c period 100\nblock p 1\nblock q 1 reload 13"
+  message = """
+    refused: task b may miss its deadline of 20, even if nothing blocks it: it takes 4 with its reloads, has a jitter of 10, and waits for any more urgent tasks
+    refused: block q of task c is too long: it takes 14 with a reload of 13, but task a tolerates only 12
+    """
+  with_tool(() => {
+    expect_refused(a + b + c + " kept", message)
+    expect run_command("", input: b + a + c).exit_code == 0
+  })
+}
+
 // Returns the words of each row of the table under this heading.
 fn table_rows(output: Str, heading: Str) -> List<List<Text>> {
   section = output.split_text("\n\n").first_where(text => text.starts_with(heading))
@@ -1090,11 +1106,13 @@ fn expect_true_refusal(message: Str, refusal: Refusal) {
   expected = facts_of(refusal.first) + refusal.below.flat_map(reason => facts_of(reason))
 
   // Every generated name has a digit in it.
-  expect expected == message.lines().map(
-    line => line.words()
-      .map(word => "{word.trim_suffix(",")}")
-      .filter(word => word.bytes.any(byte => byte.is_digit()))
-  )
+  expect expected == message.lines()
+    .filter(line => not line.starts_with("note: "))
+    .map(
+      line => line.words()
+        .map(word => "{word.trim_suffix(",")}")
+        .filter(word => word.bytes.any(byte => byte.is_digit()))
+    )
 }
 
 test "what's printed keeps the rules, and a refusal prints no plan" (seed: u16, settings: Settings)
@@ -1108,6 +1126,8 @@ test "what's printed keeps the rules, and a refusal prints no plan" (seed: u16, 
         and answer.stdout == ""
         and answer.stderr.starts_with("refused: ")
       expect_true_refusal(answer.stderr, refusal)
+      expect answer.stderr.lines().filter(line => line.starts_with("note: ")).map(line => "{line}")
+        == true_notes(tasks)
       return
     }
 
@@ -1231,8 +1251,13 @@ test "a refusal ends with just those notes whose advice would get the set accept
   var rng = random.new(9), seen = List<Text>()
   settings: Settings = each(:kept, :both_and_kept)
   with_tool(() => {
-    for _ in 0..2000 {
-      tasks = tied_tasks(edit rng, settings)
+    for at in 0..2000 {
+      tasks = if at % 2 == 0 {
+        tied_tasks(edit rng, settings)
+      } else {
+        random_tasks(edit rng, settings)
+      }
+
       answer = run_command("--horizon 1", input: text_of(tasks))
       _ = plan.make(tasks) catch refusal {
         notes = true_notes(tasks)

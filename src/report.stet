@@ -56,6 +56,7 @@ pub fn of_remedy(remedy: Remedy) -> Text {
 
 table condition(remedy: Remedy) -> Str {
   :list_by_jitter => "tasks with the same deadline were listed by jitter, largest first"
+  :keep_nothing   => "no boundary were kept"
 }
 
 fn of_reason(reason: Reason) -> Text {

@@ -31,6 +31,12 @@ sed 's/reload .*/reload 2 kept/' long | "$PROGRAM" > out
 expect_line '^long +10000100 +10000100 +1000000 +999999 +1999998 +3 +100000 '
 expect_line '^chosen points +[0-9]+ +[0-9]+ +0$'
 
+# A kept boundary that's too dear refuses the set, and the note takes a second plan.
+code=0
+sed '/^block b7 /s/reload .*/reload 100000 kept/' long | "$PROGRAM" 2> out || code=$?
+[ "$code" = 1 ] || { echo "expected a refusal, but got exit code $code"; exit 1; }
+expect_line '^note: the set would be accepted if no boundary were kept$'
+
 # With equal reloads, any ten points that fit are as cheap. The best share the work evenly, so that
 # no stretch takes over (1,000,000 + 10 * 2) / 11, rounded up.
 sed 's/reload .*/reload 2/' long | "$PROGRAM" > out
