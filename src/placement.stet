@@ -139,6 +139,26 @@ pub fn cheapest_points(blocks: [Block], switch: Ticks, limit: Ticks) -> List<Siz
 fn search(blocks: [Block], switch: Ticks, limit: Ticks, short_enough: Ticks) -> Choice? {
   proved require blocks.size > 0 and short_enough <= limit
   proved require most_time(blocks, switch) <= Int.max_value()
+  claim never panics
+  claim terminates
+  claim if result is some(choice) {
+    short_enough <= choice.longest <= limit
+      and is_allowed(blocks, switch, choice.longest, choice.points)
+  }
+
+  claim every other: List<Size> {
+    every tighter in short_enough..=limit {
+      if is_allowed(blocks, switch, tighter, other) {
+        result is some(choice)
+          and is_no_worse(
+            total_score(blocks, switch, choice.points),
+            choice.longest,
+            total_score(blocks, switch, other),
+            tighter,
+          )
+      }
+    }
+  }
 
   var routes: List<Route> = [
     Route { start: blocks.size, work_left: 0, cost: 0, stretch_count: 0, longest: short_enough },
@@ -149,16 +169,21 @@ fn search(blocks: [Block], switch: Ticks, limit: Ticks, short_enough: Ticks) -> 
   // For the proof, each boundary's least score, or -1 if it has no route yet.
   spec var best: [Int] =
     range_list(0, blocks.size + 1).map(at => if at == blocks.size { 0 } else { -1 })
+
+  // And the least longest stretch that goes with that score.
+  spec var peak: [Int] = range_list(0, blocks.size + 1).map(_ => short_enough)
   for start, block in reverse blocks {
     invariant work_left == work_from(blocks, start)
     invariant best.size == blocks.size + 1
       and best[blocks.size] == 0
       and next_stop.size == blocks.size
-    invariant is_stack(blocks, best, routes, start)
-    invariant is_solved_from(blocks, switch, limit, best, next_stop, start)
+    invariant peak.size == blocks.size + 1 and peak[blocks.size] == short_enough
+    invariant is_stack(blocks, best, peak, routes, start)
+    invariant is_solved_from(blocks, switch, limit, best, peak, next_stop, start)
     invariant every route in routes {
       route.cost <= most_time(blocks[start..], switch)
         and route.stretch_count <= blocks.size - start
+        and short_enough <= route.longest <= limit
     }
 
     invariant every stop, next in next_stop { stop < next }
@@ -171,38 +196,50 @@ fn search(blocks: [Block], switch: Ticks, limit: Ticks, short_enough: Ticks) -> 
     prove work_left == work_from(blocks, start)
     if block.boundary is :locked and start > 0 { continue }
 
-    at = routes.partition_point(route => overhead + work_left - route.work_left > limit)
-    proof first_in_reach(blocks, switch, limit, best, routes, start, at)
-    in_reach = best_ending(routes[at..], overhead + work_left)
+    unbroken = overhead + work_left
+    at = routes.partition_point(route => unbroken - route.work_left > limit)
+    in_reach = best_ending(routes[at..], unbroken)
+    proof best_in_reach(blocks, switch, limit, best, peak, routes, start, at, in_reach)
     if block.boundary is :kept { routes.clear() }
     rest = in_reach else continue
 
-    proof solve_one(blocks, switch, limit, best, next_stop, start, rest.start)
+    proof solve_one(blocks, switch, limit, best, peak, next_stop, start, rest.start)
     next_stop[start] = rest.start
     route = Route {
       start,
       work_left,
       cost: rest.cost + overhead,
       stretch_count: rest.stretch_count + 1,
-      longest: rest.longest_after(overhead + work_left),
+      longest: rest.longest_after(unbroken),
     }
 
+    spec before = routes
     push_route(edit routes, route)
+    proof push_keeps_stack(blocks, best, peak, before, routes, route)
     spec best = best.with_item_at(start, score_of(route))
+    spec peak = peak.with_item_at(start, route.longest)
   }
 
   prove every other: List<Size> {
-    if is_allowed(blocks, switch, limit, other) {
-      0 <= best[0] <= stretch_score(blocks, switch, 0) + total_score(blocks, switch, other)
+    every tighter in short_enough..=limit {
+      if is_allowed(blocks, switch, tighter, other) {
+        best[0] >= 0
+          and is_no_worse(
+            best[0],
+            peak[0],
+            stretch_score(blocks, switch, 0) + total_score(blocks, switch, other),
+            tighter,
+          )
+      }
     }
   } by {
-    costs_at_least_best(blocks, switch, limit, best, next_stop, other, 0)
+    costs_at_least_best(blocks, switch, limit, best, peak, next_stop, other, tighter, 0)
   }
 
   whole = try routes.last()
   if whole.start != 0 { return none }
   points = follow(next_stop)
-  proof path_costs_best(blocks, switch, limit, best, next_stop, points, points.size)
+  proof path_costs_best(blocks, switch, limit, best, peak, next_stop, points, points.size)
   Choice { points, longest: whole.longest }
 }
 
@@ -213,6 +250,9 @@ fn search(blocks: [Block], switch: Ticks, limit: Ticks, short_enough: Ticks) -> 
 // stretch to it, but the longer its own longest, so the best is on either side of where those
 // cross.
 fn best_ending(routes: [Route], unbroken: Ticks) -> Route? {
+  proved require are_ranked(routes)
+  claim is_best_ending(routes, unbroken, result)
+
   first = try routes.first()
   if first.longest >= unbroken - first.work_left { return first }
   at = routes.partition_point(
