@@ -171,7 +171,8 @@ counted. NOTES.md has the formula.
 - No stretch, with its switch and reload, exceeds the task's limit, and no locked boundary is chosen.
 - The most urgent task has no points. In every other task, each kept boundary is a point.
 - A task's points are the cheapest permitted ones within its limit, and of equally cheap choices, the
-  fewest. A point costs its reload and a switch.
+  fewest. A point costs its reload and a switch. No permitted choice that's as cheap, with as few
+  points, has a shorter longest stretch.
 - A task tolerates the most blocking with which it still passes the test. Its limit is the least that
   any more urgent task tolerates.
 - Changing several tasks' points at once wouldn't help: no permitted choice that lets every task pass
@@ -197,6 +198,8 @@ counted. NOTES.md has the formula.
 - With the chosen points, no job misses its deadline or takes longer than `guaranteed`, at any
   offsets and any horizon. That holds wherever within its jitter each job is released, and not just
   for the releases that the report simulates.
+- If `no preemption` shows no miss and gets no warning, it misses no deadline at any offsets, any
+  horizon and any releases within the jitter.
 - Each policy gets the same jobs: all that are released before the horizon.
 - A task with no preemptions counted pays no reloads.
 
@@ -204,9 +207,11 @@ counted. NOTES.md has the formula.
 
 - That the simulation's figures are exact: that each job takes its full time, each interruption is
   counted, and the right switches and reloads are charged. The proof only shows that with the chosen
-  points, jobs take no longer than planned. It says nothing of the other two policies' response times
-  or misses. The kernel's results are compared with those of one that goes a tick at a time, under
-  each policy.
+  points, jobs take no longer than planned. It says nothing of unrestricted preemption's response
+  times or misses, and of no preemption's only what's above. The kernel's results are compared with
+  those of one that goes a tick at a time, under each policy.
+- That late work is warned of just when there is some, and that the warning about other offsets comes
+  only when it should, and names the right tasks.
 - That the tasks that are read are the ones that were written, and that bad input is refused.
 - That what's printed matches the plan or the refusal, and the exit codes. The proofs stop before the
   text, so generated reports and refusals are read back and checked.

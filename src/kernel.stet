@@ -9,6 +9,7 @@ import ./blocking
 import ./placement
 import ./plan {
   Placed, is_guarantee, is_longest_from, is_priced, is_safe, load_of, loads_of, response_bounds,
+  unbroken, without_points,
 }
 import ./rank_set { RankSet }
 import ./task_set { Block, Span, Task, Ticks }
@@ -96,6 +97,15 @@ pub spec fn keeps_bounds(
   }
 }
 
+// The points that jobs stop at under this policy, unless it's unrestricted.
+spec fn as_run(placed: Placed, policy: Policy) -> Placed {
+  if policy == :no_preemption { unbroken(placed) } else { placed }
+}
+
+spec fn plan_as_run(plan: [Placed], policy: Policy) -> [Placed] {
+  if policy == :no_preemption { without_points(plan) } else { plan }
+}
+
 // Runs the tasks from time 0 to the horizon, and returns their outcomes in the plan's order. A
 // task's first, third, fifth job and so on are released its whole jitter late, and the rest on
 // time.
@@ -132,26 +142,32 @@ fn run_with_delays(
     keeps_bounds(plan, response_bounds(plan), horizon, result)
   }
 
-  spec is_planned = policy == :chosen_points and is_safe(plan)
-  spec bounds: [Span] = if is_planned { response_bounds(plan) } else { [] }
+  // Nor is any job late with no preemption, if the tasks pass the test without their points.
+  claim if policy == :no_preemption and is_safe(without_points(plan)) {
+    every outcome in result { outcome.missed == 0 }
+  }
+
+  spec followed = plan_as_run(plan, policy)
+  spec is_planned = policy != :unrestricted and is_safe(followed)
+  spec bounds: [Span] = if is_planned { response_bounds(followed) } else { [] }
   var kernel = Kernel.new(plan, delays, policy, horizon)
-  proof starts_on_course(kernel, plan, bounds)
+  proof starts_on_course(kernel, followed, bounds)
   while kernel.now < horizon {
     invariant is_running(kernel, plan, delays, horizon) and tracks_jobs(kernel)
     invariant kernel.now <= horizon
-    invariant if is_planned { is_on_course(kernel, plan, bounds) }
+    invariant if is_planned { is_on_course(kernel, followed, bounds) }
 
     spec earlier = kernel
     kernel.release_due_jobs()
-    proof releases_keep_course(earlier, kernel, plan, bounds)
+    proof releases_keep_course(earlier, kernel, followed, bounds)
     spec before = kernel
     kernel.dispatch()
-    proof turn_keeps_course(before, kernel, plan, bounds)
+    proof turn_keeps_course(before, kernel, followed, bounds)
   }
 
   spec last = kernel
   kernel.release_due_jobs()
-  proof releases_keep_course(last, kernel, plan, bounds)
+  proof releases_keep_course(last, kernel, followed, bounds)
   prove every rank, thread in kernel.threads {
     counts_releases(plan[rank].task, delays[rank], horizon, thread.outcome.released)
   } by {
@@ -164,7 +180,9 @@ fn run_with_delays(
 fn Kernel.new(plan: [Placed], delays: [Delays], policy: Policy, horizon: Span) -> Kernel {
   proved require are_within_jitter(plan, delays)
   claim is_running(result, plan, delays, horizon) and tracks_jobs(result)
-  claim if policy == :chosen_points and is_safe(plan) { is_at_start(result, plan) }
+  claim if policy != :unrestricted and is_safe(plan_as_run(plan, policy)) {
+    is_at_start(result, plan_as_run(plan, policy))
+  }
 
   threads = List.filled_by(plan.size, rank => Thread.new(plan[rank], delays[rank], policy))
   var releases = List<Release>()
@@ -258,8 +276,8 @@ fn Kernel.dispatch(edit self) {
 fn Thread.new(placed: Placed, take delays: Delays, policy: Policy) -> Thread {
   claim result.period == placed.task.period and result.offset == placed.task.offset
   claim result.delays == old delays and result.outcome == Outcome {}
-  claim if policy == :chosen_points and is_priced(placed) {
-    runs_as_placed(result, placed) and is_at_stop(result) and result.work_done == 0
+  claim if policy != :unrestricted and is_priced(as_run(placed, policy)) {
+    runs_as_placed(result, as_run(placed, policy)) and is_at_stop(result) and result.work_done == 0
   }
 
   blocks = placed.task.blocks
@@ -275,8 +293,8 @@ fn Thread.new(placed: Placed, take delays: Delays, policy: Policy) -> Thread {
     invariant work == work_before(blocks, at)
 
     // Each stretch that has begun has its stop.
-    invariant if policy == :chosen_points and is_priced(placed) {
-      has_stops_before(stops, placed, at)
+    invariant if policy != :unrestricted and is_priced(as_run(placed, policy)) {
+      has_stops_before(stops, as_run(placed, policy), at)
     }
 
     if starts.get(stops.size) == at {
@@ -286,10 +304,10 @@ fn Thread.new(placed: Placed, take delays: Delays, policy: Policy) -> Thread {
     work += block.time
   }
 
-  prove if policy == :chosen_points and is_priced(placed) {
-    follows_stretches(stops + [Stop { at: work, overhead: 0 }], placed)
+  prove if policy != :unrestricted and is_priced(as_run(placed, policy)) {
+    follows_stretches(stops + [Stop { at: work, overhead: 0 }], as_run(placed, policy))
   } by {
-    last_stop_completes(stops, placed, work)
+    last_stop_completes(stops, as_run(placed, policy), work)
   }
 
   stops.push(Stop { at: work, overhead: 0 })

@@ -83,7 +83,7 @@ spec fn is_limit_of(limit: Limit?, above: [Placed]) -> Bool {
 }
 
 // Whether each task has its true limit, and is well placed below those before it.
-spec fn is_plan(plan: [Placed]) -> Bool {
+pub spec fn is_plan(plan: [Placed]) -> Bool {
   every rank, placed in plan {
     is_limit_of(placed.limit, plan[..rank]) and is_well_placed(placed, loads_of(plan[..rank]))
   }
@@ -117,6 +117,22 @@ pub spec fn is_safe(plan: [Placed]) -> Bool {
         every stretch in placed.stretches { can_wait(plan, above, stretch.length) }
       }
     }
+}
+
+// A task as it runs with no preemption: in one stretch, whatever is kept.
+pub spec fn unbroken(placed: Placed) -> Placed {
+  cost = placed.task.switch + placed.task.blocks.sum(block => block.time)
+  whole = Stretch { start: 0, end: placed.task.blocks.size, length: cost }
+  Placed { ..placed, points: [], stretches: [whole], cost }
+}
+
+pub spec fn without_points(plan: [Placed]) -> [Placed] { plan.map(placed => unbroken(placed)) }
+
+// Whether `moved` has the plan's tasks, at any offsets.
+pub spec fn has_same_tasks(moved: [Placed], plan: [Placed]) -> Bool {
+  moved.size == plan.size and every rank, placed in moved {
+    Task { ..placed.task, offset: plan[rank].task.offset } == plan[rank].task
+  }
 }
 
 // Whether each kept boundary below the most urgent task is a point.

@@ -1,6 +1,6 @@
 // Finds what a policy's figures would hide from someone who went by them alone.
 import ./comparison { Run }
-import ./plan { Limit, Placed }
+import ./plan { Limit, Placed, has_same_tasks, is_plan, is_safe, unbroken_is_safe, without_points }
 import ./task_set { Span }
 
 pub type Warning =
@@ -12,6 +12,20 @@ pub type Warning =
 
 // Late work counts as a miss, so no run needs both warnings.
 pub fn of_run(plan: [Placed], run: Run) -> Warning? {
+  // If no preemption looks fine, it is: the tasks pass the test with no points, at any offsets. The
+  // kernel's claims say that no job is then late.
+  claim every moved: List<Placed> {
+    if is_plan(plan)
+        and has_same_tasks(moved, plan)
+        and run.policy == :no_preemption
+        and (every outcome in run.outcomes { outcome.missed == 0 })
+        and result is none {
+      is_safe(without_points(moved))
+    }
+  } by {
+    unbroken_is_safe(plan, moved)
+  }
+
   for rank, outcome in run.outcomes {
     if outcome.unfinished_age >= plan[rank].task.deadline { return :late_work }
   }

@@ -1,4 +1,5 @@
-// Why no job outlasts its bound with the chosen points.
+// Why no job outlasts its bound with the chosen points. No preemption is the case of a plan with
+// none.
 //
 // Each task is always inside a window, which ends within its bound of when its oldest job was
 // scheduled, and has time left for all the work that it and the tasks above it schedule before
