@@ -193,6 +193,8 @@ counted. NOTES.md has the formula.
 - It then names just those blocks of less urgent tasks that are too long for the same limit, each once
   and in order. Each would make a more urgent task fail the test. None of those tasks is called late.
 - If the most urgent task of all is late, no block is named.
+- Each note is given just when the changed set would be accepted, and finding that out ends without a
+  panic. Making the change, which is to relist the tasks or to free the kept boundaries, is only tested.
 
 **The simulation,** whenever it ends without a panic
 - With the chosen points, no job misses its deadline or takes longer than `guaranteed`, at any

@@ -150,7 +150,14 @@ spec fn costs_no_more(plan: [Placed], other: [Placed]) -> Bool {
 }
 
 // The tasks in order of deadline. Those that tie stay in the input's order.
-spec fn by_urgency(tasks: [Task]) -> [Task] { tasks.sorted_by(task => task.deadline) }
+pub spec fn by_urgency(tasks: [Task]) -> [Task] { tasks.sorted_by(task => task.deadline) }
+
+// Whether some permitted points let every task pass the response-time test.
+pub spec fn is_feasible(tasks: [Task]) -> Bool {
+  any plan: List<Placed> {
+    plan.map(placed => placed.task) == by_urgency(tasks) and is_safe(plan) and has_kept_points(plan)
+  }
+}
 
 // Whether the reason is about this task, and is true of it under this limit. One for length names
 // just the blocks that can't fit. One for lateness quotes the least cost, which fails the test.
@@ -243,6 +250,8 @@ pub fn make(take tasks: List<Task>) -> List<Placed> fails Refusal {
       succeeds and costs_no_more(result, other)
     }
   }
+
+  claim succeeds == is_feasible(old tasks)
 
   // Every set gets a plan or a refusal.
   claim never panics

@@ -1,12 +1,31 @@
 // Finds the changes to a refused set's input that would get it accepted, with no block rewritten.
-import ./plan
+import ./plan { by_urgency, is_feasible }
 import ./task_set { Block, Task }
 
 pub type Remedy = list_by_jitter | keep_nothing
 
 // Tries each remedy alone, on a set that was refused.
 pub fn find(take refused: List<Task>) -> List<Remedy> {
+  proved require not is_feasible(refused)
+  claim never panics
+  claim terminates
+
+  // No advice is given in vain, and none that would work is held back.
+  claim every remedy: Remedy {
+    result.has(remedy) == is_feasible(remedy.applied_to(by_urgency(old refused)))
+  }
+
   refused.sort_by(task => task.deadline)
+  spec ranked = by_urgency(old refused)
+  prove refused == ranked by {
+    stable_sorts_agree(refused, ranked, old refused, (a, b) => a.deadline < b.deadline)
+  }
+
+  prove by_urgency(ranked) == ranked by {
+    stable_sorts_agree(by_urgency(ranked), ranked, ranked, (a, b) => a.deadline < b.deadline)
+  }
+
+  prove not is_feasible(refused)
   Remedy.all.filter(remedy => {
     changed = remedy.applied_to(refused)
 
@@ -33,6 +52,8 @@ fn without_kept(task: Task) -> Task {
 }
 
 fn is_accepted(take tasks: List<Task>) -> Bool {
+  claim result == is_feasible(old tasks)
+
   _ = plan.make(tasks) catch _ { return false }
   true
 }
