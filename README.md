@@ -179,6 +179,8 @@ counted. NOTES.md has the formula.
   the test is cheaper for any task.
 - `guaranteed` is the response time that the test gives, jitter included, when the longest stretch of
   any less urgent task blocks the job. It's within the deadline, and working it out can't panic.
+- No other permitted points that pass the test, and are as cheap and as few in every task, would give
+  any task a smaller `guaranteed`.
 
 **A refusal**
 - A set is refused only if no permitted points would let every task pass the test, in that order of

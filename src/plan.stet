@@ -400,6 +400,37 @@ pub spec fn is_guarantee(plan: [Placed], rank: Int, bound: Int) -> Bool {
   }
 }
 
+// No margin is wasted. Other permitted points that pass the test, and are as cheap and as many in
+// each task, wouldn't guarantee any task a shorter response.
+pub proof fn no_tie_guarantees_more(
+  plan: [Placed],
+  other: [Placed],
+  rank: Int,
+  bound: Int,
+  other_bound: Int,
+) {
+  require is_plan(plan), is_safe(other), has_kept_points(other), other.size == plan.size
+  require every at, placed in plan {
+    placed.task == other[at].task
+      and placed.cost == other[at].cost
+      and placed.points.size == other[at].points.size
+  }
+
+  require is_guarantee(plan, rank, bound), is_guarantee(other, rank, other_bound)
+  claim bound <= other_bound
+
+  prove loads_of(plan[..rank]) == loads_of(other[..rank])
+  prove every longest: Ticks {
+    every below in rank + 1..plan.size {
+      if is_longest_from(other, rank + 1, longest) {
+        every stretch in plan[below].stretches { stretch.length <= longest }
+      }
+    }
+  } by {
+    tie_is_no_shorter(plan[below], other[below], loads_of(plan[..below]), longest)
+  }
+}
+
 // Bounds each task's response time, given the longest stretch of the tasks below it.
 pub fn response_bounds(plan: [Placed]) -> List<Span> {
   proved require is_safe(plan)
