@@ -419,7 +419,6 @@ pub proof fn no_tie_guarantees_more(
   require is_guarantee(plan, rank, bound), is_guarantee(other, rank, other_bound)
   claim bound <= other_bound
 
-  prove loads_of(plan[..rank]) == loads_of(other[..rank])
   prove every longest: Ticks {
     every below in rank + 1..plan.size {
       if is_longest_from(other, rank + 1, longest) {

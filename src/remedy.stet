@@ -21,10 +21,6 @@ pub fn find(take refused: List<Task>) -> List<Remedy> {
     stable_sorts_agree(refused, ranked, old refused, (a, b) => a.deadline < b.deadline)
   }
 
-  prove by_urgency(ranked) == ranked by {
-    stable_sorts_agree(by_urgency(ranked), ranked, ranked, (a, b) => a.deadline < b.deadline)
-  }
-
   prove not is_feasible(refused)
   Remedy.all.filter(remedy => {
     changed = remedy.applied_to(refused)
