@@ -50,6 +50,8 @@ None.
 - A set is also refused if a task may be late with no blocking at all.
 - A refusal goes to standard error, and nothing is simulated. Every time that it quotes includes the
   switches, and it mentions a switch or a late task's jitter only if that's above 0.
+- A refusal's notes go by whether the command would accept the changed set, so by the same cautious
+  test. Listing by jitter can change which task is the most urgent, and so whose kept points count.
 - A job pays a switch when it starts, even on an idle processor, and whenever it resumes. Any reload
   comes after that. With chosen points or no preemption, neither can be interrupted.
 - A job's deadline, response time and wait count from when it's scheduled, however late it's released.

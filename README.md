@@ -222,17 +222,21 @@ counted. NOTES.md has the formula.
 - That a switch or a jitter of 0 changes nothing in what's printed.
 - That `kept` changes nothing for unrestricted preemption or for none, and that it plays no part in
   the report or refusal of a set without it.
-- The default horizon, and which of two tasks that tolerate the same is said to set a limit.
+- The default horizon, which of two tasks that tolerate the same is said to set a limit, and which
+  points are taken of those that tie in their longest stretch too.
 
 In the simulation and the report, overflow and indexes are checked at run time.
 
 ## Speed
 
-Choosing points takes O(n log n) for n blocks. A million blocks take about half a second and 125 MB,
-and a thousand tasks with 4.5 million simulated jobs about a second. The exact response-time test is
-the slow part on extreme sets: 10,000 tasks took 44 s. Keeping all of a million boundaries makes a
-report of a million rows, in under a second and 370 MB.
+Choosing points takes O(n log n) for n blocks, however many choices tie. A million blocks take about
+half a second and 175 MB, and a thousand tasks with 4.5 million simulated jobs about a second. The
+exact response-time test is the slow part on extreme sets: 10,000 tasks took 44 s. Keeping all of a
+million boundaries makes a report of a million rows, in under a second and 370 MB.
 
 That test also slows down without limit as the load nears 100%, if the periods are far apart. Tasks
 of one tick each, with periods of 2, 4, 8 and so on, took half a second for 24 tasks (a load of
 99.99999%), and two minutes for 32. Each further task doubles that.
+
+A refused set is planned again for each note whose advice would change it, and that takes as long as
+running the changed set would, less the simulation. The refusal's own lines are printed first.
