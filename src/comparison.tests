@@ -1,6 +1,6 @@
 import random
 import ./plan as planner
-import ./samples { Settings, periodic, random_tasks }
+import ./samples { each_settings, periodic, random_tasks }
 import ./task_set { Task }
 
 type SmallPeriod = Int where 4 <= it <= 12
@@ -76,7 +76,7 @@ test "a given horizon is used, and may not cover the cycle" {
 
 test "each policy gets the same jobs, and only pays to reload after an interruption" {
   var rng = random.new(4)
-  settings = each(Settings.all)
+  settings = each_settings()
   for _ in 0..300 {
     plan = planner.make(random_tasks(edit rng, settings)) catch _ { continue }
     for Run { policy, outcomes } in compare(plan, 1000).runs {

@@ -1,6 +1,6 @@
 import random
 import ./plan as planner
-import ./samples { Settings, periodic, random_tasks }
+import ./samples { Settings, all_features, each_settings, periodic, random_tasks }
 import ./task_set { Task }
 
 type PlainJob {
@@ -192,7 +192,7 @@ test "more tasks than one word of ready bits holds" {
 
 test "the kernel matches one that goes a tick at a time" {
   var rng = random.new(2)
-  settings = each(Settings.all)
+  settings = each_settings()
   policy = each(Policy.all)
   for _ in 0..300 {
     plan = random_plan(edit rng, settings)
@@ -231,7 +231,7 @@ test "kept boundaries change nothing for unrestricted preemption, or for none" {
   var rng = random.new(6)
   policy: Policy = each(:unrestricted, :no_preemption)
   for _ in 0..300 {
-    plan = random_plan(edit rng, :both_and_kept)
+    plan = random_plan(edit rng, all_features)
     plain = planner.make(without_kept(plan.map(placed => placed.task)))
     expect run(plan, policy, 500) == run(plain, policy, 500)
   }
@@ -239,7 +239,7 @@ test "kept boundaries change nothing for unrestricted preemption, or for none" {
 
 test "with the chosen points, no job is late or outlasts its bound" {
   var rng = random.new(3), late_without_points = 0
-  settings = each(Settings.all)
+  settings = each_settings()
   for _ in 0..1000 {
     plan = random_plan(edit rng, settings)
     bounds = planner.response_bounds(plan)
@@ -266,7 +266,12 @@ fn random_delays(edit rng: random.Rng, task: Task) -> Delays {
 
 test "the guarantee holds wherever within its jitter each job is released" {
   var rng = random.new(5)
-  settings: Settings = each(:jitter, :both, :both_and_kept)
+  settings = Settings {
+    has_jitter: true,
+    has_switch: each(false, true),
+    may_keep: each(false, true),
+  }
+
   for _ in 0..300 {
     plan = random_plan(edit rng, settings)
     delays = plan.map(placed => random_delays(edit rng, placed.task))

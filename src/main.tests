@@ -3,7 +3,7 @@ import random
 import server/scenarios { CommandResult, run_command, start_command }
 import ./kernel { Policy }
 import ./plan { Placed, Reason, Refusal }
-import ./samples { Settings, random_tasks, text_of, tied_tasks }
+import ./samples { Settings, all_features, each_settings, random_tasks, text_of, tied_tasks }
 import ./task_set { Task }
 
 // The numbers in this set's report were worked out by hand.
@@ -1161,7 +1161,7 @@ fn misses_at_other_offsets(tasks: [Task]) -> Bool {
 
 test "if no preemption shows no miss and gets no warning, other offsets bring none" with scenarios {
   var rng = random.new(7), trusted = 0, lucky = 0
-  settings = each(Settings.all)
+  settings = each_settings()
   with_tool(() => {
     for _ in 0..400 {
       tasks = random_tasks(edit rng, settings)
@@ -1195,7 +1195,7 @@ fn ends_behind(planned: [Placed], policy: Policy, horizon: Int) -> Bool {
 test "a policy is said to end with late work just when a job that's due is unfinished"
     with scenarios {
   var rng = random.new(8), tried = 0
-  settings = each(Settings.all)
+  settings = each_settings()
   missing: Policy = each(:unrestricted, :no_preemption)
   with_tool(() => {
     while tried < 3 {
@@ -1249,7 +1249,7 @@ fn true_notes(tasks: [Task]) -> List<Text> {
 
 test "a refusal ends with just those notes whose advice would get the set accepted" with scenarios {
   var rng = random.new(9), seen = List<Text>()
-  settings: Settings = each(:kept, :both_and_kept)
+  settings = each(Settings { may_keep: true }, all_features)
   with_tool(() => {
     for at in 0..2000 {
       tasks = if at % 2 == 0 {

@@ -1,5 +1,5 @@
 import random
-import ./samples { Settings, periodic, random_tasks }
+import ./samples { each_settings, periodic, random_tasks }
 
 fn three_tasks() -> List<Task> {
   [
@@ -107,7 +107,7 @@ test "a refusal quotes the least tolerance above, and not the nearest" {
 
 test "each limit is the least tolerance above it, and each stretch is within it" {
   var rng = random.new(1), accepted = 0
-  settings = each(Settings.all)
+  settings = each_settings()
   for _ in 0..1000 {
     plan = make(random_tasks(edit rng, settings)) catch _ { continue }
     accepted += 1

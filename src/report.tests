@@ -1,6 +1,6 @@
 import random
 import ./plan { make }
-import ./samples { Settings, random_tasks }
+import ./samples { each_settings, random_tasks }
 
 test "an unfinished job is shown once it has waited as long as the worst finished one" {
   outcome = Outcome { released: 2, finished: 1, worst_response: 5 }
@@ -51,7 +51,7 @@ fn refusal_text(tasks: [Task]) -> Text? {
 
 test "a refusal names just the blocks that are too long, from the first task that fails on down" {
   var rng = random.new(1), below_long = 0, below_late = 0
-  settings = each(Settings.all)
+  settings = each_settings()
   for _ in 0..12_000 {
     tasks = random_tasks(edit rng, settings)
     message = refusal_text(tasks) else continue

@@ -52,14 +52,24 @@ pub fn random_boundary(edit rng: random.Rng, may_keep: Bool) -> Boundary {
   }
 }
 
-// Which of the optional settings a drawn set uses. `both` is a switch and jitter.
-pub type Settings = neither | switch | jitter | both | kept | both_and_kept
+// Which of the input's optional features a drawn set uses.
+pub data Settings { has_switch: Bool = false, has_jitter: Bool = false, may_keep: Bool = false }
+
+pub const all_features = Settings { has_switch: true, has_jitter: true, may_keep: true }
+
+// Runs the test that calls it once for every mix of the features.
+pub fn each_settings() -> Settings {
+  Settings {
+    has_switch: each(false, true),
+    has_jitter: each(false, true),
+    may_keep: each(false, true),
+  }
+}
 
 // Makes two to four tasks, which are busy enough that many sets only just fit, and many don't.
 pub fn random_tasks(edit rng: random.Rng, settings: Settings) -> List<Task> {
   var tasks = List<Task>()
-  switch = if settings is :switch | :both | :both_and_kept { 1 + rng.below(3) } else { 0 }
-  has_jitter = settings is :jitter | :both | :both_and_kept
+  switch = if settings.has_switch { 1 + rng.below(3) } else { 0 }
   for index in 0..2 + rng.below(3) {
     var blocks = chain([(0, 1 + rng.below(3))])
     for _ in 0..rng.below(2 + 3 * index) {
@@ -67,14 +77,14 @@ pub fn random_tasks(edit rng: random.Rng, settings: Settings) -> List<Task> {
         name: "b{blocks.size}",
         time: 1 + rng.below(3),
         reload: rng.below(4),
-        boundary: random_boundary(edit rng, may_keep: settings is :kept | :both_and_kept),
+        boundary: random_boundary(edit rng, settings.may_keep),
       })
     }
 
     period = 6 + 14 * index + rng.below(6 + 20 * index) + switch * (2 + 5 * index)
     deadline = period - rng.below(period / 3)
     offset = rng.below(2) * rng.below(period)
-    jitter = if has_jitter { rng.below(2) * rng.below(deadline / 2) } else { 0 }
+    jitter = if settings.has_jitter { rng.below(2) * rng.below(deadline / 2) } else { 0 }
     tasks.push(Task { name: "t{index}", period, deadline, offset, jitter, switch, blocks })
   }
 
