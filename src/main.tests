@@ -1,4 +1,5 @@
-// These tests run the real main on a simulated machine.
+// These tests run the real main on a simulated machine. This file has its arguments and streams,
+// and command/ has a file for each kind of answer.
 import random
 import server/scenarios { CommandResult, run_command, start_command }
 import ./kernel { Policy }
@@ -48,6 +49,13 @@ const readme: Str = embed "../README.md"
 
 fn with_tool(scene: fn()) {
   scenarios.run(main, autostart: false, files: [("pair", pair)], scene)
+}
+
+// Runs the command once, with this as its standard input.
+pub fn answer_to(input: Str, arguments: Str = "") -> CommandResult {
+  var answer = CommandResult {}
+  with_tool(() => { answer = run_command(arguments, input: input) })
+  answer
 }
 
 test "a task set is read from a file or from standard input" with scenarios {
@@ -287,14 +295,6 @@ test "a switch counts in every stretch, and gets its own columns" with scenarios
   })
 }
 
-test "a switch after the first task is bad input" with scenarios {
-  input = "task a period 10\nblock x 1\nswitch 1\ntask b period 20\nblock y 1\n"
-  stderr = "preempt: line 3: 'switch' may only come once, before the first task\n"
-  with_tool(() => {
-    expect run_command("", input: input) == CommandResult { exit_code: 2, stderr }
-  })
-}
-
 test "a late task's time includes its switches" with scenarios {
   message = "refused: task a may miss its deadline of 10, even if nothing blocks it: "
     + "it takes 11 with its reloads and switches, and waits for any more urgent tasks"
@@ -473,15 +473,6 @@ test "a late task is quoted with its switches and jitter" with scenarios {
     refused: block fir of task c is too long: it takes 7 with a switch of 1, but task a tolerates only 6
     """
   with_tool(() => expect_refused(input, message))
-}
-
-test "a jitter that isn't below the deadline is bad input" with scenarios {
-  input =
-    "switch 1\ntask a period 10\nblock x 1\ntask b jitter 15 period 20 deadline 15\nblock y 1\n"
-  stderr = "preempt: line 4: the jitter isn't below the deadline\n"
-  with_tool(() => {
-    expect run_command("", input: input) == CommandResult { exit_code: 2, stderr }
-  })
 }
 
 test "a setting of 0 changes nothing" with scenarios {
@@ -702,30 +693,6 @@ test "a kept point's reload can make its task late" with scenarios {
   with_tool(() => {
     expect_refused(input + " kept", message)
     expect run_command("", input: input).exit_code == 0
-  })
-}
-
-test "`kept` on a first block, or without a reload, is bad input" with scenarios {
-  start = "task a period 20\nblock x 4\ntask b period 40\n"
-  with_tool(() => {
-    expect run_command("", input: start + "block p 3 kept\nblock q 5 reload 2\n") == CommandResult {
-      exit_code: 2,
-      stderr: "preempt: line 4: expected 'block NAME TIME', as a task's first block has no boundary before it\n",
-    }
-
-    expect run_command("", input: start + "block p 3\nblock q 5 kept\n") == CommandResult {
-      exit_code: 2,
-      stderr: "preempt: line 5: expected 'block NAME TIME reload N [locked | kept]'\n",
-    }
-  })
-}
-
-test "a boundary that's both locked and kept is bad input" with scenarios {
-  input =
-    "task a period 20\nblock x 4\ntask b period 40\nblock p 3\nblock q 5 reload 2 locked kept\n"
-  stderr = "preempt: line 5: a boundary can't be both locked and kept\n"
-  with_tool(() => {
-    expect run_command("", input: input) == CommandResult { exit_code: 2, stderr }
   })
 }
 
@@ -1285,22 +1252,12 @@ test "the README shows the example's true report" with scenarios {
   })
 }
 
-test "bad input and bad arguments exit with 2" with scenarios {
+test "a missing file and bad arguments exit with 2" with scenarios {
   with_tool(() => {
     expect run_command("x")
       == CommandResult { exit_code: 2, stderr: "preempt: \"x\": no such file or folder\n" }
-    expect run_command("", input: "\ntask a period 5")
-      == CommandResult { exit_code: 2, stderr: "preempt: line 2: the task has no blocks\n" }
     expect run_command("pair --what").exit_code == 2
     expect run_command("pair --horizon 0").exit_code == 2
-  })
-}
-
-test "a comment that ends with a lone CR doesn't hide the block after it" with scenarios {
-  input = "task a period 10\nblock x 4\ntask b period 90\nblock y 1 # note\rblock fft 7 reload 0\n"
-  stderr = "preempt: line 4: the line has a line break in it that isn't LF or CR LF\n"
-  with_tool(() => {
-    expect run_command("", input: input) == CommandResult { exit_code: 2, stderr }
   })
 }
 
