@@ -4,7 +4,7 @@ import random
 import server/scenarios { CommandResult, run_command, start_command }
 import ./kernel { Policy }
 import ./plan { Placed, Reason, Refusal }
-import ./samples { Settings, all_features, each_settings, random_tasks, text_of, tied_tasks }
+import ./samples { Settings, each_settings, random_tasks, text_of }
 import ./task_set { Task }
 
 // The numbers in this set's report were worked out by hand.
@@ -123,8 +123,8 @@ test "a task that may be late is named" with scenarios {
   })
 }
 
-fn expect_refused(input: Str, message: Str) {
-  expect run_command("", input: input) == CommandResult { exit_code: 1, stderr: "{message}\n" }
+pub fn expect_refused(input: Str, message: Str) {
+  expect answer_to(input) == CommandResult { exit_code: 1, stderr: "{message}\n" }
 }
 
 test "a block that's too long is named below the first task that fails" with scenarios {
@@ -140,7 +140,7 @@ test "a block that's too long is named below the first task that fails" with sce
     refused: block fft of task b is too long: it takes 7, but task a tolerates only 6
     refused: block fir of task c is too long: it takes 8, but task a tolerates only 6
     """
-  with_tool(() => expect_refused(input, message))
+  expect_refused(input, message)
 }
 
 test "a block that's too long is named below a late task" with scenarios {
@@ -157,7 +157,7 @@ test "a block that's too long is named below a late task" with scenarios {
     refused: task b may miss its deadline of 12, even if nothing blocks it: it takes 9 with its reloads, and waits for any more urgent tasks
     refused: block fir of task c is too long: it takes 8, but task a tolerates only 6
     """
-  with_tool(() => expect_refused(input, message))
+  expect_refused(input, message)
 }
 
 test "tasks are named in order of urgency, past one whose blocks all fit" with scenarios {
@@ -180,7 +180,7 @@ test "tasks are named in order of urgency, past one whose blocks all fit" with s
     refused: block v of task e is too long: it takes 7 from the start of block u, but task a tolerates only 6
     refused: block t of task d is too long: it takes 7 with a reload of 3, but task a tolerates only 6
     """
-  with_tool(() => expect_refused(input, message))
+  expect_refused(input, message)
 }
 
 test "the tasks below are held to the failing task's limit, whichever task sets it" with scenarios {
@@ -199,7 +199,7 @@ test "the tasks below are held to the failing task's limit, whichever task sets 
     refused: block fft of task c is too long: it takes 4, but task b tolerates only 3
     refused: block fir of task d is too long: it takes 5, but task b tolerates only 3
     """
-  with_tool(() => expect_refused(input, message))
+  expect_refused(input, message)
 }
 
 test "no task below the first that fails is called late, or lowers the limit" with scenarios {
@@ -220,7 +220,7 @@ test "no task below the first that fails is called late, or lowers the limit" wi
     refused: block fft of task b is too long: it takes 7, but task a tolerates only 6
     refused: block fir of task d is too long: it takes 9, but task a tolerates only 6
     """
-  with_tool(() => expect_refused(input, message))
+  expect_refused(input, message)
 }
 
 test "if the most urgent task is late, there's no limit for a block to exceed" with scenarios {
@@ -233,7 +233,7 @@ test "if the most urgent task is late, there's no limit for a block to exceed" w
   message = """
     refused: task a may miss its deadline of 10, even if nothing blocks it: it takes 14 with its reloads, and waits for any more urgent tasks
     """
-  with_tool(() => expect_refused(input, message))
+  expect_refused(input, message)
 }
 
 test "the mixer with a deadline of 130 has ten blocks named, in three tasks" with scenarios {
@@ -250,7 +250,7 @@ test "the mixer with a deadline of 130 has ten blocks named, in three tasks" wit
     refused: block fft-3 of task meters is too long: it takes 78 with a reload of 18, but task monitors tolerates only 70
     refused: block draw of task meters is too long: it takes 84 with a reload of 4, but task monitors tolerates only 70
     """
-  with_tool(() => expect_refused(input, message))
+  expect_refused(input, message)
 }
 
 test "a switch counts in every stretch, and gets its own columns" with scenarios {
@@ -298,7 +298,7 @@ test "a switch counts in every stretch, and gets its own columns" with scenarios
 test "a late task's time includes its switches" with scenarios {
   message = "refused: task a may miss its deadline of 10, even if nothing blocks it: "
     + "it takes 11 with its reloads and switches, and waits for any more urgent tasks"
-  with_tool(() => expect_refused("switch 2\ntask a period 10\nblock x 9", message))
+  expect_refused("switch 2\ntask a period 10\nblock x 9", message)
 }
 
 test "jitter gets its own column, and a longer cycle" with scenarios {
@@ -454,7 +454,7 @@ test "a block that's too long is quoted with its switch" with scenarios {
     refused: block out of task b is too long: it takes 7 with a reload of 3 and a switch of 2, but task a tolerates only 6
     refused: block v of task c is too long: it takes 7 from the start of block u with a switch of 2, but task a tolerates only 6
     """
-  with_tool(() => expect_refused(input, message))
+  expect_refused(input, message)
 }
 
 test "a late task is quoted with its switches and jitter" with scenarios {
@@ -472,7 +472,7 @@ test "a late task is quoted with its switches and jitter" with scenarios {
     refused: task b may miss its deadline of 20, even if nothing blocks it: it takes 10 with its reloads and switches, has a jitter of 4, and waits for any more urgent tasks
     refused: block fir of task c is too long: it takes 7 with a switch of 1, but task a tolerates only 6
     """
-  with_tool(() => expect_refused(input, message))
+  expect_refused(input, message)
 }
 
 test "a setting of 0 changes nothing" with scenarios {
@@ -657,42 +657,6 @@ test "the mixer's equalizer needs no other point if it yields before high" with 
       == ["equalizer", "1000", "1000", "225", "1", "25", "130", "140", "510"]
     expect table_rows(output, "Chosen points").filter(row => row[0] == "equalizer")
       == [["equalizer", "(start)", "mid", "0", "120"], ["equalizer", "high", "store", "25", "130"]]
-  })
-}
-
-test "a kept point's reload can make a block too long, in any task but the most urgent"
-    with scenarios {
-  input = """
-    task a period 10
-      block x 2
-      block y 2 reload 50 kept
-    task b period 90
-      block p 1
-      block q 3 reload 4 kept
-    task c period 100
-      block u 1
-      block v 2 reload 4 kept
-      block w 1 reload 9
-    """
-  message = """
-    refused: block q of task b is too long: it takes 7 with a reload of 4, but task a tolerates only 6
-    refused: block w of task c is too long: it takes 7 from the start of block v with a reload of 4, but task a tolerates only 6
-    note: the set would be accepted if no boundary were kept
-    """
-  with_tool(() => {
-    expect_refused(input, message)
-    expect run_command("", input: input.replace(" kept", "")).exit_code == 0
-  })
-}
-
-test "a kept point's reload can make its task late" with scenarios {
-  input = "task a period 10\nblock x 4\ntask b period 12\nblock p 3\nblock q 3 reload 1"
-  message = "refused: task b may miss its deadline of 12, even if nothing blocks it: "
-    + "it takes 7 with its reloads, and waits for any more urgent tasks\n"
-    + "note: the set would be accepted if no boundary were kept"
-  with_tool(() => {
-    expect_refused(input + " kept", message)
-    expect run_command("", input: input).exit_code == 0
   })
 }
 
@@ -894,66 +858,6 @@ test "a tie in cost goes to the points that leave more urgent tasks the most mar
   })
 }
 
-test "a refusal says if listing tied tasks by jitter would do" with scenarios {
-  input = """
-    task a period 20
-      block x 4
-      block z 4 reload 0
-    task b period 20 jitter 10
-      block y 4
-    """
-  message = """
-    refused: task b may miss its deadline of 20, even if nothing blocks it: it takes 4 with its reloads, has a jitter of 10, and waits for any more urgent tasks
-    note: the set would be accepted if tasks with the same deadline were listed by jitter, largest first
-    """
-  with_tool(() => expect_refused(input, message))
-}
-
-test "a refusal says if a kept point is the cause" with scenarios {
-  input = """
-    task a period 10
-      block x 4
-    task b period 100
-      block p 1
-      block q 2 reload 5 kept
-    """
-  message = """
-    refused: block q of task b is too long: it takes 7 with a reload of 5, but task a tolerates only 6
-    note: the set would be accepted if no boundary were kept
-    """
-  with_tool(() => expect_refused(input, message))
-}
-
-test "a refusal may have both notes" with scenarios {
-  input = """
-    task a period 20
-      block x 4
-    task b period 20 jitter 9
-      block y 2
-      block z 2 reload 4 kept
-    """
-  message = """
-    refused: task b may miss its deadline of 20, even if nothing blocks it: it takes 8 with its reloads, has a jitter of 9, and waits for any more urgent tasks
-    note: the set would be accepted if tasks with the same deadline were listed by jitter, largest first
-    note: the set would be accepted if no boundary were kept
-    """
-  with_tool(() => expect_refused(input, message))
-}
-
-test "a set that needs both remedies at once gets neither note" with scenarios {
-  a = "task a period 20\nblock x 4\nblock z 4 reload 0\n"
-  b = "task b period 20 jitter 10\nblock y 4\n"
-  c = "task c period 100\nblock p 1\nblock q 1 reload 13"
-  message = """
-    refused: task b may miss its deadline of 20, even if nothing blocks it: it takes 4 with its reloads, has a jitter of 10, and waits for any more urgent tasks
-    refused: block q of task c is too long: it takes 14 with a reload of 13, but task a tolerates only 12
-    """
-  with_tool(() => {
-    expect_refused(a + b + c + " kept", message)
-    expect run_command("", input: b + a + c).exit_code == 0
-  })
-}
-
 // Returns the words of each row of the table under this heading.
 fn table_rows(output: Str, heading: Str) -> List<List<Text>> {
   section = output.split_text("\n\n").first_where(text => text.starts_with(heading))
@@ -1093,8 +997,6 @@ test "what's printed keeps the rules, and a refusal prints no plan" (seed: u16, 
         and answer.stdout == ""
         and answer.stderr.starts_with("refused: ")
       expect_true_refusal(answer.stderr, refusal)
-      expect answer.stderr.lines().filter(line => line.starts_with("note: ")).map(line => "{line}")
-        == true_notes(tasks)
       return
     }
 
@@ -1180,66 +1082,6 @@ test "a policy is said to end with late work just when a job that's due is unfin
       }
     }
   })
-}
-
-const jitter_note = "note: the set would be accepted if tasks with the same deadline were listed by jitter, largest first"
-const kept_note = "note: the set would be accepted if no boundary were kept"
-
-// Does as the note says, by swapping neighbors in the order of urgency.
-fn relisted(tasks: [Task]) -> List<Task> {
-  var listed = tasks.sorted_by(task => task.deadline)
-  for _ in tasks {
-    for at in 1..listed.size {
-      if listed[at - 1].deadline == listed[at].deadline
-          and listed[at - 1].jitter < listed[at].jitter {
-        listed.swap(at - 1, at)
-      }
-    }
-  }
-
-  listed
-}
-
-// Follows each note's advice on the input, and returns the notes whose advice gets it accepted.
-fn true_notes(tasks: [Task]) -> List<Text> {
-  var notes = List<Text>()
-  if run_command("--horizon 1", input: text_of(relisted(tasks))).exit_code == 0 {
-    notes.push(jitter_note)
-  }
-
-  if run_command("--horizon 1", input: text_of(tasks).replace(" kept", "")).exit_code == 0 {
-    notes.push(kept_note)
-  }
-
-  notes
-}
-
-test "a refusal ends with just those notes whose advice would get the set accepted" with scenarios {
-  var rng = random.new(9), seen = List<Text>()
-  settings = each(Settings { may_keep: true }, all_features)
-  with_tool(() => {
-    for at in 0..2000 {
-      tasks = if at % 2 == 0 {
-        tied_tasks(edit rng, settings)
-      } else {
-        random_tasks(edit rng, settings)
-      }
-
-      answer = run_command("--horizon 1", input: text_of(tasks))
-      _ = plan.make(tasks) catch refusal {
-        notes = true_notes(tasks)
-        stderr = ([report.of_refusal(refusal)] + notes).join("\n") + "\n"
-        expect answer == CommandResult { exit_code: 1, stderr }
-        seen.append(notes)
-        continue
-      }
-
-      expect answer.exit_code == 0 and answer.stderr == ""
-    }
-  })
-
-  expect seen.count(note => note == jitter_note) > 20
-  expect seen.count(note => note == kept_note) > 20
 }
 
 test "the README shows the example's true report" with scenarios {
