@@ -2,6 +2,7 @@
 // and command/ has a file for each kind of answer.
 import random
 import server/scenarios { CommandResult, run_command, start_command }
+import ./command/printed { stretch_rows, table_rows }
 import ./kernel { Policy }
 import ./plan { Placed }
 import ./samples { Settings, each_settings, random_tasks, text_of }
@@ -447,9 +448,9 @@ test "the mixer's equalizer needs no other point if it yields before high" with 
   input = mixer.replace("reload 25", "reload 25 kept")
   with_tool(() => {
     output = run_command("", input: input).stdout
-    expect table_rows(output, "Tasks")[1]
+    expect table_rows(output, "Tasks")[1].cells
       == ["equalizer", "1000", "1000", "225", "1", "25", "130", "140", "510"]
-    expect table_rows(output, "Chosen points").filter(row => row[0] == "equalizer")
+    expect stretch_rows(output, "equalizer").map(row => row.cells)
       == [["equalizer", "(start)", "mid", "0", "120"], ["equalizer", "high", "store", "25", "130"]]
   })
 }
@@ -652,26 +653,18 @@ test "a tie in cost goes to the points that leave more urgent tasks the most mar
   })
 }
 
-// Returns the words of each row of the table under this heading.
-fn table_rows(output: Str, heading: Str) -> List<List<Text>> {
-  section = output.split_text("\n\n").first_where(text => text.starts_with(heading))
-    else panic("no such heading")
-  section.lines()[2..].map(line => line.words().map(word => "{word}"))
-}
-
-fn number(word: Str) -> Int { word.to_int() else panic("not a number") }
-
 // Follows a task's printed stretches through its blocks, and returns their true lengths.
 fn printed_stretches(output: Str, task: Task) -> List<Int> {
   var lengths = List<Int>(), start = 0
-  for row in table_rows(output, "Chosen points").filter(row => row[0] == task.name) {
+  for row in stretch_rows(output, task.name) {
     first = task.blocks[start]
-    last = task.blocks.find_where(block => block.name == row[2]) else panic("no such block")
+    last = task.blocks.find_where(block => block.name == row.cell("runs through"))
+      else panic("no such block")
     length = task.switch + first.reload + task.blocks[start..last + 1].sum(block => block.time)
-    expect row[1] == if start == 0 { "(start)" } else { first.name }
+    expect row.cell("point before") == if start == 0 { "(start)" } else { first.name }
     expect first.boundary is not :locked
-      and number(row[3]) == first.reload
-      and number(row[4]) == length
+      and row.number("reload") == first.reload
+      and row.number("stretch") == length
     lengths.push(length)
     start = last + 1
   }
@@ -680,20 +673,29 @@ fn printed_stretches(output: Str, task: Task) -> List<Int> {
   lengths
 }
 
+fn task_headings(has_jitter: Bool, has_switch: Bool) -> List<Text> {
+  var headings: List<Text> = ["task", "period", "deadline"]
+  if has_jitter { headings.push("jitter") }
+  headings.extend(["work", "points", "reloads"])
+  if has_switch { headings.push("switches") }
+  headings + ["longest", "limit", "tolerates"]
+}
+
 // The proofs stop at the plan, so this checks the rules on what's printed, from the input alone.
 fn expect_true_report(output: Str, tasks: [Task]) {
   rows = table_rows(output, "Tasks")
   responses = table_rows(output, "Worst response times")
   expect rows.size == tasks.size and responses.size == tasks.size
   has_switch = tasks.any(task => task.switch > 0)
+  has_jitter = tasks.any(task => task.jitter > 0)
   chosen = table_rows(output, "Simulation")[0]
-  expect chosen is ["chosen", "points", .., "0"] and chosen.size == 5 + Int(has_switch)
+  expect chosen.cell("policy") == "chosen points" and chosen.number("missed deadlines") == 0
+  expect chosen.cells.size == 4 + Int(has_switch)
 
   var limit: Int? = none
   for rank, task in tasks.sorted_by(task => task.deadline) {
     lengths = printed_stretches(output, task)
-    points =
-      table_rows(output, "Chosen points").filter(row => row[0] == task.name).map(row => row[1])
+    points = stretch_rows(output, task.name).map(row => row.cell("point before"))
     if rank == 0 {
       expect points == ["(start)"]
     } else {
@@ -703,28 +705,33 @@ fn expect_true_report(output: Str, tasks: [Task]) {
     work = task.blocks.sum(block => block.time)
     longest = lengths.max() else panic("no stretches")
     switches = lengths.size * task.switch
-    var numbers: List<Int> = [task.period, task.deadline]
-    if tasks.any(other => other.jitter > 0) { numbers.push(task.jitter) }
-    numbers.extend([work, lengths.size - 1, lengths.sum() - work - switches])
-    if has_switch { numbers.push(switches) }
-    numbers.push(longest)
     row = rows[rank]
-    expect row[0] == task.name and row[1..row.size - 2].map(word => number(word)) == numbers
-    expect row[row.size - 2].to_int() == limit and longest <= (limit else longest)
-    tolerated = number(row[row.size - 1])
+    expect row.headings == task_headings(has_jitter, has_switch) and row.cell("task") == task.name
+    expect row.number("period") == task.period and row.number("deadline") == task.deadline
+    expect not has_jitter or row.number("jitter") == task.jitter
+    expect row.number("work") == work and row.number("points") == lengths.size - 1
+    expect row.number("reloads") == lengths.sum() - work - switches
+    expect not has_switch or row.number("switches") == switches
+    expect row.number("longest") == longest
+    expect row.cell("limit").to_int() == limit and longest <= (limit else longest)
+    tolerated = row.number("tolerates")
     limit = min(tolerated, limit else tolerated)
 
-    expect responses[rank][..2] == [task.name, "{task.deadline}"]
-    worst = number(responses[rank][3].trim_prefix(">"))
-    expect task.jitter + task.switch + work <= worst <= number(responses[rank][2]) <= task.deadline
+    response = responses[rank]
+    expect response.cell("task") == task.name and response.number("deadline") == task.deadline
+    worst = response.cell("chosen points").trim_prefix(">").to_int() else panic("not a number")
+    expect task.jitter + task.switch + work
+      <= worst
+      <= response.number("guaranteed")
+      <= task.deadline
   }
 }
 
 // The input alone only bounds these two columns, so they're compared with the proved numbers.
 fn expect_proved_numbers(output: Str, planned: [Placed]) {
-  expect table_rows(output, "Tasks").map(row => number(row[row.size - 1]))
+  expect table_rows(output, "Tasks").map(row => row.number("tolerates"))
     == planned.map(placed => Int(placed.tolerance))
-  expect table_rows(output, "Worst response times").map(row => number(row[2]))
+  expect table_rows(output, "Worst response times").map(row => row.number("guaranteed"))
     == plan.response_bounds(planned).map(bound => Int(bound))
 }
 
@@ -734,12 +741,12 @@ fn expect_true_warning(output: Str, tasks: [Task]) {
   var too_long = List<Text>()
   for rank, task in tasks.sorted_by(task => task.deadline) {
     length = task.switch + task.blocks.sum(block => block.time)
-    tightest = rows[..rank].min_by(row => number(row[row.size - 1])) else continue
-    limit = number(tightest[tightest.size - 1])
+    tightest = rows[..rank].min_by(row => row.number("tolerates")) else continue
+    limit = tightest.number("tolerates")
     if length > limit {
       too_long.push(
         "warning: no preemption could still miss a deadline: task {task.name} would run unbroken "
-          + "for {length}, but task {tightest[0]} tolerates only {limit}"
+          + "for {length}, but task {tightest.cell("task")} tolerates only {limit}"
       )
     }
   }
@@ -765,9 +772,9 @@ fn warnings_of(output: Str, policy: Str) -> List<Text> {
 }
 
 fn shows_miss(output: Str, policy: Str) -> Bool {
-  row = table_rows(output, "Simulation").first_where(row => row.join(" ").starts_with(policy))
+  row = table_rows(output, "Simulation").first_where(row => row.cell("policy") == policy)
     else panic("no such policy")
-  row[row.size - 1] != "0"
+  row.number("missed deadlines") != 0
 }
 
 // Whether a job is late without points, if each task in turn starts a tick before all the others.
