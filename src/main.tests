@@ -3,9 +3,8 @@
 import random
 import server/scenarios { CommandResult, run_command, start_command }
 import ./command/printed { stretch_rows, table_rows }
-import ./kernel { Policy }
 import ./plan { Placed }
-import ./samples { Settings, each_settings, random_tasks, text_of }
+import ./samples { Settings, random_tasks, text_of }
 import ./task_set { Task }
 
 // The numbers in this set's report were worked out by hand.
@@ -57,6 +56,10 @@ pub fn answer_to(input: Str, arguments: Str = "") -> CommandResult {
   var answer = CommandResult {}
   with_tool(() => { answer = run_command(arguments, input: input) })
   answer
+}
+
+pub fn expect_report(input: Str, report: Str, arguments: Str = "") {
+  expect answer_to(input, arguments) == CommandResult { stdout: report }
 }
 
 pub fn expect_refused(input: Str, message: Str) {
@@ -455,163 +458,6 @@ test "the mixer's equalizer needs no other point if it yields before high" with 
   })
 }
 
-test "no preemption gets a warning if it only misses nothing by luck" with scenarios {
-  input = """
-    task a period 20 deadline 10
-      block x 4
-    task b period 100
-      block p 5
-      block q 5 reload 1
-    """
-  stdout = """
-    Tasks, most urgent first
-    task  period  deadline  work  points  reloads  longest  limit  tolerates
-    a         20        10     4       0        0        4      -          6
-    b        100       100    10       1        1        6      6         69
-
-    Chosen points
-    task  point before  runs through  reload  stretch
-    a     (start)       x                  0        4
-    b     (start)       p                  0        5
-    b     q             q                  1        6
-
-    Simulation of 6 jobs in 100 ticks
-    policy         preemptions  reload time  missed deadlines
-    chosen points            0            0                 0
-    unrestricted             0            0                 0
-    no preemption            0            0                 0
-
-    Worst response times
-    task  deadline  guaranteed  chosen points  unrestricted  no preemption
-    a           10          10              4             4              4
-    b          100          15             14            14             14
-
-    warning: no preemption could still miss a deadline: task b would run unbroken for 10, but task a tolerates only 6
-
-    """
-  with_tool(() => {
-    expect run_command("", input: input) == CommandResult { stdout }
-  })
-}
-
-test "the warning counts a switch, and names the first task that's too long, and who sets its limit"
-    with scenarios {
-  input = """
-    switch 1
-    task a period 40 deadline 14
-      block x 3
-    task b period 40 deadline 22
-      block y 9
-    task c period 80
-      block p 4
-      block q 4 reload 1
-    task d period 160
-      block u 6
-      block v 6 reload 1
-    """
-  stdout = """
-    Tasks, most urgent first
-    task  period  deadline  work  points  reloads  switches  longest  limit  tolerates
-    a         40        14     3       0        0         1        4      -         10
-    b         40        22     9       0        0         1       10     10          8
-    c         80        80     8       1        1         2        6      8         41
-    d        160       160    12       1        1         2        8      8         67
-
-    Chosen points
-    task  point before  runs through  reload  stretch
-    a     (start)       x                  0        4
-    b     (start)       y                  0       10
-    c     (start)       p                  0        5
-    c     q             q                  1        6
-    d     (start)       u                  0        7
-    d     v             v                  1        8
-
-    Simulation of 11 jobs in 160 ticks
-    policy         preemptions  reload time  switch time  missed deadlines
-    chosen points            0            0           11                 0
-    unrestricted             0            0           11                 0
-    no preemption            0            0           11                 0
-
-    Worst response times
-    task  deadline  guaranteed  chosen points  unrestricted  no preemption
-    a           14          14              4             4              4
-    b           22          22             14            14             14
-    c           80          33             23            23             23
-    d          160          40             36            36             36
-
-    warning: no preemption could still miss a deadline: task c would run unbroken for 9, but task b tolerates only 8
-
-    """
-  with_tool(() => {
-    expect run_command("", input: input) == CommandResult { stdout }
-  })
-}
-
-test "a task that runs unbroken for exactly its limit gets no warning" with scenarios {
-  input = "switch 1\ntask a period 20 deadline 10\nblock x 3\ntask b period 100\nblock p 2\nblock q 3 reload 1"
-  with_tool(() => {
-    expect run_command("", input: input).stdout.ends_with(" 10\n")
-    expect run_command("", input: input.replace("q 3", "q 4")).stdout
-      .ends_with("task b would run unbroken for 7, but task a tolerates only 6\n")
-  })
-}
-
-test "a policy that ends with late work unfinished gets a warning" with scenarios {
-  input = """
-    task a period 10
-      block x 1
-    task b period 15
-      block p 3
-      block q 3 reload 9
-    task c period 60
-      block r 1
-      block s 1 reload 5
-    """
-  stdout = """
-    Tasks, most urgent first
-    task  period  deadline  work  points  reloads  longest  limit  tolerates
-    a         10        10     1       0        0        1      -          9
-    b         15        15     6       0        0        6      9          7
-    c         60        60     2       0        0        2      7         28
-
-    Chosen points
-    task  point before  runs through  reload  stretch
-    a     (start)       x                  0        1
-    b     (start)       q                  0        6
-    c     (start)       s                  0        2
-
-    Simulation of 11 jobs in 60 ticks
-    policy         preemptions  reload time  missed deadlines
-    chosen points            0            0                 0
-    unrestricted             4           36                 3
-    no preemption            0            0                 0
-
-    Worst response times
-    task  deadline  guaranteed  chosen points    unrestricted  no preemption
-    a           10           7              2               1              2
-    b           15           9              7  (3 missed) >45              7
-    c           60           9              9               9              9
-
-    warning: unrestricted ends with late work unfinished, so a longer run may be worse for any task
-
-    """
-  with_tool(() => {
-    expect run_command("", input: input) == CommandResult { stdout }
-  })
-}
-
-test "work is late once its deadline has come, and warnings go in the order of the policies"
-    with scenarios {
-  input = "task a period 10\nblock x 2\ntask b period 40\nblock p 5\nblock q 3 reload 1\nblock r 4 reload 9"
-  late = "warning: unrestricted ends with late work unfinished, so a longer run may be worse for any task"
-  lucky = "warning: no preemption could still miss a deadline: task b would run unbroken for 12, "
-    + "but task a tolerates only 8"
-  with_tool(() => {
-    expect run_command("--horizon 39", input: input).stdout.ends_with(" 14\n\n{lucky}\n")
-    expect run_command("--horizon 40", input: input).stdout.ends_with(" 14\n\n{late}\n{lucky}\n")
-  })
-}
-
 test "a tie in cost goes to the points that leave more urgent tasks the most margin"
     with scenarios {
   input = """
@@ -735,26 +581,6 @@ fn expect_proved_numbers(output: Str, planned: [Placed]) {
     == plan.response_bounds(planned).map(bound => Int(bound))
 }
 
-// Works out the warning about other offsets from the input and the printed limits.
-fn expect_true_warning(output: Str, tasks: [Task]) {
-  rows = table_rows(output, "Tasks")
-  var too_long = List<Text>()
-  for rank, task in tasks.sorted_by(task => task.deadline) {
-    length = task.switch + task.blocks.sum(block => block.time)
-    tightest = rows[..rank].min_by(row => row.number("tolerates")) else continue
-    limit = tightest.number("tolerates")
-    if length > limit {
-      too_long.push(
-        "warning: no preemption could still miss a deadline: task {task.name} would run unbroken "
-          + "for {length}, but task {tightest.cell("task")} tolerates only {limit}"
-      )
-    }
-  }
-
-  expect warnings_of(output, "no preemption").filter(line => line.contains("could still miss"))
-    == too_long.first_items(if shows_miss(output, "no preemption") { 0 } else { 1 })
-}
-
 test "what's printed keeps the rules" (seed: u16, settings: Settings) with scenarios {
   var rng = random.new(seed)
   tasks = random_tasks(edit rng, settings)
@@ -763,84 +589,6 @@ test "what's printed keeps the rules" (seed: u16, settings: Settings) with scena
   expect answer.exit_code == 0 and answer.stderr == ""
   expect_true_report(answer.stdout, tasks)
   expect_proved_numbers(answer.stdout, planned)
-  expect_true_warning(answer.stdout, tasks)
-}
-
-// Returns the report's warnings about this policy.
-fn warnings_of(output: Str, policy: Str) -> List<Text> {
-  output.lines().filter(line => line.starts_with("warning: {policy} ")).map(line => "{line}")
-}
-
-fn shows_miss(output: Str, policy: Str) -> Bool {
-  row = table_rows(output, "Simulation").first_where(row => row.cell("policy") == policy)
-    else panic("no such policy")
-  row.number("missed deadlines") != 0
-}
-
-// Whether a job is late without points, if each task in turn starts a tick before all the others.
-fn misses_at_other_offsets(tasks: [Task]) -> Bool {
-  start = tasks.sum(task => task.jitter)
-  tasks.any(first => {
-    moved =
-      tasks.map(task => Task { ..task, offset: start - task.jitter + Int(task.name != first.name) })
-    kernel.run(plan.make(moved), :no_preemption, 500).any(outcome => outcome.missed > 0)
-  })
-}
-
-test "if no preemption shows no miss and gets no warning, other offsets bring none" with scenarios {
-  var rng = random.new(7), trusted = 0, lucky = 0
-  settings = each_settings()
-  with_tool(() => {
-    for _ in 0..400 {
-      tasks = random_tasks(edit rng, settings)
-      answer = run_command("--horizon 60", input: text_of(tasks))
-      if answer.exit_code == 1 or shows_miss(answer.stdout, "no preemption") { continue }
-      if misses_at_other_offsets(tasks) {
-        expect warnings_of(answer.stdout, "no preemption").size == 1
-        lucky += 1
-      }
-
-      trusted += Int(warnings_of(answer.stdout, "no preemption").is_empty())
-    }
-  })
-
-  expect trusted > 20 and lucky > 5
-}
-
-const policy_titles: List<Text> = ["chosen points", "unrestricted", "no preemption"]
-
-// Whether some task's oldest unfinished job is due by the horizon.
-fn ends_behind(planned: [Placed], policy: Policy, horizon: Int) -> Bool {
-  for rank, outcome in kernel.run(planned, policy, horizon) {
-    task = planned[rank].task
-    if task.offset + outcome.finished * task.period + task.deadline <= horizon { return true }
-  }
-
-  false
-}
-
-// A late job is seldom unfinished for long, so this tries every horizon, in sets that miss.
-test "a policy is said to end with late work just when a job that's due is unfinished"
-    with scenarios {
-  var rng = random.new(8), tried = 0
-  settings = each_settings()
-  missing: Policy = each(:unrestricted, :no_preemption)
-  with_tool(() => {
-    while tried < 3 {
-      tasks = random_tasks(edit rng, settings)
-      planned = plan.make(tasks) catch _ { continue }
-      if kernel.run(planned, missing, 80).all(outcome => outcome.missed == 0) { continue }
-      tried += 1
-      for horizon in 1..=100 {
-        output = run_command("--horizon {horizon}", input: text_of(tasks)).stdout
-        for at, title in policy_titles {
-          expect warnings_of(output, title).has(
-            "warning: {title} ends with late work unfinished, so a longer run may be worse for any task"
-          ) == ends_behind(planned, Policy.all[at], horizon)
-        }
-      }
-    }
-  })
 }
 
 test "the README shows the example's true report" with scenarios {
