@@ -1,6 +1,28 @@
-// These tests run the real main on a simulated machine. This file has its arguments and streams,
-// and command/ has a file for each kind of answer.
+// These tests run the real main on a simulated machine. This file tries its arguments and streams.
+// Each kind of answer has its own file in command/, and they share the helpers and sets here.
 import server/scenarios { CommandResult, run_command, start_command }
+import ./command/wording { could_miss_warning }
+
+// Runs the command once, with this as its standard input.
+pub fn answer_to(input: Str, arguments: Str = "") -> CommandResult {
+  var answer = CommandResult {}
+  with_tool(() => { answer = run_command(arguments, input: input) })
+  answer
+}
+
+pub fn expect_report(input: Str, report: Str, arguments: Str = "") {
+  expect answer_to(input, arguments) == CommandResult { stdout: report }
+}
+
+pub fn expect_refused(input: Str, message: Str) {
+  expect answer_to(input) == CommandResult { exit_code: 1, stderr: "{message}\n" }
+}
+
+fn with_tool(scene: fn()) {
+  scenarios.run(main, autostart: false, files: [("pair", pair)], scene)
+}
+
+pub const mixer: Str = embed "../examples/mixer.tasks"
 
 // The numbers in this set's report were worked out by hand.
 pub const pair = """
@@ -12,7 +34,7 @@ pub const pair = """
     block x 2
   """
 
-const pair_report = """
+pub const pair_report = """
   Tasks, most urgent first
   task  period  deadline  work  points  reloads  longest  limit  tolerates
   fast      10        10     2       0        0        2      -          8
@@ -35,31 +57,9 @@ const pair_report = """
   fast        10          10              6             2              6
   slow        40          17             14            18             14
 
-  warning: no preemption could still miss a deadline: task slow would run unbroken for 12, but task fast tolerates only 8
+  {could_miss_warning("slow", 12, "fast", 8)}
 
   """
-
-pub const mixer: Str = embed "../examples/mixer.tasks"
-const readme: Str = embed "../README.md"
-
-fn with_tool(scene: fn()) {
-  scenarios.run(main, autostart: false, files: [("pair", pair)], scene)
-}
-
-// Runs the command once, with this as its standard input.
-pub fn answer_to(input: Str, arguments: Str = "") -> CommandResult {
-  var answer = CommandResult {}
-  with_tool(() => { answer = run_command(arguments, input: input) })
-  answer
-}
-
-pub fn expect_report(input: Str, report: Str, arguments: Str = "") {
-  expect answer_to(input, arguments) == CommandResult { stdout: report }
-}
-
-pub fn expect_refused(input: Str, message: Str) {
-  expect answer_to(input) == CommandResult { exit_code: 1, stderr: "{message}\n" }
-}
 
 test "a task set is read from a file or from standard input" with scenarios {
   with_tool(() => {
@@ -67,262 +67,6 @@ test "a task set is read from a file or from standard input" with scenarios {
     expect run_command("pair") == expected
     expect run_command("", input: pair) == expected
     expect run_command("-", input: pair) == expected
-  })
-}
-
-test "a short horizon shows missed, unfinished and unreleased jobs" with scenarios {
-  input =
-    pair.replace("period 10", "period 10 offset 1") + "\ntask later period 99 offset 50\nblock z 1"
-  with_tool(() => {
-    expect run_command("--horizon 15", input: input).stdout.ends_with("""
-      Simulation of 3 jobs in 15 ticks (less than a full cycle)
-      policy         preemptions  reload time  missed deadlines
-      chosen points            1            1                 0
-      unrestricted             2            3                 0
-      no preemption            0            0                 1
-
-      Worst response times
-      task   deadline  guaranteed  chosen points  unrestricted  no preemption
-      fast         10          10              6             2  (1 missed) 13
-      slow         40          18             15           >15             12
-      later        99          18              -             -              -
-
-      """)
-  })
-}
-
-test "a switch counts in every stretch, and gets its own columns" with scenarios {
-  input = """
-    switch 2
-    task a period 20
-      block x 6
-    task b period 60
-      block p 3
-      block q 4 reload 1
-      block r 4 reload 3
-      block s 3 reload 1
-    """
-  stdout = """
-    Tasks, most urgent first
-    task  period  deadline  work  points  reloads  switches  longest  limit  tolerates
-    a         20        20     6       0        0         2        8      -         12
-    b         60        60    14       1        3         4       12     12         15
-
-    Chosen points
-    task  point before  runs through  reload  stretch
-    a     (start)       x                  0        8
-    b     (start)       q                  0        9
-    b     r             s                  3       12
-
-    Simulation of 4 jobs in 60 ticks
-    policy         preemptions  reload time  switch time  missed deadlines
-    chosen points            0            0            8                 0
-    unrestricted             1            3           10                 0
-    no preemption            0            0            8                 0
-
-    Worst response times
-    task  deadline  guaranteed  chosen points  unrestricted  no preemption
-    a           20          20             12             8             12
-    b           60          37             24            37             24
-
-    warning: no preemption could still miss a deadline: task b would run unbroken for 16, but task a tolerates only 12
-
-    """
-  with_tool(() => {
-    expect run_command("", input: input) == CommandResult { stdout }
-  })
-}
-
-test "jitter gets its own column, and a longer cycle" with scenarios {
-  input = """
-    switch 0
-    task a jitter 4 period 10
-      block x 2
-    task b period 20 jitter 3 offset 1
-      block p 3
-      block q 3 reload 1
-    task c period 40 jitter 0
-      block y 2
-    """
-  stdout = """
-    Tasks, most urgent first
-    task  period  deadline  jitter  work  points  reloads  longest  limit  tolerates
-    a         10        10       4     2       0        0        2      -          4
-    b         20        20       3     6       1        1        4      4          5
-    c         40        40       0     2       0        0        2      4         12
-
-    Chosen points
-    task  point before  runs through  reload  stretch
-    a     (start)       x                  0        2
-    b     (start)       p                  0        3
-    b     q             q                  1        4
-    c     (start)       y                  0        2
-
-    Simulation of 15 jobs in 84 ticks
-    policy         preemptions  reload time  missed deadlines
-    chosen points            2            2                 0
-    unrestricted             4            4                 0
-    no preemption            0            0                 0
-
-    Worst response times
-    task  deadline  guaranteed  chosen points  unrestricted  no preemption
-    a           10          10              6             6              9
-    b           20          16             11            14             11
-    c           40          13              2             2              2
-
-    warning: no preemption could still miss a deadline: task b would run unbroken for 6, but task a tolerates only 4
-
-    """
-  with_tool(() => {
-    expect run_command("", input: input) == CommandResult { stdout }
-  })
-}
-
-test "a job that's released after the horizon isn't counted, and an unfinished switch is"
-    with scenarios {
-  input = """
-    switch 3
-    task a period 20 offset 1
-      block x 2
-    task b period 40
-      block p 4
-      block q 6 reload 2
-    task c period 50 offset 20 jitter 5
-      block y 1
-    """
-  stdout = """
-    Tasks, most urgent first
-    task  period  deadline  jitter  work  points  reloads  switches  longest  limit  tolerates
-    a         20        20       0     2       0        0         3        5      -         15
-    b         40        40       0    10       0        0         3       13     15         17
-    c         50        50       5     1       0        0         3        4     15         13
-
-    Chosen points
-    task  point before  runs through  reload  stretch
-    a     (start)       x                  0        5
-    b     (start)       q                  0       13
-    c     (start)       y                  0        4
-
-    Simulation of 3 jobs in 23 ticks (less than a full cycle)
-    policy         preemptions  reload time  switch time  missed deadlines
-    chosen points            0            0            8                 0
-    unrestricted             1            0            9                 0
-    no preemption            0            0            8                 0
-
-    Worst response times
-    task  deadline  guaranteed  chosen points  unrestricted  no preemption
-    a           20          18             17             5             17
-    b           40          27             13            19             13
-    c           50          32              -             -              -
-
-    """
-  with_tool(() => {
-    expect run_command("--horizon 23", input: input) == CommandResult { stdout }
-  })
-}
-
-test "the mixer with a switch and jitter" with scenarios {
-  input = "switch 3\n" + mixer.replace("deadline 200", "deadline 200 jitter 10")
-  stdout = """
-    Tasks, most urgent first
-    task       period  deadline  jitter  work  points  reloads  switches  longest  limit  tolerates
-    monitors      250       200      10    60       0        0         3       63      -        127
-    equalizer    1000      1000       0   225       2       15         9       99    127        489
-    reverb       4000      4000       0   505       5       65        18      125    127       1398
-    meters       8000      8000       0   370       4       97        15      121    127       2324
-
-    Chosen points
-    task       point before  runs through  reload  stretch
-    monitors   (start)       write              0       63
-    equalizer  (start)       low                0       78
-    equalizer  mid           high               6       99
-    equalizer  compress      store              9       72
-    reverb     (start)       predelay           0       63
-    reverb     comb-1        comb-2             8      121
-    reverb     comb-3        comb-4            12      125
-    reverb     allpass-1     allpass-2         10      113
-    reverb     damp          swap              15       83
-    reverb     blend         blend             20       83
-    meters     (start)       window             0       73
-    meters     fft-1         fft-1             30       93
-    meters     fft-2         fft-2             45      108
-    meters     fft-3         peaks             18      121
-    meters     draw          draw               4       87
-
-    Simulation of 89 jobs in 16,010 ticks
-    policy         preemptions  reload time  switch time  missed deadlines
-    chosen points           28          314          345                 0
-    unrestricted            54         1566          423                 0
-    no preemption            0            0          261                28
-
-    Worst response times
-    task       deadline  guaranteed  chosen points  unrestricted    no preemption
-    monitors        200         198            141            73  (28 missed) 425
-    equalizer      1000         563            396           413              715
-    reverb         4000        1648           1030          1670              862
-    meters         8000        2447           1950          2680             1361
-
-    """
-  with_tool(() => {
-    expect run_command("", input: input) == CommandResult { stdout }
-  })
-}
-
-test "a setting of 0 changes nothing" with scenarios {
-  with_tool(() => {
-    expect run_command("", input: "switch 0\n" + pair.replace("period", "jitter 0 period"))
-      == CommandResult { stdout: pair_report }
-  })
-}
-
-test "a tie in cost goes to the points that leave more urgent tasks the most margin"
-    with scenarios {
-  input = """
-    task a period 100
-      block x 10
-    task b period 1000
-      block p 50
-      block q 40 reload 1
-      block r 10 reload 1
-    """
-  stdout = """
-    Tasks, most urgent first
-    task  period  deadline  work  points  reloads  longest  limit  tolerates
-    a        100       100    10       0        0       10      -         90
-    b       1000      1000   100       1        1       51     90        799
-
-    Chosen points
-    task  point before  runs through  reload  stretch
-    a     (start)       x                  0       10
-    b     (start)       p                  0       50
-    b     q             r                  1       51
-
-    Simulation of 11 jobs in 1,000 ticks
-    policy         preemptions  reload time  missed deadlines
-    chosen points            0            0                 0
-    unrestricted             1            1                 0
-    no preemption            0            0                 0
-
-    Worst response times
-    task  deadline  guaranteed  chosen points  unrestricted  no preemption
-    a          100          61             20            10             20
-    b         1000         121            110           121            110
-
-    warning: no preemption could still miss a deadline: task b would run unbroken for 100, but task a tolerates only 90
-
-    """
-  with_tool(() => {
-    expect run_command("", input: input) == CommandResult { stdout }
-  })
-}
-
-test "the README shows the example's true report" with scenarios {
-  with_tool(() => {
-    output = run_command("", input: mixer).stdout
-    expect output.starts_with("Tasks")
-    expect readme.contains(
-      output.lines().map(line => if line == "" { "" } else { "    {line}" }).join("\n")
-    )
   })
 }
 
@@ -351,4 +95,14 @@ test "a reader that goes away ends the tool with 141" with scenarios {
     process.close_output()
     expect process.wait_for_exit(1m) == 141
   })
+}
+
+const readme: Str = embed "../README.md"
+
+test "the README shows the example's true report" with scenarios {
+  output = answer_to(mixer).stdout
+  expect output.starts_with("Tasks")
+  expect readme.contains(
+    output.lines().map(line => if line == "" { "" } else { "    {line}" }).join("\n")
+  )
 }
