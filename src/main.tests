@@ -70,6 +70,40 @@ test "a task set is read from a file or from standard input" with scenarios {
   })
 }
 
+test "a file may have comments, tabs and CR LF" with scenarios {
+  input = "# two tasks\r\ntask a period 12  # urgent\r\n\tblock x 4\r\n\r\ntask b period 48\r\n"
+    + "\tblock p 3\r\n\tblock q 3 reload 0 locked\r\n\tblock r 3 reload 2\r\n"
+  report = """
+    Tasks, most urgent first
+    task  period  deadline  work  points  reloads  longest  limit  tolerates
+    a         12        12     4       0        0        4      -          8
+    b         48        48     9       1        2        6      8         21
+
+    Chosen points
+    task  point before  runs through  reload  stretch
+    a     (start)       x                  0        4
+    b     (start)       q                  0        6
+    b     r             r                  2        5
+
+    Simulation of 5 jobs in 48 ticks
+    policy         preemptions  reload time  missed deadlines
+    chosen points            0            0                 0
+    unrestricted             1            2                 0
+    no preemption            0            0                 0
+
+    Worst response times
+    task  deadline  guaranteed  chosen points  unrestricted  no preemption
+    a           12          10              5             4              5
+    b           48          19             13            19             13
+
+    {could_miss_warning("b", 9, "a", 8)}
+
+    """
+  scenarios.run(main, autostart: false, files: [("set.tasks", input)], () => {
+    expect run_command("set.tasks") == CommandResult { stdout: report }
+  })
+}
+
 test "a missing file and bad arguments exit with 2" with scenarios {
   with_tool(() => {
     expect run_command("x")

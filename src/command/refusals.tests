@@ -152,6 +152,19 @@ test "the tasks below are held to the failing task's limit, whichever task sets 
   expect_refused(input, message)
 }
 
+test "of two tasks that tolerate the same, the more urgent is quoted" with scenarios {
+  input = """
+    task a period 10
+      block x 4
+    task b period 20
+      block y 6
+    task c period 99
+      block z 7
+    """
+  message = "refused: block z of task c is too long: it takes 7, but task a tolerates only 6"
+  expect_refused(input, message)
+}
+
 test "no task below the first that fails is called late, or lowers the limit" with scenarios {
   input = """
     task a period 10

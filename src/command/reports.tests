@@ -3,6 +3,45 @@ import server/scenarios
 import ../main { answer_to, expect_report, mixer, pair, pair_report }
 import ./wording { could_miss_warning }
 
+test "a tie in cost goes to the fewest points" with scenarios {
+  input = """
+    task a period 20 deadline 14
+      block x 3
+    task b period 60
+      block p 4
+      block q 4 reload 1
+      block r 4 reload 2
+      block s 4 reload 1
+    """
+  report = """
+    Tasks, most urgent first
+    task  period  deadline  work  points  reloads  longest  limit  tolerates
+    a         20        14     3       0        0        3      -         11
+    b         60        60    16       1        2       10     11         33
+
+    Chosen points
+    task  point before  runs through  reload  stretch
+    a     (start)       x                  0        3
+    b     (start)       q                  0        8
+    b     r             s                  2       10
+
+    Simulation of 4 jobs in 60 ticks
+    policy         preemptions  reload time  missed deadlines
+    chosen points            0            0                 0
+    unrestricted             0            0                 0
+    no preemption            0            0                 0
+
+    Worst response times
+    task  deadline  guaranteed  chosen points  unrestricted  no preemption
+    a           14          13              3             3              3
+    b           60          24             19            19             19
+
+    {could_miss_warning("b", 16, "a", 11)}
+
+    """
+  expect_report(input, report)
+}
+
 test "a tie in cost goes to the points that leave more urgent tasks the most margin"
     with scenarios {
   input = """
@@ -42,6 +81,46 @@ test "a tie in cost goes to the points that leave more urgent tasks the most mar
   expect_report(input, report)
 }
 
+test "points that don't affect the longest stretch come as late as they can" with scenarios {
+  input = """
+    task a period 20 deadline 11
+      block x 2
+    task b period 100
+      block p 9
+      block q 4 reload 1
+      block r 4 reload 1
+      block s 2 reload 1
+    """
+  report = """
+    Tasks, most urgent first
+    task  period  deadline  work  points  reloads  longest  limit  tolerates
+    a         20        11     2       0        0        2      -          9
+    b        100       100    19       2        2        9      9         69
+
+    Chosen points
+    task  point before  runs through  reload  stretch
+    a     (start)       x                  0        2
+    b     (start)       p                  0        9
+    b     q             r                  1        9
+    b     s             s                  1        3
+
+    Simulation of 6 jobs in 100 ticks
+    policy         preemptions  reload time  missed deadlines
+    chosen points            0            0                 0
+    unrestricted             1            1                 0
+    no preemption            0            0                 0
+
+    Worst response times
+    task  deadline  guaranteed  chosen points  unrestricted  no preemption
+    a           11          11              3             2              3
+    b          100          25             21            24             21
+
+    {could_miss_warning("b", 19, "a", 9)}
+
+    """
+  expect_report(input, report)
+}
+
 test "a short horizon shows missed, unfinished and unreleased jobs" with scenarios {
   input =
     pair.replace("period 10", "period 10 offset 1") + "\ntask later period 99 offset 50\nblock z 1"
@@ -59,6 +138,39 @@ test "a short horizon shows missed, unfinished and unreleased jobs" with scenari
     later        99          18              -             -              -
 
     """)
+}
+
+test "a cycle that's too long for a number is cut short" with scenarios {
+  input = """
+    task a period 4000000000000000000
+      block x 1
+    task b period 6000000000000000000
+      block y 2
+    """
+  report = """
+    Tasks, most urgent first
+    task               period             deadline  work  points  reloads  longest                limit            tolerates
+    a     4000000000000000000  4000000000000000000     1       0        0        1                    -  3999999999999999999
+    b     6000000000000000000  6000000000000000000     2       0        0        2  3999999999999999999  5999999999999999996
+
+    Chosen points
+    task  point before  runs through  reload  stretch
+    a     (start)       x                  0        1
+    b     (start)       y                  0        2
+
+    Simulation of 2 jobs in 1,000,000,000,000,000,000 ticks (less than a full cycle)
+    policy         preemptions  reload time  missed deadlines
+    chosen points            0            0                 0
+    unrestricted             0            0                 0
+    no preemption            0            0                 0
+
+    Worst response times
+    task             deadline  guaranteed  chosen points  unrestricted  no preemption
+    a     4000000000000000000           3              1             1              1
+    b     6000000000000000000           3              3             3              3
+
+    """
+  expect_report(input, report)
 }
 
 test "a switch counts in every stretch, and gets its own columns" with scenarios {

@@ -146,13 +146,83 @@ test "a policy that ends with late work unfinished gets a warning" with scenario
   expect_report(input, report)
 }
 
+test "no preemption is only warned of late work if it has some" with scenarios {
+  input = """
+    task a period 10 deadline 8 offset 1
+      block x 2
+    task b period 40
+      block p 5
+      block q 5 reload 1
+    """
+  report = """
+    Tasks, most urgent first
+    task  period  deadline  work  points  reloads  longest  limit  tolerates
+    a         10         8     2       0        0        2      -          6
+    b         40        40    10       1        1        6      6         21
+
+    Chosen points
+    task  point before  runs through  reload  stretch
+    a     (start)       x                  0        2
+    b     (start)       p                  0        5
+    b     q             q                  1        6
+
+    Simulation of 2 jobs in 9 ticks (less than a full cycle)
+    policy         preemptions  reload time  missed deadlines
+    chosen points            1            1                 0
+    unrestricted             1            1                 0
+    no preemption            0            0                 1
+
+    Worst response times
+    task  deadline  guaranteed  chosen points  unrestricted  no preemption
+    a            8           8              6             2  (1 missed) >8
+    b           40          15             >9            >9             >9
+
+    {late_work_warning("no preemption")}
+
+    """
+  expect_report(input, report, "--horizon 9")
+}
+
 test "work is late once its deadline has come, and warnings go in the order of the policies"
     with scenarios {
-  input = "task a period 10\nblock x 2\ntask b period 40\nblock p 5\nblock q 3 reload 1\nblock r 4 reload 9"
-  late = late_work_warning("unrestricted")
-  lucky = could_miss_warning("b", 12, "a", 8)
-  expect answer_to(input, "--horizon 39").stdout.ends_with(" 14\n\n{lucky}\n")
-  expect answer_to(input, "--horizon 40").stdout.ends_with(" 14\n\n{late}\n{lucky}\n")
+  input = """
+    task a period 10
+      block x 2
+    task b period 40
+      block p 5
+      block q 3 reload 1
+      block r 4 reload 9
+    """
+  report = """
+    Tasks, most urgent first
+    task  period  deadline  work  points  reloads  longest  limit  tolerates
+    a         10        10     2       0        0        2      -          8
+    b         40        40    12       1        1        8      8         19
+
+    Chosen points
+    task  point before  runs through  reload  stretch
+    a     (start)       x                  0        2
+    b     (start)       p                  0        5
+    b     q             r                  1        8
+
+    Simulation of 5 jobs in 40 ticks
+    policy         preemptions  reload time  missed deadlines
+    chosen points            0            0                 0
+    unrestricted             3           24                 1
+    no preemption            0            0                 0
+
+    Worst response times
+    task  deadline  guaranteed  chosen points    unrestricted  no preemption
+    a           10          10              6               2              6
+    b           40          17             14  (1 missed) >40             14
+
+    {late_work_warning("unrestricted")}
+    {could_miss_warning("b", 12, "a", 8)}
+
+    """
+  expect_report(input, report, "--horizon 40")
+  expect answer_to(input, "--horizon 39").stdout
+    .ends_with(" 14\n\n{could_miss_warning("b", 12, "a", 8)}\n")
 }
 
 // Returns the report's warnings about this policy.
