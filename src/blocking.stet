@@ -5,10 +5,14 @@
 // time. The job is done by the first time at which all that work has been served.
 part proofs/blocking
 
-import ./task_set { Span, Ticks }
+import ./task_set { Span, Task, Ticks }
 
 // What a task asks of the processor. `cost` is a job's time with all of its switches and reloads.
 pub data Load { cost: Span, period: Span, deadline: Span, jitter: Ticks = 0 }
+
+pub fn Load.new(task: Task, cost: Span) -> Load {
+  Load { cost, period: task.period, deadline: task.deadline, jitter: task.jitter }
+}
 
 // The work that has to be served for the job to be done within `time` of its release.
 pub spec fn demand(task: Load, more_urgent: [Load], blocking: Int, time: Int) -> Int {

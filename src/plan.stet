@@ -6,7 +6,7 @@ part proofs/plan
 
 import ./blocking { Load }
 import ./placement { Misfit, Stretch }
-import ./task_set { Span, Task, Ticks }
+import ./task_set { Span, Task, Ticks, by_urgency, sort_by_urgency }
 
 // The longest stretch that a task may have, and the more urgent task that tolerates no more.
 pub data Limit { ticks: Ticks, set_by: Text }
@@ -34,7 +34,7 @@ pub data Refusal {
 // Whether the points are permitted and keep every stretch within the limit, and no others that do
 // so cost less, or cost the same and are fewer, or tie in both and have a shorter longest stretch.
 // With no limit, there are none, whatever is kept.
-spec fn is_cheapest(task: Task, limit: Limit?, points: [Size]) -> Bool {
+spec fn are_best_points(task: Task, limit: Limit?, points: [Size]) -> Bool {
   given = limit else return points.size == 0
   placement.is_allowed(task.blocks, task.switch, given.ticks, points)
     and placement.is_tightest(task.blocks, task.switch, given.ticks, points)
@@ -54,7 +54,7 @@ spec fn cost_with(task: Task, points: [Size]) -> Int {
     + placement.total_overhead(task.blocks, task.switch, points)
 }
 
-// The claims don't use `Placed.load`, so that a slip there can't change them too.
+// The claims don't use `Load.new`, so that a slip there can't change them too.
 pub spec fn load_of(task: Task, cost: Span) -> Load {
   Load { cost, period: task.period, deadline: task.deadline, jitter: task.jitter }
 }
@@ -63,10 +63,10 @@ pub spec fn loads_of(plan: [Placed]) -> [Load] {
   plan.map(placed => load_of(placed.task, placed.cost))
 }
 
-// Whether a task has its cheapest points, and tolerates exactly what's recorded, given their cost.
+// Whether a task has its best points, and tolerates exactly what's recorded, given their cost.
 spec fn is_well_placed(placed: Placed, more_urgent: [Load]) -> Bool {
   load = load_of(placed.task, placed.cost)
-  is_cheapest(placed.task, placed.limit, placed.points)
+  are_best_points(placed.task, placed.limit, placed.points)
     and placement.is_cut(placed.task.blocks, placed.task.switch, placed.points, placed.stretches)
     and placed.cost == placed.stretches.sum(stretch => stretch.length)
     and placed.cost == cost_with(placed.task, placed.points)
@@ -149,14 +149,14 @@ spec fn costs_no_more(plan: [Placed], other: [Placed]) -> Bool {
   }
 }
 
-// The tasks in order of deadline. Those that tie stay in the input's order.
-pub spec fn by_urgency(tasks: [Task]) -> [Task] { tasks.sorted_by(task => task.deadline) }
+// Whether this is a safe plan of these tasks, in this order, with their kept points.
+spec fn is_safe_plan_of(plan: [Placed], ranked: [Task]) -> Bool {
+  plan.map(placed => placed.task) == ranked and is_safe(plan) and has_kept_points(plan)
+}
 
 // Whether some permitted points let every task pass the response-time test.
 pub spec fn is_feasible(tasks: [Task]) -> Bool {
-  any plan: List<Placed> {
-    plan.map(placed => placed.task) == by_urgency(tasks) and is_safe(plan) and has_kept_points(plan)
-  }
+  any plan: List<Placed> { is_safe_plan_of(plan, by_urgency(tasks)) }
 }
 
 // Whether the reason is about this task, and is true of it under this limit. One for length names
@@ -170,7 +170,7 @@ spec fn is_fair(reason: Reason, task: Task, limit: Limit?, more_urgent: [Load]) 
     :late(named, cost) => named == task
       and not blocking.is_on_time(load_of(task, cost), more_urgent, 0)
       and any points: List<Size> {
-        is_cheapest(task, limit, points) and cost == cost_with(task, points)
+        are_best_points(task, limit, points) and cost == cost_with(task, points)
       }
   }
 }
@@ -216,7 +216,6 @@ pub proof fn blame_is_deserved(refusal: Refusal, ranked: [Task], above: [Placed]
 
 // Returns the tasks with the most urgent first, or fails if one can't be placed.
 pub fn make(take tasks: List<Task>) -> List<Placed> fails Refusal {
-  claim if succeeds { is_permutation(result.map(placed => placed.task), old tasks) }
   claim if succeeds { result.map(placed => placed.task) == by_urgency(old tasks) }
   claim if succeeds { is_plan(result) and is_safe(result) }
 
@@ -244,11 +243,7 @@ pub fn make(take tasks: List<Task>) -> List<Placed> fails Refusal {
   // Going a task at a time loses nothing. If any points for the whole set include the kept ones and
   // would be safe, it's accepted, and no task pays more than it would with those.
   claim every other: List<Placed> {
-    if other.map(placed => placed.task) == by_urgency(old tasks)
-        and is_safe(other)
-        and has_kept_points(other) {
-      succeeds and costs_no_more(result, other)
-    }
+    if is_safe_plan_of(other, by_urgency(old tasks)) { succeeds and costs_no_more(result, other) }
   }
 
   claim succeeds == is_feasible(old tasks)
@@ -257,32 +252,26 @@ pub fn make(take tasks: List<Task>) -> List<Placed> fails Refusal {
   claim never panics
   claim terminates
 
-  tasks.sort_by(task => task.deadline)
-  spec sorted = tasks
-  prove sorted == by_urgency(old tasks) by {
-    stable_sorts_agree(sorted, by_urgency(old tasks), old tasks, (a, b) => a.deadline < b.deadline)
-  }
-
+  sort_by_urgency(edit tasks)
+  spec ranked = tasks
   var plan = List<Placed>(), more_urgent = List<Load>(), limit: Limit? = none
   var waiting = Deque.of(tasks)
   while waiting.pop_front() is some(task) {
     decreases waiting.size
-    invariant plan.size + waiting.size == sorted.size
-    invariant plan.map(placed => placed.task) == sorted[..plan.size]
-    invariant every i in 0..waiting.size { waiting[i] == sorted[plan.size + i] }
+    invariant plan.size + waiting.size == ranked.size
+    invariant plan.map(placed => placed.task) == ranked[..plan.size]
+    invariant every i in 0..waiting.size { waiting[i] == ranked[plan.size + i] }
     invariant more_urgent == loads_of(plan)
     invariant is_limit_of(limit, plan)
 
     // The tasks so far are well placed, and no safe choice is cheaper for any of them.
     invariant is_plan(plan)
     invariant every other: List<Placed> {
-      if other.map(placed => placed.task) == sorted and is_safe(other) and has_kept_points(other) {
-        costs_no_more(plan, other)
-      }
+      if is_safe_plan_of(other, ranked) { costs_no_more(plan, other) }
     }
 
     prove every other: List<Placed> {
-      if other.map(placed => placed.task) == sorted and is_safe(other) and has_kept_points(other) {
+      if is_safe_plan_of(other, ranked) {
         would_do(task, limit, more_urgent, other[plan.size].points, other[plan.size].cost)
       }
     } by {
@@ -323,13 +312,12 @@ fn place(take task: Task, limit: Limit?, more_urgent: [Load]) -> Placed fails Re
   stretches = placement.stretches(task.blocks, task.switch, points)
   proof cost_is_exact(task, points, stretches)
   cost = stretches.sum(stretch => stretch.length)
-  load = Load { cost, period: task.period, deadline: task.deadline, jitter: task.jitter }
-  tolerance = blocking.tolerance(load, more_urgent) else fail Reason.late(task, cost)
+  tolerance = blocking.tolerance(Load(task, cost), more_urgent) else fail Reason.late(task, cost)
   Placed { task, limit, points, stretches, cost, tolerance }
 }
 
 fn choose_points(task: Task, limit: Limit?) -> List<Size> fails Reason {
-  claim if succeeds { is_cheapest(task, limit, result) }
+  claim if succeeds { are_best_points(task, limit, result) }
   claim if fails reason {
     reason is :too_long(_, _, _) and is_fair(reason, task, limit, [])
   }
@@ -362,9 +350,7 @@ fn limit_below(placed: Placed) -> Limit {
   Limit { ticks: placed.tolerance, set_by: placed.task.name }
 }
 
-fn Placed.load(self) -> Load {
-  Load { cost: @cost, period: @task.period, deadline: @task.deadline, jitter: @task.jitter }
-}
+fn Placed.load(self) -> Load { Load(@task, @cost) }
 
 pub fn Placed.longest_stretch(self) -> Ticks {
   claim every stretch in @stretches { stretch.length <= result }

@@ -1,6 +1,6 @@
 // Finds the changes to a refused set's input that would get it accepted, with no block rewritten.
-import ./plan { by_urgency, is_feasible }
-import ./task_set { Block, Task }
+import ./plan { is_feasible }
+import ./task_set { Block, Task, by_urgency, sort_by_urgency }
 
 pub type Remedy = list_by_jitter | keep_nothing
 
@@ -15,12 +15,7 @@ pub fn find(take refused: List<Task>) -> List<Remedy> {
     result.has(remedy) == is_feasible(remedy.applied_to(by_urgency(old refused)))
   }
 
-  refused.sort_by(task => task.deadline)
-  spec ranked = by_urgency(old refused)
-  prove refused == ranked by {
-    stable_sorts_agree(refused, ranked, old refused, (a, b) => a.deadline < b.deadline)
-  }
-
+  sort_by_urgency(edit refused)
   prove not is_feasible(refused)
   Remedy.all.filter(remedy => {
     changed = remedy.applied_to(refused)

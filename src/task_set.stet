@@ -32,6 +32,21 @@ pub data Task {
   blocks: Chain,
 } where jitter < deadline <= period and cannot_overflow(blocks, switch)
 
+// The tasks in order of deadline. Those that tie stay in the input's order.
+pub spec fn by_urgency(tasks: [Task]) -> [Task] { tasks.sorted_by(task => task.deadline) }
+
+pub fn sort_by_urgency(edit tasks: List<Task>) {
+  claim tasks == by_urgency(old tasks)
+
+  tasks.sort_by(task => task.deadline)
+  proof stable_sorts_agree(
+    tasks,
+    by_urgency(old tasks),
+    old tasks,
+    (a, b) => a.deadline < b.deadline,
+  )
+}
+
 // Whether a job's time is an Int even if it's interrupted at every boundary, and so with any
 // points.
 fn cannot_overflow(blocks: [Block], switch: Ticks) -> Bool {
