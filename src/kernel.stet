@@ -6,10 +6,10 @@
 part proofs/kernel, proofs/stops, proofs/turns, proofs/deadlines
 
 import ./blocking
+import ./no_preemption { as_one_stretch, without_points }
 import ./placement
 import ./plan {
   Placed, is_guarantee, is_longest_from, is_priced, is_safe, load_of, loads_of, response_bounds,
-  unbroken, without_points,
 }
 import ./rank_set { RankSet }
 import ./task_set { Block, Span, Task, Ticks }
@@ -99,7 +99,7 @@ pub spec fn keeps_bounds(
 
 // The points that jobs stop at under this policy, unless it's unrestricted.
 spec fn as_run(placed: Placed, policy: Policy) -> Placed {
-  if policy == :no_preemption { unbroken(placed) } else { placed }
+  if policy == :no_preemption { as_one_stretch(placed) } else { placed }
 }
 
 spec fn plan_as_run(plan: [Placed], policy: Policy) -> [Placed] {

@@ -48,7 +48,7 @@ spec fn are_best_points(task: Task, limit: Limit?, points: [Size]) -> Bool {
 }
 
 // A job's time if it's interrupted at each of these points. Its start takes a switch too.
-spec fn cost_with(task: Task, points: [Size]) -> Int {
+pub spec fn cost_with(task: Task, points: [Size]) -> Int {
   task.switch
     + task.blocks.sum(block => block.time)
     + placement.total_overhead(task.blocks, task.switch, points)
@@ -99,7 +99,7 @@ pub spec fn is_priced(placed: Placed) -> Bool {
 }
 
 // Whether this task passes the response-time test when it's blocked for `ticks`.
-spec fn can_wait(plan: [Placed], rank: Int, ticks: Int) -> Bool {
+pub spec fn can_wait(plan: [Placed], rank: Int, ticks: Int) -> Bool {
   0 <= rank < plan.size
     and blocking.is_on_time(
       load_of(plan[rank].task, plan[rank].cost),
@@ -117,22 +117,6 @@ pub spec fn is_safe(plan: [Placed]) -> Bool {
         every stretch in placed.stretches { can_wait(plan, above, stretch.length) }
       }
     }
-}
-
-// A task as it runs with no preemption: in one stretch, whatever is kept.
-pub spec fn unbroken(placed: Placed) -> Placed {
-  cost = placed.task.switch + placed.task.blocks.sum(block => block.time)
-  whole = Stretch { start: 0, end: placed.task.blocks.size, length: cost }
-  Placed { ..placed, points: [], stretches: [whole], cost }
-}
-
-pub spec fn without_points(plan: [Placed]) -> [Placed] { plan.map(placed => unbroken(placed)) }
-
-// Whether `moved` has the plan's tasks, at any offsets.
-pub spec fn has_same_tasks(moved: [Placed], plan: [Placed]) -> Bool {
-  moved.size == plan.size and every rank, placed in moved {
-    Task { ..placed.task, offset: plan[rank].task.offset } == plan[rank].task
-  }
 }
 
 // Whether each kept boundary below the most urgent task is a point.

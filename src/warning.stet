@@ -1,6 +1,7 @@
 // Finds what a policy's figures would hide from someone who went by them alone.
 import ./comparison { Run }
-import ./plan { Limit, Placed, has_same_tasks, is_plan, is_safe, unbroken_is_safe, without_points }
+import ./no_preemption { differs_only_in_offsets, stays_safe_without_points, without_points }
+import ./plan { Limit, Placed, is_plan, is_safe }
 import ./task_set { Span }
 
 pub type Warning =
@@ -16,14 +17,14 @@ pub fn of_run(plan: [Placed], run: Run) -> Warning? {
   // kernel's claims say that no job is then late.
   claim every moved: List<Placed> {
     if is_plan(plan)
-        and has_same_tasks(moved, plan)
+        and differs_only_in_offsets(moved, plan)
         and run.policy == :no_preemption
         and (every outcome in run.outcomes { outcome.missed == 0 })
         and result is none {
       is_safe(without_points(moved))
     }
   } by {
-    unbroken_is_safe(plan, moved)
+    stays_safe_without_points(plan, moved)
   }
 
   for rank, outcome in run.outcomes {

@@ -17,39 +17,6 @@ proof fn plan_is_safe(plan: [Placed]) {
   }
 }
 
-// Leaving the points out makes no task dearer, so each tolerates at least what it did.
-pub proof fn unbroken_is_safe(plan: [Placed], moved: [Placed]) {
-  require is_plan(plan), has_same_tasks(moved, plan)
-  require every placed in plan {
-    if placed.limit is some(limit) { cost_with(placed.task, []) <= limit.ticks }
-  }
-
-  claim is_safe(without_points(moved))
-
-  bare = without_points(moved)
-  prove every placed in bare { is_priced(placed) }
-  prove every rank, placed in plan { bare[rank].cost <= placed.cost }
-  prove every rank, placed in plan {
-    every ticks in 0..=placed.tolerance { can_wait(bare, rank, ticks) }
-  } by {
-    prove blocking.is_on_time(
-      load_of(bare[rank].task, bare[rank].cost),
-      loads_of(plan[..rank]),
-      ticks,
-    )
-    blocking.less_work_is_on_time(
-      load_of(bare[rank].task, bare[rank].cost),
-      loads_of(bare[..rank]),
-      ticks,
-      loads_of(plan[..rank]),
-    )
-  }
-
-  prove every rank, placed in bare {
-    every above in 0..rank { placed.cost <= plan[above].tolerance }
-  }
-}
-
 proof fn plan_has_kept_points(plan: [Placed]) {
   require is_plan(plan)
   claim has_kept_points(plan)
