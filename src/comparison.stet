@@ -1,7 +1,8 @@
 // Runs the same jobs under each policy.
 import parallel
+import ./guarantee { response_bounds }
 import ./kernel { Outcome, Policy }
-import ./plan { Placed, is_safe, response_bounds }
+import ./plan { Placed, is_safe }
 import ./task_set { Span }
 
 // Periods with no common factors can take years to line up again, so unless the user gives a

@@ -6,11 +6,10 @@
 part proofs/kernel, proofs/stops, proofs/turns, proofs/deadlines
 
 import ./blocking
+import ./guarantee { is_guarantee, is_longest_from, response_bounds }
 import ./no_preemption { as_one_stretch, without_points }
 import ./placement
-import ./plan {
-  Placed, is_guarantee, is_longest_from, is_priced, is_safe, load_of, loads_of, response_bounds,
-}
+import ./plan { Placed, is_priced, is_safe, load_of, loads_of }
 import ./rank_set { RankSet }
 import ./task_set { Block, Span, Task, Ticks }
 

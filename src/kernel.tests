@@ -242,7 +242,7 @@ test "with the chosen points, no job is late or outlasts its bound" {
   settings = each_settings()
   for _ in 0..1000 {
     plan = random_plan(edit rng, settings)
-    bounds = planner.response_bounds(plan)
+    bounds = response_bounds(plan)
     for rank, outcome in run(plan, :chosen_points, 3000) {
       expect outcome.missed == 0 and outcome.finished > 0
       expect outcome.worst_response <= bounds[rank] and outcome.unfinished_age < bounds[rank]
@@ -280,7 +280,7 @@ test "the guarantee holds wherever within its jitter each job is released" {
       delays[rank][(nth - 1) % delays[rank].size]
     })
 
-    for rank, bound in planner.response_bounds(plan) {
+    for rank, bound in response_bounds(plan) {
       expect outcomes[rank].missed == 0 and outcomes[rank].finished > 0
       expect outcomes[rank].worst_response <= bound and outcomes[rank].unfinished_age < bound
     }

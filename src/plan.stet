@@ -64,7 +64,7 @@ pub spec fn loads_of(plan: [Placed]) -> [Load] {
 }
 
 // Whether a task has its best points, and tolerates exactly what's recorded, given their cost.
-spec fn is_well_placed(placed: Placed, more_urgent: [Load]) -> Bool {
+pub spec fn is_well_placed(placed: Placed, more_urgent: [Load]) -> Bool {
   load = load_of(placed.task, placed.cost)
   are_best_points(placed.task, placed.limit, placed.points)
     and placement.is_cut(placed.task.blocks, placed.task.switch, placed.points, placed.stretches)
@@ -120,7 +120,7 @@ pub spec fn is_safe(plan: [Placed]) -> Bool {
 }
 
 // Whether each kept boundary below the most urgent task is a point.
-spec fn has_kept_points(plan: [Placed]) -> Bool {
+pub spec fn has_kept_points(plan: [Placed]) -> Bool {
   every rank in 1..plan.size {
     placement.includes_kept(plan[rank].task.blocks, plan[rank].points)
   }
@@ -334,7 +334,7 @@ fn limit_below(placed: Placed) -> Limit {
   Limit { ticks: placed.tolerance, set_by: placed.task.name }
 }
 
-fn Placed.load(self) -> Load { Load(@task, @cost) }
+pub fn Placed.load(self) -> Load { Load(@task, @cost) }
 
 pub fn Placed.longest_stretch(self) -> Ticks {
   claim every stretch in @stretches { stretch.length <= result }
@@ -343,83 +343,4 @@ pub fn Placed.longest_stretch(self) -> Ticks {
   var longest: Ticks = 0
   for stretch in @stretches { longest = max(longest, stretch.length) }
   longest
-}
-
-// Whether this is the longest stretch of the tasks from `rank` on, or 0 if there are none.
-pub spec fn is_longest_from(plan: [Placed], rank: Int, longest: Int) -> Bool {
-  0 <= rank
-    and (every below in rank..plan.size {
-      every stretch in plan[below].stretches { stretch.length <= longest }
-    })
-    and (longest == 0 or any below in rank..plan.size {
-      any stretch in plan[below].stretches { stretch.length == longest }
-    })
-}
-
-// Whether this is the task's jitter plus its response time after the longest stretch below it, and
-// is in time.
-pub spec fn is_guarantee(plan: [Placed], rank: Int, bound: Int) -> Bool {
-  0 <= rank < plan.size and bound <= plan[rank].task.deadline and any longest: Ticks {
-    is_longest_from(plan, rank + 1, longest)
-      and blocking.is_response(
-        load_of(plan[rank].task, plan[rank].cost),
-        loads_of(plan[..rank]),
-        longest,
-        bound - plan[rank].task.jitter,
-      )
-  }
-}
-
-// No margin is wasted. Other permitted points that pass the test, and are as cheap and as many in
-// each task, wouldn't guarantee any task a shorter response.
-pub proof fn no_tie_guarantees_more(
-  plan: [Placed],
-  other: [Placed],
-  rank: Int,
-  bound: Int,
-  other_bound: Int,
-) {
-  require is_plan(plan), is_safe(other), has_kept_points(other), other.size == plan.size
-  require every at, placed in plan {
-    placed.task == other[at].task
-      and placed.cost == other[at].cost
-      and placed.points.size == other[at].points.size
-  }
-
-  require is_guarantee(plan, rank, bound), is_guarantee(other, rank, other_bound)
-  claim bound <= other_bound
-
-  prove every longest: Ticks {
-    every below in rank + 1..plan.size {
-      if is_longest_from(other, rank + 1, longest) {
-        every stretch in plan[below].stretches { stretch.length <= longest }
-      }
-    }
-  } by {
-    tie_is_no_shorter(plan[below], other[below], loads_of(plan[..below]), longest)
-  }
-}
-
-// Bounds each task's response time, given the longest stretch of the tasks below it.
-pub fn response_bounds(plan: [Placed]) -> List<Span> {
-  proved require is_safe(plan)
-  claim result.size == plan.size and every rank, bound in result { is_guarantee(plan, rank, bound) }
-  claim never panics
-  claim terminates
-
-  loads = plan.map(placed => placed.load())
-  var bounds = List.filled(plan.size, Span(1)), longest_below: Ticks = 0
-  for rank, placed in reverse plan {
-    invariant is_longest_from(plan, rank, longest_below)
-
-    prove loads[..rank] == loads_of(plan[..rank])
-
-    // This is why the panic can't happen: a safe plan lets the task wait for any stretch below it.
-    prove can_wait(plan, rank, longest_below)
-    bounds[rank] = blocking.response_time(loads[rank], loads[..rank], longest_below)
-      else panic("a stretch is longer than a more urgent task tolerates")
-    longest_below = max(longest_below, placed.longest_stretch())
-  }
-
-  bounds
 }

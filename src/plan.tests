@@ -1,4 +1,5 @@
 import random
+import ./guarantee { response_bounds }
 import ./samples { each_settings, periodic, random_tasks }
 
 fn three_tasks() -> List<Task> {

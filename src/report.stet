@@ -1,9 +1,10 @@
 // Words the results for a person to read.
 import unicode { Align }
 import ./comparison { Comparison }
+import ./guarantee { response_bounds }
 import ./kernel { Outcome, Policy }
 import ./placement { Misfit }
-import ./plan { Limit, Placed, Reason, Refusal, is_safe, response_bounds }
+import ./plan { Limit, Placed, Reason, Refusal, is_safe }
 import ./remedy { Remedy }
 import ./task_set { Span, Task }
 import ./warning { Warning }

@@ -1,6 +1,7 @@
 // Reads back the reports of generated sets, and holds them to the rules.
 import random
 import server/scenarios
+import ../guarantee
 import ../main { answer_to }
 import ../plan { Placed }
 import ../samples { Settings, random_tasks, text_of }
@@ -96,5 +97,5 @@ fn expect_proved_numbers(output: Str, planned: [Placed]) {
   expect table_rows(output, "Tasks").map(row => row.number("tolerates"))
     == planned.map(placed => Int(placed.tolerance))
   expect table_rows(output, "Worst response times").map(row => row.number("guaranteed"))
-    == plan.response_bounds(planned).map(bound => Int(bound))
+    == guarantee.response_bounds(planned).map(bound => Int(bound))
 }

@@ -97,19 +97,3 @@ proof fn cost_is_exact(task: Task, points: [Size], stretches: [Stretch]) {
   placement.stretches_add_up(task.blocks, task.switch, points, stretches, points.size)
   placement.overheads_are_bounded(task.blocks, task.switch, points, points.size)
 }
-
-// If other points tie with a task's own, then its own keep to any length that they do.
-proof fn tie_is_no_shorter(placed: Placed, other: Placed, more_urgent: [Load], longest: Ticks) {
-  require is_well_placed(placed, more_urgent), placed.limit is not none
-  require is_priced(other), placement.includes_kept(other.task.blocks, other.points)
-  require other.task == placed.task,
-    other.cost == placed.cost,
-    other.points.size == placed.points.size
-  require every stretch in other.stretches { stretch.length <= longest }
-  claim every stretch in placed.stretches { stretch.length <= longest }
-
-  task = placed.task
-  placement.kept_are_points(task.blocks, other.points)
-  prove placement.is_allowed(task.blocks, task.switch, longest, other.points)
-  prove placement.is_allowed(task.blocks, task.switch, longest, placed.points)
-}
