@@ -5,7 +5,8 @@
 part proofs/plan
 
 import ./blocking { Load }
-import ./placement { Misfit, Stretch }
+import ./placement { Stretch }
+import ./refusal { Reason, Refusal, is_fair, stops_at, too_long_among }
 import ./task_set { Span, Task, Ticks, by_urgency, sort_by_urgency }
 
 // The longest stretch that a task may have, and the more urgent task that tolerates no more.
@@ -21,20 +22,10 @@ pub data Placed {
   tolerance: Ticks,
 }
 
-// What's wrong with one task.
-pub type Reason =
-  | too_long(task: Task, limit: Limit, misfits: List<Misfit>)
-  | late(task: Task, cost: Span)
-
-pub data Refusal {
-  first: Reason,        // The most urgent task that fails.
-  below: List<Reason>,  // Each less urgent one with blocks too long for that task's limit.
-}
-
 // Whether the points are permitted and keep every stretch within the limit, and no others that do
 // so cost less, or cost the same and are fewer, or tie in both and have a shorter longest stretch.
 // With no limit, there are none, whatever is kept.
-spec fn are_best_points(task: Task, limit: Limit?, points: [Size]) -> Bool {
+pub spec fn are_best_points(task: Task, limit: Limit?, points: [Size]) -> Bool {
   given = limit else return points.size == 0
   placement.is_allowed(task.blocks, task.switch, given.ticks, points)
     and placement.is_tightest(task.blocks, task.switch, given.ticks, points)
@@ -75,7 +66,7 @@ pub spec fn is_well_placed(placed: Placed, more_urgent: [Load]) -> Bool {
 }
 
 // Whether the limit is the least of these tasks' tolerances.
-spec fn is_limit_of(limit: Limit?, above: [Placed]) -> Bool {
+pub spec fn is_limit_of(limit: Limit?, above: [Placed]) -> Bool {
   given = limit else return above.size == 0
   (every other in above { given.ticks <= other.tolerance }) and any other in above {
     given.ticks == other.tolerance and given.set_by == other.task.name
@@ -141,61 +132,6 @@ spec fn is_safe_plan_of(plan: [Placed], ranked: [Task]) -> Bool {
 // Whether some permitted points let every task pass the response-time test.
 pub spec fn is_feasible(tasks: [Task]) -> Bool {
   any plan: List<Placed> { is_safe_plan_of(plan, by_urgency(tasks)) }
-}
-
-// Whether the reason is about this task, and is true of it under this limit. One for length names
-// just the blocks that can't fit. One for lateness quotes the least cost, which fails the test.
-spec fn is_fair(reason: Reason, task: Task, limit: Limit?, more_urgent: [Load]) -> Bool {
-  match reason {
-    :too_long(named, quoted, misfits) => named == task
-      and limit == quoted
-      and misfits.size > 0
-      and placement.are_misfits(task.blocks, task.switch, quoted.ticks, misfits)
-    :late(named, cost) => named == task
-      and not blocking.is_on_time(load_of(task, cost), more_urgent, 0)
-      and any points: List<Size> {
-        are_best_points(task, limit, points) and cost == cost_with(task, points)
-      }
-  }
-}
-
-spec fn has_misfit(task: Task, limit: Limit) -> Bool {
-  any at in 0..task.blocks.size {
-    placement.is_too_long(task.blocks, task.switch, limit.ticks, at)
-  }
-}
-
-// Whether there's a reason for just those tasks that have a block too long for the limit, in their
-// order, and each is a fair one for length.
-spec fn names_misfits(reasons: [Reason], tasks: [Task], limit: Limit?) -> Bool {
-  given = limit else return reasons.size == 0
-  blamed = tasks.filter(task => has_misfit(task, given))
-  reasons.size == blamed.size and every at, reason in reasons {
-    reason is :too_long(_, _, _) and is_fair(reason, blamed[at], limit, [])
-  }
-}
-
-// Whether `above` places the first of the ranked tasks, and under the limit that they set, the
-// refusal is fair to the next one, and names the blocks that are too long in all the rest.
-spec fn stops_at(refusal: Refusal, ranked: [Task], above: [Placed], limit: Limit?) -> Bool {
-  above.size < ranked.size
-    and above.map(placed => placed.task) == ranked[..above.size]
-    and is_plan(above)
-    and is_limit_of(limit, above)
-    and is_fair(refusal.first, ranked[above.size], limit, loads_of(above))
-    and names_misfits(refusal.below, ranked[above.size + 1..], limit)
-}
-
-// Nobody is sent to rewrite a block for nothing. Though the limits further down aren't known, the
-// shortest stretch of each block that's named there would make a more urgent task fail the test.
-pub proof fn blame_is_deserved(refusal: Refusal, ranked: [Task], above: [Placed], limit: Limit?) {
-  require stops_at(refusal, ranked, above, limit)
-  claim every reason in refusal.below {
-    reason is :too_long(task, _, misfits) and every misfit in misfits {
-      placement.is_shortest(task.blocks, task.switch, misfit.start, misfit.block + 1, misfit.length)
-        and any rank in 0..above.size { not can_wait(above, rank, misfit.length) }
-    }
-  }
 }
 
 // Returns the tasks with the most urgent first, or fails if one can't be placed.
@@ -309,23 +245,6 @@ fn choose_points(task: Task, limit: Limit?) -> List<Size> fails Reason {
   given = limit else return []
   placement.cheapest_points(task.blocks, task.switch, given.ticks)
     else fail Reason.too_long(task, given, placement.misfits(task.blocks, task.switch, given.ticks))
-}
-
-// Holds the tasks below one that failed to its limit. Their own can't be known until it's mended,
-// but are no higher, so a block that's too long for this one can't fit.
-fn too_long_among(take tasks: List<Task>, limit: Limit?) -> List<Reason> {
-  claim names_misfits(result, old tasks, limit)
-
-  given = limit else return []
-  var reasons = List<Reason>()
-  for at, task in take tasks {
-    invariant names_misfits(reasons, (old tasks)[..at], limit)
-
-    misfits = placement.misfits(task.blocks, task.switch, given.ticks)
-    if not misfits.is_empty() { reasons.push(:too_long(task, given, misfits)) }
-  }
-
-  reasons
 }
 
 // Returns the limit for the next less urgent task.

@@ -1,5 +1,6 @@
 import random
 import ./guarantee { response_bounds }
+import ./placement { Misfit }
 import ./samples { each_settings, periodic, random_tasks }
 
 fn three_tasks() -> List<Task> {

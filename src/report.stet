@@ -4,7 +4,8 @@ import ./comparison { Comparison }
 import ./guarantee { response_bounds }
 import ./kernel { Outcome, Policy }
 import ./placement { Misfit }
-import ./plan { Limit, Placed, Reason, Refusal, is_safe }
+import ./plan { Limit, Placed, is_safe }
+import ./refusal { Reason, Refusal }
 import ./remedy { Remedy }
 import ./task_set { Span, Task }
 import ./warning { Warning }

@@ -3,7 +3,8 @@
 import random
 import server/scenarios
 import ../main { answer_to, expect_refused, mixer, pair }
-import ../plan { Reason, Refusal }
+import ../plan
+import ../refusal { Reason, Refusal }
 import ../samples { Settings, random_tasks, text_of }
 
 test "each block that's too long is named, and nothing is planned" with scenarios {
