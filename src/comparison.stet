@@ -2,7 +2,8 @@
 import parallel
 import ./guarantee { response_bounds }
 import ./kernel { Outcome, Policy }
-import ./plan { Placed, is_safe }
+import ./plan { Placed }
+import ./safety { is_safe }
 import ./task_set { Span }
 
 // Periods with no common factors can take years to line up again, so unless the user gives a

@@ -1,9 +1,8 @@
 // Works out the longest that each task's jobs can take under a plan.
 import ./blocking { Load }
 import ./placement
-import ./plan {
-  Placed, can_wait, has_kept_points, is_plan, is_priced, is_safe, is_well_placed, load_of, loads_of,
-}
+import ./plan { Placed, is_plan, is_well_placed }
+import ./safety { can_wait, has_kept_points, is_priced, is_safe, load_of, loads_of }
 import ./task_set { Span, Ticks }
 
 // Bounds each task's response time, given the longest stretch of the tasks below it.

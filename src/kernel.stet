@@ -9,8 +9,9 @@ import ./blocking
 import ./guarantee { is_guarantee, is_longest_from, response_bounds }
 import ./no_preemption { as_one_stretch, without_points }
 import ./placement
-import ./plan { Placed, is_priced, is_safe, load_of, loads_of }
+import ./plan { Placed }
 import ./rank_set { RankSet }
+import ./safety { is_priced, is_safe, load_of, loads_of }
 import ./task_set { Block, Span, Task, Ticks }
 
 // Where a job may be interrupted.

@@ -2,7 +2,8 @@
 // Only claims use this module.
 import ./blocking
 import ./placement { Stretch }
-import ./plan { Placed, can_wait, cost_with, is_plan, is_priced, is_safe, load_of, loads_of }
+import ./plan { Placed, is_plan }
+import ./safety { can_wait, cost_with, is_priced, is_safe, load_of, loads_of }
 import ./task_set { Task }
 
 // A task as it runs with no preemption: in one stretch, whatever is kept.

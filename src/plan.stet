@@ -7,6 +7,10 @@ part proofs/plan
 import ./blocking { Load }
 import ./placement { Stretch }
 import ./refusal { Reason, Refusal, is_fair, stops_at, too_long_among }
+import ./safety {
+  can_wait, cost_with, has_kept_points, is_feasible, is_priced, is_safe, is_safe_plan_of, load_of,
+  loads_of,
+}
 import ./task_set { Span, Task, Ticks, by_urgency, sort_by_urgency }
 
 // The longest stretch that a task may have, and the more urgent task that tolerates no more.
@@ -20,118 +24,6 @@ pub data Placed {
   stretches: List<Stretch>,
   cost: Span,  // A job's time if it's interrupted at every point.
   tolerance: Ticks,
-}
-
-// Whether the points are permitted and keep every stretch within the limit, and no others that do
-// so cost less, or cost the same and are fewer, or tie in both and have a shorter longest stretch.
-// With no limit, there are none, whatever is kept.
-pub spec fn are_best_points(task: Task, limit: Limit?, points: [Size]) -> Bool {
-  given = limit else return points.size == 0
-  placement.is_allowed(task.blocks, task.switch, given.ticks, points)
-    and placement.is_tightest(task.blocks, task.switch, given.ticks, points)
-    and every other: List<Size> {
-      if placement.is_allowed(task.blocks, task.switch, given.ticks, other) {
-        cost = placement.total_overhead(task.blocks, task.switch, points)
-        other_cost = placement.total_overhead(task.blocks, task.switch, other)
-        cost < other_cost or (cost == other_cost and points.size <= other.size)
-      }
-    }
-}
-
-// A job's time if it's interrupted at each of these points. Its start takes a switch too.
-pub spec fn cost_with(task: Task, points: [Size]) -> Int {
-  task.switch
-    + task.blocks.sum(block => block.time)
-    + placement.total_overhead(task.blocks, task.switch, points)
-}
-
-// The claims don't use `Load.new`, so that a slip there can't change them too.
-pub spec fn load_of(task: Task, cost: Span) -> Load {
-  Load { cost, period: task.period, deadline: task.deadline, jitter: task.jitter }
-}
-
-pub spec fn loads_of(plan: [Placed]) -> [Load] {
-  plan.map(placed => load_of(placed.task, placed.cost))
-}
-
-// Whether a task has its best points, and tolerates exactly what's recorded, given their cost.
-pub spec fn is_well_placed(placed: Placed, more_urgent: [Load]) -> Bool {
-  load = load_of(placed.task, placed.cost)
-  are_best_points(placed.task, placed.limit, placed.points)
-    and placement.is_cut(placed.task.blocks, placed.task.switch, placed.points, placed.stretches)
-    and placed.cost == placed.stretches.sum(stretch => stretch.length)
-    and placed.cost == cost_with(placed.task, placed.points)
-    and blocking.is_on_time(load, more_urgent, placed.tolerance)
-    and not blocking.is_on_time(load, more_urgent, placed.tolerance + 1)
-}
-
-// Whether the limit is the least of these tasks' tolerances.
-pub spec fn is_limit_of(limit: Limit?, above: [Placed]) -> Bool {
-  given = limit else return above.size == 0
-  (every other in above { given.ticks <= other.tolerance }) and any other in above {
-    given.ticks == other.tolerance and given.set_by == other.task.name
-  }
-}
-
-// Whether each task has its true limit, and is well placed below those before it.
-pub spec fn is_plan(plan: [Placed]) -> Bool {
-  every rank, placed in plan {
-    is_limit_of(placed.limit, plan[..rank]) and is_well_placed(placed, loads_of(plan[..rank]))
-  }
-}
-
-// Whether the task is cut at permitted points, and its stretches and cost are the true ones.
-pub spec fn is_priced(placed: Placed) -> Bool {
-  placement.is_cut(placed.task.blocks, placed.task.switch, placed.points, placed.stretches)
-    and placed.cost == cost_with(placed.task, placed.points)
-    and every stretch in placed.stretches {
-      stretch.start < stretch.end and placed.task.blocks[stretch.start].boundary is not :locked
-    }
-}
-
-// Whether this task passes the response-time test when it's blocked for `ticks`.
-pub spec fn can_wait(plan: [Placed], rank: Int, ticks: Int) -> Bool {
-  0 <= rank < plan.size
-    and blocking.is_on_time(
-      load_of(plan[rank].task, plan[rank].cost),
-      loads_of(plan[..rank]),
-      ticks,
-    )
-}
-
-// Whether every task passes the response-time test, whichever less urgent stretch blocks it. This
-// is what the user needs, so it says nothing of limits, tolerances or the cheapest points.
-pub spec fn is_safe(plan: [Placed]) -> Bool {
-  (every rank, placed in plan { is_priced(placed) and can_wait(plan, rank, 0) })
-    and every rank, placed in plan {
-      every above in 0..rank {
-        every stretch in placed.stretches { can_wait(plan, above, stretch.length) }
-      }
-    }
-}
-
-// Whether each kept boundary below the most urgent task is a point.
-pub spec fn has_kept_points(plan: [Placed]) -> Bool {
-  every rank in 1..plan.size {
-    placement.includes_kept(plan[rank].task.blocks, plan[rank].points)
-  }
-}
-
-// Whether `other` begins with the same tasks, and each costs at least as much there.
-spec fn costs_no_more(plan: [Placed], other: [Placed]) -> Bool {
-  plan.size <= other.size and every rank, placed in plan {
-    placed.task == other[rank].task and placed.cost <= other[rank].cost
-  }
-}
-
-// Whether this is a safe plan of these tasks, in this order, with their kept points.
-spec fn is_safe_plan_of(plan: [Placed], ranked: [Task]) -> Bool {
-  plan.map(placed => placed.task) == ranked and is_safe(plan) and has_kept_points(plan)
-}
-
-// Whether some permitted points let every task pass the response-time test.
-pub spec fn is_feasible(tasks: [Task]) -> Bool {
-  any plan: List<Placed> { is_safe_plan_of(plan, by_urgency(tasks)) }
 }
 
 // Returns the tasks with the most urgent first, or fails if one can't be placed.
@@ -212,11 +104,6 @@ pub fn make(take tasks: List<Task>) -> List<Placed> fails Refusal {
   plan
 }
 
-spec fn keeps_limit(placed: Placed) -> Bool {
-  limit = placed.limit else return true
-  every stretch in placed.stretches { stretch.length <= limit.ticks }
-}
-
 fn place(take task: Task, limit: Limit?, more_urgent: [Load]) -> Placed fails Reason {
   claim if succeeds { result.task == old task and result.limit == limit }
   claim if succeeds { is_well_placed(result, more_urgent) and keeps_limit(result) }
@@ -262,4 +149,58 @@ pub fn Placed.longest_stretch(self) -> Ticks {
   var longest: Ticks = 0
   for stretch in @stretches { longest = max(longest, stretch.length) }
   longest
+}
+
+// Whether each task has its true limit, and is well placed below those before it.
+pub spec fn is_plan(plan: [Placed]) -> Bool {
+  every rank, placed in plan {
+    is_limit_of(placed.limit, plan[..rank]) and is_well_placed(placed, loads_of(plan[..rank]))
+  }
+}
+
+// Whether the limit is the least of these tasks' tolerances.
+pub spec fn is_limit_of(limit: Limit?, above: [Placed]) -> Bool {
+  given = limit else return above.size == 0
+  (every other in above { given.ticks <= other.tolerance }) and any other in above {
+    given.ticks == other.tolerance and given.set_by == other.task.name
+  }
+}
+
+// Whether a task has its best points, and tolerates exactly what's recorded, given their cost.
+pub spec fn is_well_placed(placed: Placed, more_urgent: [Load]) -> Bool {
+  load = load_of(placed.task, placed.cost)
+  are_best_points(placed.task, placed.limit, placed.points)
+    and placement.is_cut(placed.task.blocks, placed.task.switch, placed.points, placed.stretches)
+    and placed.cost == placed.stretches.sum(stretch => stretch.length)
+    and placed.cost == cost_with(placed.task, placed.points)
+    and blocking.is_on_time(load, more_urgent, placed.tolerance)
+    and not blocking.is_on_time(load, more_urgent, placed.tolerance + 1)
+}
+
+// Whether the points are permitted and keep every stretch within the limit, and no others that do
+// so cost less, or cost the same and are fewer, or tie in both and have a shorter longest stretch.
+// With no limit, there are none, whatever is kept.
+pub spec fn are_best_points(task: Task, limit: Limit?, points: [Size]) -> Bool {
+  given = limit else return points.size == 0
+  placement.is_allowed(task.blocks, task.switch, given.ticks, points)
+    and placement.is_tightest(task.blocks, task.switch, given.ticks, points)
+    and every other: List<Size> {
+      if placement.is_allowed(task.blocks, task.switch, given.ticks, other) {
+        cost = placement.total_overhead(task.blocks, task.switch, points)
+        other_cost = placement.total_overhead(task.blocks, task.switch, other)
+        cost < other_cost or (cost == other_cost and points.size <= other.size)
+      }
+    }
+}
+
+spec fn keeps_limit(placed: Placed) -> Bool {
+  limit = placed.limit else return true
+  every stretch in placed.stretches { stretch.length <= limit.ticks }
+}
+
+// Whether `other` begins with the same tasks, and each costs at least as much there.
+spec fn costs_no_more(plan: [Placed], other: [Placed]) -> Bool {
+  plan.size <= other.size and every rank, placed in plan {
+    placed.task == other[rank].task and placed.cost <= other[rank].cost
+  }
 }

@@ -1,9 +1,8 @@
 // Why a task set can't be placed, and what makes that a fair answer.
 import ./blocking { Load }
 import ./placement { Misfit }
-import ./plan {
-  Limit, Placed, are_best_points, can_wait, cost_with, is_limit_of, is_plan, load_of, loads_of,
-}
+import ./plan { Limit, Placed, are_best_points, is_limit_of, is_plan }
+import ./safety { can_wait, cost_with, load_of, loads_of }
 import ./task_set { Span, Task }
 
 // What's wrong with one task.

@@ -1,5 +1,6 @@
 // Finds the changes to a refused set's input that would get it accepted, with no block rewritten.
-import ./plan { is_feasible }
+import ./plan
+import ./safety { is_feasible }
 import ./task_set { Block, Task, by_urgency, sort_by_urgency }
 
 pub type Remedy = list_by_jitter | keep_nothing

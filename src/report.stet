@@ -4,9 +4,10 @@ import ./comparison { Comparison }
 import ./guarantee { response_bounds }
 import ./kernel { Outcome, Policy }
 import ./placement { Misfit }
-import ./plan { Limit, Placed, is_safe }
+import ./plan { Limit, Placed }
 import ./refusal { Reason, Refusal }
 import ./remedy { Remedy }
+import ./safety { is_safe }
 import ./task_set { Span, Task }
 import ./warning { Warning }
 

@@ -1,7 +1,8 @@
 // Finds what a policy's figures would hide from someone who went by them alone.
 import ./comparison { Run }
 import ./no_preemption { differs_only_in_offsets, stays_safe_without_points, without_points }
-import ./plan { Limit, Placed, is_plan, is_safe }
+import ./plan { Limit, Placed, is_plan }
+import ./safety { is_safe }
 import ./task_set { Span }
 
 pub type Warning =
