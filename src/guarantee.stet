@@ -1,8 +1,8 @@
 // Works out the longest that each task's jobs can take under a plan.
 import ./blocking { Load }
-import ./placement
 import ./plan { Placed, is_plan, is_well_placed }
 import ./safety { can_wait, has_kept_points, is_priced, is_safe, load_of, loads_of }
+import ./stretch { includes_kept, is_allowed, kept_are_points }
 import ./task_set { Span, Ticks }
 
 // Bounds each task's response time, given the longest stretch of the tasks below it.
@@ -87,7 +87,7 @@ pub proof fn no_tie_guarantees_more(
 // If other points tie with a task's own, then its own keep to any length that they do.
 proof fn tie_is_no_shorter(placed: Placed, other: Placed, more_urgent: [Load], longest: Ticks) {
   require is_well_placed(placed, more_urgent), placed.limit is not none
-  require is_priced(other), placement.includes_kept(other.task.blocks, other.points)
+  require is_priced(other), includes_kept(other.task.blocks, other.points)
   require other.task == placed.task,
     other.cost == placed.cost,
     other.points.size == placed.points.size
@@ -95,7 +95,7 @@ proof fn tie_is_no_shorter(placed: Placed, other: Placed, more_urgent: [Load], l
   claim every stretch in placed.stretches { stretch.length <= longest }
 
   task = placed.task
-  placement.kept_are_points(task.blocks, other.points)
-  prove placement.is_allowed(task.blocks, task.switch, longest, other.points)
-  prove placement.is_allowed(task.blocks, task.switch, longest, placed.points)
+  kept_are_points(task.blocks, other.points)
+  prove is_allowed(task.blocks, task.switch, longest, other.points)
+  prove is_allowed(task.blocks, task.switch, longest, placed.points)
 }

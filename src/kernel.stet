@@ -8,10 +8,10 @@ part proofs/kernel, proofs/stops, proofs/turns, proofs/deadlines
 import ./blocking
 import ./guarantee { is_guarantee, is_longest_from, response_bounds }
 import ./no_preemption { as_one_stretch, without_points }
-import ./placement
 import ./plan { Placed }
 import ./rank_set { RankSet }
 import ./safety { is_priced, is_safe, load_of, loads_of }
+import ./stretch { overhead_at, total_overhead }
 import ./task_set { Block, Span, Task, Ticks }
 
 // Where a job may be interrupted.

@@ -1,9 +1,9 @@
 // Describes no preemption as a plan with no points, so that what's proved of plans covers it too.
 // Only claims use this module.
 import ./blocking
-import ./placement { Stretch }
 import ./plan { Placed, is_plan }
 import ./safety { can_wait, cost_with, is_priced, is_safe, load_of, loads_of }
+import ./stretch { Stretch }
 import ./task_set { Task }
 
 // A task as it runs with no preemption: in one stretch, whatever is kept.

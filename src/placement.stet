@@ -1,64 +1,11 @@
-// Chooses one task's preemption points. A point is the index of the block that follows it.
-//
-// Every stretch begins with its overhead: a switch, and then the reload at its first boundary.
+// Chooses one task's preemption points.
 part proofs/placement
 
+import ./stretch {
+  fits, is_allowed, most_time, overhead_at, passes_no_kept, stretch_end, stretch_start,
+  total_overhead,
+}
 import ./task_set { Block, Ticks }
-
-// Whether none of the boundaries between the blocks `start..end` is kept.
-pub spec fn is_unbroken(blocks: [Block], start: Int, end: Int) -> Bool {
-  every at, block in blocks {
-    if start < at < end { block.boundary is not :kept }
-  }
-}
-
-// Whether the blocks `start..end` may run as one stretch: it begins at a permitted boundary, runs
-// past no kept one, and is within the limit with its overhead.
-pub spec fn fits(blocks: [Block], switch: Ticks, limit: Int, start: Int, end: Int) -> Bool {
-  0 <= start < end <= blocks.size
-    and (start == 0 or blocks[start].boundary is not :locked)
-    and is_unbroken(blocks, start, end)
-    and switch + blocks[start].reload + blocks[start..end].sum(block => block.time) <= limit
-}
-
-pub spec fn stretch_start(points: [Size], at: Int) -> Int {
-  if 0 < at <= points.size { points[at - 1] } else { 0 }
-}
-
-pub spec fn stretch_end(blocks: [Block], points: [Size], at: Int) -> Int {
-  if 0 <= at < points.size { points[at] } else { blocks.size }
-}
-
-// Whether the points cut the whole task into stretches that fit.
-pub spec fn is_allowed(blocks: [Block], switch: Ticks, limit: Int, points: [Size]) -> Bool {
-  every at in 0..=points.size {
-    fits(blocks, switch, limit, stretch_start(points, at), stretch_end(blocks, points, at))
-  }
-}
-
-// Whether the points cut the whole task into stretches, whatever the boundaries and lengths are.
-pub spec fn are_in_order(blocks: [Block], points: [Size]) -> Bool {
-  every at in 0..=points.size {
-    stretch_start(points, at) < stretch_end(blocks, points, at) <= blocks.size
-  }
-}
-
-// Whether each kept boundary is one of the points.
-pub spec fn includes_kept(blocks: [Block], points: [Size]) -> Bool {
-  every at in 1..blocks.size {
-    if blocks[at].boundary is :kept {
-      any point in points { point == at }
-    }
-  }
-}
-
-pub spec fn overhead_at(blocks: [Block], switch: Ticks, point: Int) -> Int {
-  if 0 <= point < blocks.size { switch + blocks[point].reload } else { 0 }
-}
-
-pub spec fn total_overhead(blocks: [Block], switch: Ticks, points: [Size]) -> Int {
-  points.sum(point => overhead_at(blocks, switch, point))
-}
 
 // Whether the points keep to every tighter limit that others could, at the same cost and in the
 // same number. That is, no such others have a shorter longest stretch.
@@ -72,11 +19,6 @@ pub spec fn is_tightest(blocks: [Block], switch: Ticks, limit: Int, points: [Siz
       }
     }
   }
-}
-
-// A job's time if it were interrupted at every boundary. Nothing that's added up here is more.
-pub spec fn most_time(blocks: [Block], switch: Ticks) -> Int {
-  blocks.sum(block => block.time + block.reload + switch)
 }
 
 // The best way to run a task from one boundary to its end.
@@ -315,10 +257,11 @@ pub spec fn is_too_long(blocks: [Block], switch: Ticks, limit: Int, block: Int) 
 pub spec fn is_shortest(blocks: [Block], switch: Ticks, start: Int, end: Int, length: Int) -> Bool {
   0 <= start < end <= blocks.size
     and (start == 0 or blocks[start].boundary is not :locked)
-    and is_unbroken(blocks, start, end)
+    and passes_no_kept(blocks, start, end)
     and length == switch + blocks[start].reload + blocks[start..end].sum(block => block.time)
     and every other in 0..end {
-      if (other == 0 or blocks[other].boundary is not :locked) and is_unbroken(blocks, other, end) {
+      if (other == 0 or blocks[other].boundary is not :locked)
+          and passes_no_kept(blocks, other, end) {
         length <= switch + blocks[other].reload + blocks[other..end].sum(block => block.time)
       }
     }
@@ -421,39 +364,4 @@ pub fn misfits(blocks: [Block], switch: Ticks, limit: Ticks) -> List<Misfit> {
   }
 
   found
-}
-
-// The blocks `start..end`, which run without a break. `length` includes the overhead at `start`.
-pub data Stretch { start: Size, end: Size, length: Ticks }
-
-// Whether these are the stretches between the points, with their true lengths.
-pub spec fn is_cut(blocks: [Block], switch: Ticks, points: [Size], pieces: [Stretch]) -> Bool {
-  pieces.size == points.size + 1 and every at, piece in pieces {
-    piece.start == stretch_start(points, at)
-      and piece.end == stretch_end(blocks, points, at)
-      and piece.start < blocks.size
-      and piece.start <= piece.end <= blocks.size
-      and piece.length
-        == switch
-          + blocks[piece.start].reload
-          + blocks[piece.start..piece.end].sum(block => block.time)
-  }
-}
-
-// Cuts the blocks at the points.
-pub fn stretches(blocks: [Block], switch: Ticks, points: [Size]) -> List<Stretch> {
-  proved require are_in_order(blocks, points)
-  proved require most_time(blocks, switch) <= Int.max_value()
-  claim is_cut(blocks, switch, points, result)
-  claim never panics
-
-  List.filled_by(points.size + 1, at => {
-    start = if at == 0 { 0 } else { points[at - 1] }
-    end = if at == points.size { blocks.size } else { points[at] }
-    Stretch {
-      start,
-      end,
-      length: switch + blocks[start].reload + blocks[start..end].sum(block => block.time),
-    }
-  })
 }

@@ -5,11 +5,15 @@
 part proofs/plan
 
 import ./blocking { Load }
-import ./placement { Stretch }
+import ./placement
 import ./refusal { Reason, Refusal, is_fair, stops_at, too_long_among }
 import ./safety {
   can_wait, cost_with, has_kept_points, is_feasible, is_priced, is_safe, is_safe_plan_of, load_of,
   loads_of,
+}
+import ./stretch {
+  Stretch, are_in_order, cut_at, includes_kept, is_allowed, is_cut, kept_are_points,
+  overheads_are_bounded, stretches_add_up, total_overhead,
 }
 import ./task_set { Span, Task, Ticks, by_urgency, sort_by_urgency }
 
@@ -115,8 +119,8 @@ fn place(take task: Task, limit: Limit?, more_urgent: [Load]) -> Placed fails Re
   }
 
   points = choose_points(task, limit)
-  prove placement.are_in_order(task.blocks, points)
-  stretches = placement.stretches(task.blocks, task.switch, points)
+  prove are_in_order(task.blocks, points)
+  stretches = cut_at(task.blocks, task.switch, points)
   proof cost_is_exact(task, points, stretches)
   cost = stretches.sum(stretch => stretch.length)
   tolerance = blocking.tolerance(Load(task, cost), more_urgent) else fail Reason.late(task, cost)
@@ -170,7 +174,7 @@ pub spec fn is_limit_of(limit: Limit?, above: [Placed]) -> Bool {
 pub spec fn is_well_placed(placed: Placed, more_urgent: [Load]) -> Bool {
   load = load_of(placed.task, placed.cost)
   are_best_points(placed.task, placed.limit, placed.points)
-    and placement.is_cut(placed.task.blocks, placed.task.switch, placed.points, placed.stretches)
+    and is_cut(placed.task.blocks, placed.task.switch, placed.points, placed.stretches)
     and placed.cost == placed.stretches.sum(stretch => stretch.length)
     and placed.cost == cost_with(placed.task, placed.points)
     and blocking.is_on_time(load, more_urgent, placed.tolerance)
@@ -182,12 +186,12 @@ pub spec fn is_well_placed(placed: Placed, more_urgent: [Load]) -> Bool {
 // With no limit, there are none, whatever is kept.
 pub spec fn are_best_points(task: Task, limit: Limit?, points: [Size]) -> Bool {
   given = limit else return points.size == 0
-  placement.is_allowed(task.blocks, task.switch, given.ticks, points)
+  is_allowed(task.blocks, task.switch, given.ticks, points)
     and placement.is_tightest(task.blocks, task.switch, given.ticks, points)
     and every other: List<Size> {
-      if placement.is_allowed(task.blocks, task.switch, given.ticks, other) {
-        cost = placement.total_overhead(task.blocks, task.switch, points)
-        other_cost = placement.total_overhead(task.blocks, task.switch, other)
+      if is_allowed(task.blocks, task.switch, given.ticks, other) {
+        cost = total_overhead(task.blocks, task.switch, points)
+        other_cost = total_overhead(task.blocks, task.switch, other)
         cost < other_cost or (cost == other_cost and points.size <= other.size)
       }
     }

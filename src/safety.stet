@@ -1,7 +1,7 @@
 // What it means for a plan to be safe, however its points were chosen. Only claims use this module.
 import ./blocking { Load }
-import ./placement
 import ./plan { Placed }
+import ./stretch { includes_kept, is_cut, total_overhead }
 import ./task_set { Span, Task, by_urgency }
 
 // Whether every task passes the response-time test, whichever less urgent stretch blocks it. This
@@ -17,7 +17,7 @@ pub spec fn is_safe(plan: [Placed]) -> Bool {
 
 // Whether the task is cut at permitted points, and its stretches and cost are the true ones.
 pub spec fn is_priced(placed: Placed) -> Bool {
-  placement.is_cut(placed.task.blocks, placed.task.switch, placed.points, placed.stretches)
+  is_cut(placed.task.blocks, placed.task.switch, placed.points, placed.stretches)
     and placed.cost == cost_with(placed.task, placed.points)
     and every stretch in placed.stretches {
       stretch.start < stretch.end and placed.task.blocks[stretch.start].boundary is not :locked
@@ -38,7 +38,7 @@ pub spec fn can_wait(plan: [Placed], rank: Int, ticks: Int) -> Bool {
 pub spec fn cost_with(task: Task, points: [Size]) -> Int {
   task.switch
     + task.blocks.sum(block => block.time)
-    + placement.total_overhead(task.blocks, task.switch, points)
+    + total_overhead(task.blocks, task.switch, points)
 }
 
 // The claims don't use `Load.new`, so that a slip there can't change them too.
@@ -52,9 +52,7 @@ pub spec fn loads_of(plan: [Placed]) -> [Load] {
 
 // Whether each kept boundary below the most urgent task is a point.
 pub spec fn has_kept_points(plan: [Placed]) -> Bool {
-  every rank in 1..plan.size {
-    placement.includes_kept(plan[rank].task.blocks, plan[rank].points)
-  }
+  every rank in 1..plan.size { includes_kept(plan[rank].task.blocks, plan[rank].points) }
 }
 
 // Whether this is a safe plan of these tasks, in this order, with their kept points.

@@ -67,7 +67,7 @@ spec fn is_stack(blocks: [Block], best: [Int], peak: [Int], routes: [Route], fro
     and are_ranked(routes)
     and (every route in routes {
       from <= route.start <= blocks.size
-        and is_unbroken(blocks, from - 1, route.start)
+        and passes_no_kept(blocks, from - 1, route.start)
         and route.work_left == work_from(blocks, route.start)
         and score_of(route) == best[route.start]
         and route.longest == peak[route.start]
@@ -78,14 +78,14 @@ spec fn is_stack(blocks: [Block], best: [Int], peak: [Int], routes: [Route], fro
     and (every i in 0..routes.size {
       every k in 0..best.size {
         if best[k] >= 0
-            and is_unbroken(blocks, from - 1, k)
+            and passes_no_kept(blocks, from - 1, k)
             and (i == 0 or k < routes[i - 1].start) {
           is_no_worse(score_of(routes[i]), routes[i].longest, best[k], peak[k])
         }
       }
     })
     and (every k in 0..best.size {
-      if best[k] >= 0 and is_unbroken(blocks, from - 1, k) {
+      if best[k] >= 0 and passes_no_kept(blocks, from - 1, k) {
         routes.size > 0 and routes[routes.size - 1].start <= k
       }
     })
@@ -247,7 +247,7 @@ proof fn nearer_is_stacked(
   at: Int,
 ) {
   require is_stack(blocks, best, peak, routes, from), 0 <= at <= routes.size
-  require 0 <= end < best.size, best[end] >= 0, is_unbroken(blocks, from - 1, end)
+  require 0 <= end < best.size, best[end] >= 0, passes_no_kept(blocks, from - 1, end)
   require at == 0 or end < routes[at - 1].start
   decreases routes.size - at
   claim any route in routes[at..] {
@@ -368,43 +368,5 @@ proof fn path_costs_best(
 
   if at > 0 {
     path_costs_best(blocks, switch, limit, best, peak, next_stop, points, at - 1)
-  }
-}
-
-// The stretches as far as stretch `at` take their blocks' time, and the overhead of each.
-pub proof fn stretches_add_up(
-  blocks: [Block],
-  switch: Ticks,
-  points: [Size],
-  pieces: [Stretch],
-  at: Int,
-) {
-  require is_cut(blocks, switch, points, pieces), 0 <= at <= points.size
-  decreases at
-  claim pieces[..at + 1].sum(piece => piece.length)
-    == overhead_at(blocks, switch, 0)
-      + blocks[..pieces[at].end].sum(block => block.time)
-      + total_overhead(blocks, switch, points[..at])
-
-  if at > 0 { stretches_add_up(blocks, switch, points, pieces, at - 1) }
-}
-
-// Points in order are all different, so the overheads as far as stretch `at` are no more than those
-// of all the blocks so far.
-pub proof fn overheads_are_bounded(blocks: [Block], switch: Ticks, points: [Size], at: Int) {
-  require are_in_order(blocks, points), 0 <= at <= points.size
-  decreases at
-  claim at < stretch_end(blocks, points, at) <= blocks.size
-  claim switch + total_overhead(blocks, switch, points[..at])
-    <= blocks[..stretch_end(blocks, points, at)].sum(block => switch + block.reload)
-
-  if at > 0 { overheads_are_bounded(blocks, switch, points, at - 1) }
-}
-
-// Points in order include the kept boundaries exactly when no stretch runs past one.
-pub proof fn kept_are_points(blocks: [Block], points: [Size]) {
-  require are_in_order(blocks, points)
-  claim includes_kept(blocks, points) == every at in 0..=points.size {
-    is_unbroken(blocks, stretch_start(points, at), stretch_end(blocks, points, at))
   }
 }

@@ -21,10 +21,8 @@ proof fn plan_has_kept_points(plan: [Placed]) {
   require is_plan(plan)
   claim has_kept_points(plan)
 
-  prove every rank in 1..plan.size {
-    placement.includes_kept(plan[rank].task.blocks, plan[rank].points)
-  } by {
-    placement.kept_are_points(plan[rank].task.blocks, plan[rank].points)
+  prove every rank in 1..plan.size { includes_kept(plan[rank].task.blocks, plan[rank].points) } by {
+    kept_are_points(plan[rank].task.blocks, plan[rank].points)
   }
 }
 
@@ -36,9 +34,7 @@ spec fn would_do(
   points: [Size],
   cost: Span,
 ) -> Bool {
-  (if limit is some(given) {
-    placement.is_allowed(task.blocks, task.switch, given.ticks, points)
-  })
+  (if limit is some(given) { is_allowed(task.blocks, task.switch, given.ticks, points) })
     and cost == cost_with(task, points)
     and blocking.is_on_time(load_of(task, cost), more_urgent, 0)
 }
@@ -56,7 +52,7 @@ proof fn safe_points_would_do(plan: [Placed], limit: Limit?, other: [Placed]) {
   )
 
   next = other[plan.size]
-  placement.kept_are_points(next.task.blocks, next.points)
+  kept_are_points(next.task.blocks, next.points)
   blocking.less_work_is_on_time(
     load_of(next.task, next.cost),
     loads_of(plan),
@@ -87,13 +83,13 @@ proof fn tolerates_no_more(plan: [Placed], other: [Placed], rank: Int, ticks: In
 
 // The stretches add up to the task's cost, and the sum doesn't overflow on the way.
 proof fn cost_is_exact(task: Task, points: [Size], stretches: [Stretch]) {
-  require placement.are_in_order(task.blocks, points)
-  require placement.is_cut(task.blocks, task.switch, points, stretches)
+  require are_in_order(task.blocks, points)
+  require is_cut(task.blocks, task.switch, points, stretches)
   claim stretches.sum(stretch => stretch.length) == cost_with(task, points)
   claim every at in 0..=stretches.size {
     0 <= stretches[..at].sum(stretch => stretch.length) <= Int.max_value()
   }
 
-  placement.stretches_add_up(task.blocks, task.switch, points, stretches, points.size)
-  placement.overheads_are_bounded(task.blocks, task.switch, points, points.size)
+  stretches_add_up(task.blocks, task.switch, points, stretches, points.size)
+  overheads_are_bounded(task.blocks, task.switch, points, points.size)
 }

@@ -83,9 +83,9 @@ proof fn last_stop_completes(stops: [Stop], placed: Placed, work: Ticks) {
 
   prove are_rising(all)
   prove every at, point in placed.points {
-    stops[at + 1].overhead == placement.overhead_at(blocks, placed.task.switch, point)
+    stops[at + 1].overhead == overhead_at(blocks, placed.task.switch, point)
   }
 
   prove stops[1..].sum(stop => stop.overhead)
-    == placement.total_overhead(blocks, placed.task.switch, placed.points)
+    == total_overhead(blocks, placed.task.switch, placed.points)
 }
