@@ -1,8 +1,6 @@
 import random
-import ./samples { SmallBlock, chain, random_boundary, small_chain }
-
-type SmallSwitch = Int where 0 <= it <= 3
-type SmallLimit = Int where 0 <= it <= 24
+import ./misfit { Misfit, find_misfits }
+import ./samples { SmallBlock, SmallLimit, SmallSwitch, chain, random_boundary, small_chain }
 
 // The cost of some points, their number and their longest stretch. The least is the best.
 type Score = (Int, Int, Int)
@@ -67,7 +65,7 @@ fn best_score_of_all_stretches(blocks: [Block], switch: Ticks, limit: Int) -> Sc
 fn expect_score(blocks: [Block], switch: Ticks, limit: Ticks, best: Score?) {
   points = cheapest_points(blocks, switch, limit)
   expect (points is none) == (best is none)
-  expect misfits(blocks, switch, limit).is_empty() == (best is not none)
+  expect find_misfits(blocks, switch, limit).is_empty() == (best is not none)
   if points is some(chosen) { expect score(blocks, switch, limit, chosen) == best }
 }
 
@@ -90,7 +88,7 @@ test "every stretch includes a switch, the first too" {
   expect cheapest_points(chain([(0, 4)]), 2, 6) == []
   expect cheapest_points(chain([(0, 4)]), 2, 5) is none
   expect cheapest_points(chain([(0, 4), (1, 4)]), 2, 7) == [1]
-  expect misfits(chain([(0, 4), (1, 4)]), 2, 6) == [Misfit { block: 1, start: 1, length: 7 }]
+  expect find_misfits(chain([(0, 4), (1, 4)]), 2, 6) == [Misfit { block: 1, start: 1, length: 7 }]
 }
 
 test "a switch can make one dear point cheaper than two cheap ones" {
@@ -143,8 +141,8 @@ test "a block can't escape a kept boundary's reload by joining the blocks before
   blocks = chain([(0, 1), (6, 2), (9, 1)])
   expect cheapest_points(blocks, 0, 7) == []
   expect cheapest_points(with_kept(blocks, [1]), 0, each(7, 8)) is none
-  expect misfits(with_kept(blocks, [1]), 0, 8) == [Misfit { block: 2, start: 1, length: 9 }]
-  expect misfits(with_kept(blocks, [1]), 0, 7)
+  expect find_misfits(with_kept(blocks, [1]), 0, 8) == [Misfit { block: 2, start: 1, length: 9 }]
+  expect find_misfits(with_kept(blocks, [1]), 0, 7)
     == [Misfit { block: 1, start: 1, length: 8 }, Misfit { block: 2, start: 1, length: 9 }]
 }
 
@@ -184,41 +182,4 @@ test "long chains match the plain dynamic program" {
   switch = each(0, 2, 11)
   limit = 30 + switch + rng.below(150)
   expect_score(blocks, switch, limit, best_score_of_all_stretches(blocks, switch, limit))
-}
-
-test "each block that's longer than the limit is named" {
-  expect misfits(chain([(0, 9), (1, 2), (1, 8)]), 0, 7)
-    == [Misfit { block: 0, start: 0, length: 9 }, Misfit { block: 2, start: 2, length: 9 }]
-}
-
-test "a short block doesn't fit if both its reload and the blocks before it are too long" {
-  expect misfits(chain([(0, 4), (6, 2)]), 0, 6) == []
-  expect misfits(chain([(0, 4), (6, 2)]), 0, 5) == [Misfit { block: 1, start: 0, length: 6 }]
-}
-
-test "a short block doesn't fit if it's locked to a long one" {
-  var blocks = chain([(0, 5), (1, 4), (0, 1)])
-  expect misfits(blocks, 0, 5) == []
-  blocks[2].boundary = :locked
-  expect misfits(blocks, 0, 5) == [Misfit { block: 2, start: 1, length: 6 }]
-}
-
-test "a block is named exactly when every stretch that finishes it is too long" (
-  first: SmallBlock,
-  rest: List<SmallBlock>,
-  switch: SmallSwitch,
-  limit: SmallLimit,
-  may_keep: Bool,
-) {
-  blocks = small_chain(first, rest, 12, may_keep)
-  found = misfits(blocks, switch, limit)
-  for at in 0..blocks.size {
-    lengths = List
-      .filled_by(at + 1, start => start)
-      .filter(start => blocks[start].boundary is not :locked)
-      .filter(start => blocks[start + 1..at + 1].all(block => block.boundary is not :kept))
-      .map(start => switch + blocks[start].reload + blocks[start..at + 1].sum(block => block.time))
-    expect found.filter(misfit => misfit.block == at).map(misfit => Int(misfit.length))
-      == lengths.sorted().first_items(1).filter(shortest => shortest > limit)
-  }
 }

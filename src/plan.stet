@@ -5,6 +5,7 @@
 part proofs/plan
 
 import ./blocking { Load }
+import ./misfit { find_misfits }
 import ./placement
 import ./refusal { Reason, Refusal, is_fair, stops_at, too_long_among }
 import ./safety {
@@ -135,7 +136,7 @@ fn choose_points(task: Task, limit: Limit?) -> List<Size> fails Reason {
 
   given = limit else return []
   placement.cheapest_points(task.blocks, task.switch, given.ticks)
-    else fail Reason.too_long(task, given, placement.misfits(task.blocks, task.switch, given.ticks))
+    else fail Reason.too_long(task, given, find_misfits(task.blocks, task.switch, given.ticks))
 }
 
 // Returns the limit for the next less urgent task.

@@ -1,6 +1,6 @@
 import random
 import ./guarantee { response_bounds }
-import ./placement { Misfit }
+import ./misfit { Misfit }
 import ./samples { each_settings, periodic, random_tasks }
 
 fn three_tasks() -> List<Task> {

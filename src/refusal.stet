@@ -1,6 +1,6 @@
 // Why a task set can't be placed, and what makes that a fair answer.
 import ./blocking { Load }
-import ./placement { Misfit }
+import ./misfit { Misfit, are_misfits, find_misfits, is_shortest, is_too_long }
 import ./plan { Limit, Placed, are_best_points, is_limit_of, is_plan }
 import ./safety { can_wait, cost_with, load_of, loads_of }
 import ./task_set { Span, Task }
@@ -25,7 +25,7 @@ pub fn too_long_among(take tasks: List<Task>, limit: Limit?) -> List<Reason> {
   for at, task in take tasks {
     invariant names_misfits(reasons, (old tasks)[..at], limit)
 
-    misfits = placement.misfits(task.blocks, task.switch, given.ticks)
+    misfits = find_misfits(task.blocks, task.switch, given.ticks)
     if not misfits.is_empty() { reasons.push(:too_long(task, given, misfits)) }
   }
 
@@ -39,7 +39,7 @@ pub spec fn is_fair(reason: Reason, task: Task, limit: Limit?, more_urgent: [Loa
     :too_long(named, quoted, misfits) => named == task
       and limit == quoted
       and misfits.size > 0
-      and placement.are_misfits(task.blocks, task.switch, quoted.ticks, misfits)
+      and are_misfits(task.blocks, task.switch, quoted.ticks, misfits)
     :late(named, cost) => named == task
       and not blocking.is_on_time(load_of(task, cost), more_urgent, 0)
       and any points: List<Size> {
@@ -49,9 +49,7 @@ pub spec fn is_fair(reason: Reason, task: Task, limit: Limit?, more_urgent: [Loa
 }
 
 spec fn has_misfit(task: Task, limit: Limit) -> Bool {
-  any at in 0..task.blocks.size {
-    placement.is_too_long(task.blocks, task.switch, limit.ticks, at)
-  }
+  any at in 0..task.blocks.size { is_too_long(task.blocks, task.switch, limit.ticks, at) }
 }
 
 // Whether there's a reason for just those tasks that have a block too long for the limit, in their
@@ -81,7 +79,7 @@ pub proof fn blame_is_deserved(refusal: Refusal, ranked: [Task], above: [Placed]
   require stops_at(refusal, ranked, above, limit)
   claim every reason in refusal.below {
     reason is :too_long(task, _, misfits) and every misfit in misfits {
-      placement.is_shortest(task.blocks, task.switch, misfit.start, misfit.block + 1, misfit.length)
+      is_shortest(task.blocks, task.switch, misfit.start, misfit.block + 1, misfit.length)
         and any rank in 0..above.size { not can_wait(above, rank, misfit.length) }
     }
   }

@@ -3,7 +3,7 @@ import unicode { Align }
 import ./comparison { Comparison }
 import ./guarantee { response_bounds }
 import ./kernel { Outcome, Policy }
-import ./placement { Misfit }
+import ./misfit { Misfit }
 import ./plan { Limit, Placed }
 import ./refusal { Reason, Refusal }
 import ./remedy { Remedy }

@@ -2,6 +2,8 @@
 import random
 import ./task_set { Block, Boundary, Task }
 
+pub type SmallSwitch = Int where 0 <= it <= 3
+pub type SmallLimit = Int where 0 <= it <= 24
 type SmallTime = Int where 1 <= it <= 6
 type SmallReload = Int where 0 <= it <= 5
 type Die = Int where 1 <= it <= 6
