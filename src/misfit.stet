@@ -1,5 +1,5 @@
 // Finds the blocks of a task that are too long for a limit, wherever its points are.
-import ./stretch { fits, is_allowed, most_time, passes_no_kept, stretch_start }
+import ./stretch { fits, is_allowed, is_stretch, length_of, may_start, most_time, stretch_start }
 import ./task_set { Block, Ticks }
 
 // A block that no stretch within the limit can hold. The shortest stretch that finishes it begins
@@ -14,10 +14,6 @@ pub fn find_misfits(blocks: [Block], switch: Ticks, limit: Ticks) -> List<Misfit
   // No block that could fit is blamed, and none that can't is left out, whether that's for its own
   // time, its overhead, a lock or a kept boundary.
   claim are_misfits(blocks, switch, limit, result)
-
-  claim every at in 0..blocks.size {
-    if switch + blocks[at].time > limit { result.any(misfit => misfit.block == at) }
-  }
 
   // If it names no block, there are points that will do.
   claim if result.is_empty() and blocks.size > 0 {
@@ -85,15 +81,10 @@ pub spec fn is_too_long(blocks: [Block], switch: Ticks, limit: Int, block: Int) 
 
 // Of the stretches that end at `end`, the one from `start` is the shortest, and takes `length`.
 pub spec fn is_shortest(blocks: [Block], switch: Ticks, start: Int, end: Int, length: Int) -> Bool {
-  0 <= start < end <= blocks.size
-    and (start == 0 or blocks[start].boundary is not :locked)
-    and passes_no_kept(blocks, start, end)
-    and length == switch + blocks[start].reload + blocks[start..end].sum(block => block.time)
+  is_stretch(blocks, start, end)
+    and length == length_of(blocks, switch, start, end)
     and every other in 0..end {
-      if (other == 0 or blocks[other].boundary is not :locked)
-          and passes_no_kept(blocks, other, end) {
-        length <= switch + blocks[other].reload + blocks[other..end].sum(block => block.time)
-      }
+      if is_stretch(blocks, other, end) { length <= length_of(blocks, switch, other, end) }
     }
 }
 
@@ -101,8 +92,7 @@ pub spec fn is_shortest(blocks: [Block], switch: Ticks, start: Int, end: Int, le
 pub spec fn has_room(blocks: [Block], switch: Ticks, limit: Int, block: Int) -> Bool {
   any start in 0..=block {
     any end in block + 1..=blocks.size {
-      fits(blocks, switch, limit, start, end)
-        and (end == blocks.size or blocks[end].boundary is not :locked)
+      fits(blocks, switch, limit, start, end) and (end == blocks.size or may_start(blocks, end))
     }
   }
 }

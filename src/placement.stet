@@ -2,7 +2,7 @@
 part proofs/placement
 
 import ./stretch {
-  fits, is_allowed, most_time, overhead_at, passes_no_kept, stretch_end, stretch_start,
+  fits, is_allowed, may_start, most_time, overhead_at, passes_no_kept, stretch_end, stretch_start,
   total_overhead,
 }
 import ./task_set { Block, Ticks }

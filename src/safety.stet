@@ -1,7 +1,7 @@
 // What it means for a plan to be safe, however its points were chosen. Only claims use this module.
 import ./blocking { Load }
 import ./plan { Placed }
-import ./stretch { includes_kept, is_cut, total_overhead }
+import ./stretch { includes_kept, is_cut, may_start, total_overhead }
 import ./task_set { Span, Task, by_urgency }
 
 // Whether every task passes the response-time test, whichever less urgent stretch blocks it. This
@@ -20,7 +20,7 @@ pub spec fn is_priced(placed: Placed) -> Bool {
   is_cut(placed.task.blocks, placed.task.switch, placed.points, placed.stretches)
     and placed.cost == cost_with(placed.task, placed.points)
     and every stretch in placed.stretches {
-      stretch.start < stretch.end and placed.task.blocks[stretch.start].boundary is not :locked
+      stretch.start < stretch.end and may_start(placed.task.blocks, stretch.start)
     }
 }
 

@@ -33,11 +33,13 @@ pub spec fn is_cut(blocks: [Block], switch: Ticks, points: [Size], pieces: [Stre
       and piece.end == stretch_end(blocks, points, at)
       and piece.start < blocks.size
       and piece.start <= piece.end <= blocks.size
-      and piece.length
-        == switch
-          + blocks[piece.start].reload
-          + blocks[piece.start..piece.end].sum(block => block.time)
+      and piece.length == length_of(blocks, switch, piece.start, piece.end)
   }
+}
+
+// Whether a stretch may start at this block: it's the first, or its boundary isn't locked.
+pub spec fn may_start(blocks: [Block], at: Int) -> Bool {
+  0 <= at < blocks.size and (at == 0 or blocks[at].boundary is not :locked)
 }
 
 // Whether none of the boundaries between the blocks `start..end` is kept.
@@ -47,13 +49,24 @@ pub spec fn passes_no_kept(blocks: [Block], start: Int, end: Int) -> Bool {
   }
 }
 
-// Whether the blocks `start..end` may run as one stretch: it begins at a permitted boundary, runs
-// past no kept one, and is within the limit with its overhead.
+// Whether the blocks `start..end` may run as one stretch, however long that would be.
+pub spec fn is_stretch(blocks: [Block], start: Int, end: Int) -> Bool {
+  may_start(blocks, start) and start < end <= blocks.size and passes_no_kept(blocks, start, end)
+}
+
+// The time that the blocks `start..end` take as one stretch, with its overhead.
+pub spec fn length_of(blocks: [Block], switch: Ticks, start: Int, end: Int) -> Int {
+  work = if 0 <= start <= end <= blocks.size {
+    blocks[start..end].sum(block => block.time)
+  } else {
+    0
+  }
+
+  overhead_at(blocks, switch, start) + work
+}
+
 pub spec fn fits(blocks: [Block], switch: Ticks, limit: Int, start: Int, end: Int) -> Bool {
-  0 <= start < end <= blocks.size
-    and (start == 0 or blocks[start].boundary is not :locked)
-    and passes_no_kept(blocks, start, end)
-    and switch + blocks[start].reload + blocks[start..end].sum(block => block.time) <= limit
+  is_stretch(blocks, start, end) and length_of(blocks, switch, start, end) <= limit
 }
 
 pub spec fn stretch_start(points: [Size], at: Int) -> Int {

@@ -205,7 +205,7 @@ proof fn best_in_reach(
   require 0 <= start < blocks.size,
     is_stack(blocks, best, peak, routes, start + 1),
     0 <= at <= routes.size
-  require start == 0 or blocks[start].boundary is not :locked
+  require may_start(blocks, start)
   require at == 0
     or switch + blocks[start].reload + work_from(blocks, start) - routes[at - 1].work_left > limit
   require at == routes.size
