@@ -2,8 +2,8 @@
 part proofs/placement
 
 import ./stretch {
-  fits, is_allowed, may_start, most_time, overhead_at, passes_no_kept, stretch_end, stretch_start,
-  total_overhead,
+  fits, is_allowed, length_of, may_start, most_time, overhead_at, passes_no_kept, stretch_end,
+  stretch_start, total_overhead,
 }
 import ./task_set { Block, Ticks }
 
@@ -93,10 +93,8 @@ fn search(blocks: [Block], switch: Ticks, limit: Ticks, short_enough: Ticks) -> 
       if is_allowed(blocks, switch, tighter, other) {
         result is some(choice)
           and is_no_worse(
-            total_score(blocks, switch, choice.points),
-            choice.longest,
-            total_score(blocks, switch, other),
-            tighter,
+            score_through(blocks, switch, 0, choice.points, choice.longest),
+            score_through(blocks, switch, 0, other, tighter),
           )
       }
     }
@@ -108,20 +106,15 @@ fn search(blocks: [Block], switch: Ticks, limit: Ticks, short_enough: Ticks) -> 
   var next_stop = List.filled(blocks.size, Size(blocks.size))
   var work_left: Ticks = 0
 
-  // For the proof, each boundary's least score, or -1 if it has no route yet.
-  spec var best: [Int] =
-    range_list(0, blocks.size + 1).map(at => if at == blocks.size { 0 } else { -1 })
-
-  // And the least longest stretch that goes with that score.
-  spec var peak: [Int] = range_list(0, blocks.size + 1).map(_ => short_enough)
+  // For the proof, each boundary's best score, or none if it has no route yet.
+  spec var best: [Score?] = range_list(0, blocks.size + 1)
+    .map(at => if at == blocks.size { score_at_end(short_enough) } else { none })
   for start, block in reverse blocks {
     invariant work_left == work_from(blocks, start)
-    invariant best.size == blocks.size + 1
-      and best[blocks.size] == 0
-      and next_stop.size == blocks.size
-    invariant peak.size == blocks.size + 1 and peak[blocks.size] == short_enough
-    invariant is_stack(blocks, best, peak, routes, start)
-    invariant is_solved_from(blocks, switch, limit, best, peak, next_stop, start)
+    invariant best.size == blocks.size + 1 and best[blocks.size] == score_at_end(short_enough)
+    invariant next_stop.size == blocks.size
+    invariant is_stack(blocks, best, routes, start)
+    invariant is_solved_from(blocks, switch, limit, best, next_stop, start)
     invariant every route in routes {
       route.cost <= most_time(blocks[start..], switch)
         and route.stretch_count <= blocks.size - start
@@ -138,76 +131,81 @@ fn search(blocks: [Block], switch: Ticks, limit: Ticks, short_enough: Ticks) -> 
     prove work_left == work_from(blocks, start)
     if block.boundary is :locked and start > 0 { continue }
 
-    unbroken = overhead + work_left
-    at = routes.partition_point(route => unbroken - route.work_left > limit)
-    in_reach = best_ending(routes[at..], unbroken)
-    proof best_in_reach(blocks, switch, limit, best, peak, routes, start, at, in_reach)
+    length_to_end = overhead + work_left
+    at = routes.partition_point(route => length_to_end - route.work_left > limit)
+    in_reach = best_ending(routes[at..], length_to_end)
+    proof best_in_reach(blocks, switch, limit, best, routes, start, length_to_end, at, in_reach)
     if block.boundary is :kept { routes.clear() }
     rest = in_reach else continue
 
-    proof solve_one(blocks, switch, limit, best, peak, next_stop, start, rest.start)
-    next_stop[start] = rest.start
     route = Route {
       start,
       work_left,
       cost: rest.cost + overhead,
       stretch_count: rest.stretch_count + 1,
-      longest: rest.longest_after(unbroken),
+      longest: rest.longest_after(length_to_end),
     }
 
+    proof solve_one(blocks, switch, limit, best, next_stop, start, rest.start, score_of(route))
+    next_stop[start] = rest.start
     spec before = routes
     push_route(edit routes, route)
-    proof push_keeps_stack(blocks, best, peak, before, routes, route)
+    proof push_keeps_stack(blocks, best, before, routes, route)
     spec best = best.with_item_at(start, score_of(route))
-    spec peak = peak.with_item_at(start, route.longest)
   }
 
   prove every other: List<Size> {
     every tighter in short_enough..=limit {
       if is_allowed(blocks, switch, tighter, other) {
-        best[0] >= 0
-          and is_no_worse(
-            best[0],
-            peak[0],
-            stretch_score(blocks, switch, 0) + total_score(blocks, switch, other),
-            tighter,
-          )
+        best[0] is some(score)
+          and is_no_worse(score, score_through(blocks, switch, 0, other, tighter))
       }
     }
   } by {
-    costs_at_least_best(blocks, switch, limit, best, peak, next_stop, other, tighter, 0)
+    costs_at_least_best(blocks, switch, limit, best, next_stop, other, tighter, 0)
   }
 
   whole = try routes.last()
   if whole.start != 0 { return none }
   points = follow(next_stop)
-  proof path_costs_best(blocks, switch, limit, best, peak, next_stop, points, points.size)
+  proof path_costs_best(
+    blocks,
+    switch,
+    limit,
+    best,
+    next_stop,
+    points,
+    score_of(whole),
+    points.size,
+  )
   Choice { points, longest: whole.longest }
 }
 
-// Picks the best of these routes for a stretch to end at. The stretch would take `unbroken` if it
-// ran on to the task's end.
+// Picks the best of these routes for a stretch to end at. The stretch would take `length_to_end` if
+// it ran on to the task's end.
 //
 // Those that tie with the first come next to it on the stack. The nearer one is, the shorter the
 // stretch to it, but the longer its own longest, so the best is on either side of where those
 // cross.
-fn best_ending(routes: [Route], unbroken: Ticks) -> Route? {
+fn best_ending(routes: [Route], length_to_end: Ticks) -> Route? {
   proved require are_ranked(routes)
-  claim is_best_ending(routes, unbroken, result)
+  claim is_best_ending(routes, length_to_end, result)
 
   first = try routes.first()
-  if first.longest >= unbroken - first.work_left { return first }
+  if first.longest >= length_to_end - first.work_left { return first }
   at = routes.partition_point(
-    route => route.ties_with(first) and route.longest < unbroken - route.work_left
+    route => route.ties_with(first) and route.longest < length_to_end - route.work_left
   )
   farther = routes[at - 1]
   nearer = routes.get(at) else return farther
-  is_shorter = nearer.longest_after(unbroken) < farther.longest_after(unbroken)
+  is_shorter = nearer.longest_after(length_to_end) < farther.longest_after(length_to_end)
   if nearer.ties_with(first) and is_shorter { nearer } else { farther }
 }
 
 // The longest of the route's stretches and the one that leads to it.
-fn Route.longest_after(self, unbroken: Ticks) -> Ticks { max(@longest, unbroken - @work_left) }
+fn Route.longest_after(self, length_to_end: Ticks) -> Ticks {
+  max(@longest, length_to_end - @work_left)
+}
 
 fn Route.ties_with(self, other: Route) -> Bool {
   @cost == other.cost and @stretch_count == other.stretch_count

@@ -3,10 +3,10 @@ import ./misfit { Misfit, find_misfits }
 import ./samples { SmallBlock, SmallLimit, SmallSwitch, chain, random_boundary, small_chain }
 
 // The cost of some points, their number and their longest stretch. The least is the best.
-type Score = (Int, Int, Int)
+type PlainScore = (Int, Int, Int)
 
 // Walks the task, and returns the score of these points if they're allowed.
-fn score(blocks: [Block], switch: Ticks, limit: Int, points: [Size]) -> Score? {
+fn score(blocks: [Block], switch: Ticks, limit: Int, points: [Size]) -> PlainScore? {
   var cost = 0, stretch: Int = switch, met = 0, longest = 0
   for at, block in blocks {
     if at > 0 and points.get(met) == at {
@@ -26,8 +26,8 @@ fn score(blocks: [Block], switch: Ticks, limit: Int, points: [Size]) -> Score? {
   if met == points.size { (cost, met, longest) } else { none }
 }
 
-fn best_score_of_all_subsets(blocks: [Block], switch: Ticks, limit: Int) -> Score? {
-  var scores = List<Score>()
+fn best_score_of_all_subsets(blocks: [Block], switch: Ticks, limit: Int) -> PlainScore? {
+  var scores = List<PlainScore>()
   for subset in 0..1 << (blocks.size - 1) {
     var points = List<Size>()
     for at in 1..blocks.size {
@@ -41,10 +41,10 @@ fn best_score_of_all_subsets(blocks: [Block], switch: Ticks, limit: Int) -> Scor
 }
 
 // The plain dynamic program, which tries every start for the stretch that ends at each boundary.
-fn best_score_of_all_stretches(blocks: [Block], switch: Ticks, limit: Int) -> Score? {
-  var best: List<Score?> = [(-switch, -1, 0)]  // The task's start isn't a point.
+fn best_score_of_all_stretches(blocks: [Block], switch: Ticks, limit: Int) -> PlainScore? {
+  var best: List<PlainScore?> = [(-switch, -1, 0)]  // The task's start isn't a point.
   for end in 1..=blocks.size {
-    var scores = List<Score>(), work = 0
+    var scores = List<PlainScore>(), work = 0
     for start in reverse 0..end {
       if start + 1 < end and blocks[start + 1].boundary is :kept { break }
       block = blocks[start]
@@ -62,7 +62,7 @@ fn best_score_of_all_stretches(blocks: [Block], switch: Ticks, limit: Int) -> Sc
   best[blocks.size]
 }
 
-fn expect_score(blocks: [Block], switch: Ticks, limit: Ticks, best: Score?) {
+fn expect_score(blocks: [Block], switch: Ticks, limit: Ticks, best: PlainScore?) {
   points = cheapest_points(blocks, switch, limit)
   expect (points is none) == (best is none)
   expect find_misfits(blocks, switch, limit).is_empty() == (best is not none)
