@@ -209,13 +209,14 @@ fn is_earlier(a: Release, b: Release) -> Bool { a.time < b.time }
 fn Kernel.release_due_jobs(edit self) {
   proved require is_queued(@releases.items(), @threads, @horizon) and tracks_jobs(self)
   claim tracks_jobs(self)
-  claim is_queued(@releases.items(), @threads, @horizon) and has_same_tasks(@threads, old @threads)
+  claim is_queued(@releases.items(), @threads, @horizon)
+    and has_same_schedules(@threads, old @threads)
   claim every release in @releases.items() { release.time > @now }
   claim only_releases(old @threads, @threads)
 
   while @releases.peek() is some(Release { time, rank }) and time <= @now {
     invariant is_queued(@releases.items(), @threads, @horizon)
-      and has_same_tasks(@threads, old @threads)
+      and has_same_schedules(@threads, old @threads)
 
     // A release leaves every job's progress and results alone.
     invariant tracks_jobs(self) and only_releases(old @threads, @threads)
@@ -239,7 +240,7 @@ fn Kernel.release_due_jobs(edit self) {
 fn Kernel.dispatch(edit self) {
   proved require tracks_jobs(self) and @now < next_event(self)
   claim tracks_jobs(self)
-  claim has_same_tasks(@threads, old @threads)
+  claim has_same_schedules(@threads, old @threads)
   claim every rank, thread in @threads {
     thread.outcome.released == (old @threads)[rank].outcome.released
   }
@@ -276,8 +277,11 @@ fn Kernel.dispatch(edit self) {
 fn Thread.new(placed: Placed, take delays: Delays, policy: Policy) -> Thread {
   claim result.period == placed.task.period and result.offset == placed.task.offset
   claim result.delays == old delays and result.outcome == Outcome {}
-  claim if policy != :unrestricted and is_priced(as_run(placed, policy)) {
-    runs_as_placed(result, as_run(placed, policy)) and is_at_stop(result) and result.work_done == 0
+
+  spec followed = as_run(placed, policy)
+  spec is_planned = policy != :unrestricted and is_priced(followed)
+  claim if is_planned {
+    runs_as_placed(result, followed) and is_at_stop(result) and result.work_done == 0
   }
 
   blocks = placed.task.blocks
@@ -293,9 +297,7 @@ fn Thread.new(placed: Placed, take delays: Delays, policy: Policy) -> Thread {
     invariant work == work_before(blocks, at)
 
     // Each stretch that has begun has its stop.
-    invariant if policy != :unrestricted and is_priced(as_run(placed, policy)) {
-      has_stops_before(stops, as_run(placed, policy), at)
-    }
+    invariant if is_planned { has_stops_before(stops, followed, at) }
 
     if starts.get(stops.size) == at {
       stops.push(Stop { at: work, overhead: switch + block.reload })
@@ -304,10 +306,10 @@ fn Thread.new(placed: Placed, take delays: Delays, policy: Policy) -> Thread {
     work += block.time
   }
 
-  prove if policy != :unrestricted and is_priced(as_run(placed, policy)) {
-    follows_stretches(stops + [Stop { at: work, overhead: 0 }], as_run(placed, policy))
+  prove if is_planned {
+    follows_stretches(stops + [Stop { at: work, overhead: 0 }], followed)
   } by {
-    last_stop_completes(stops, as_run(placed, policy), work)
+    last_stop_completes(stops, followed, work)
   }
 
   stops.push(Stop { at: work, overhead: 0 })

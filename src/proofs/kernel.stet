@@ -34,7 +34,8 @@ spec fn is_queued(releases: [Release], threads: [Thread], horizon: Int) -> Bool 
     }
 }
 
-spec fn has_same_tasks(threads: [Thread], before: [Thread]) -> Bool {
+// Whether each thread's jobs are scheduled and released at the same times as before.
+spec fn has_same_schedules(threads: [Thread], before: [Thread]) -> Bool {
   threads.size == before.size and every rank, thread in threads {
     thread.period == before[rank].period
       and thread.offset == before[rank].offset
@@ -82,7 +83,7 @@ proof fn first_is_released(
   horizon: Span,
 ) {
   require is_queued(old_releases, old_threads, horizon), old_releases.size > 0
-  require has_same_tasks(threads, old_threads), is_heap(releases, is_earlier)
+  require has_same_schedules(threads, old_threads), is_heap(releases, is_earlier)
   require every rank, thread in threads {
     thread.outcome.released
       == old_threads[rank].outcome.released + Int(rank == old_releases[0].rank)

@@ -1,4 +1,5 @@
-// How the kernel's stops match the plan's stretches, when it runs the chosen points.
+// How the kernel's stops match a plan's stretches. This covers the chosen points, and no
+// preemption, which runs each task as one stretch.
 part of kernel
 
 spec fn work_before(blocks: [Block], end: Int) -> Int {

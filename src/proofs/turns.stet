@@ -1,4 +1,5 @@
-// What one call of `dispatch` does, when the kernel runs the chosen points.
+// What one call of `dispatch` does, when jobs only stop between stretches. That's so with the
+// chosen points and with no preemption.
 part of kernel
 
 spec fn are_at_stops(threads: [Thread]) -> Bool {
@@ -11,7 +12,8 @@ spec fn first_waiting(threads: [Thread]) -> Int {
   threads.find_where(thread => is_waiting(thread)) else threads.size
 }
 
-spec fn has_same_task(before: Thread, after: Thread) -> Bool {
+// Whether the thread has the same schedule, deadline and stops, whatever its jobs have done.
+spec fn has_same_setup(before: Thread, after: Thread) -> Bool {
   after.period == before.period
     and after.deadline == before.deadline
     and after.offset == before.offset
@@ -27,7 +29,7 @@ spec fn has_same_results(before: Thread, after: Thread) -> Bool {
 }
 
 spec fn stands_still(before: Thread, after: Thread) -> Bool {
-  has_same_task(before, after)
+  has_same_setup(before, after)
     and has_same_results(before, after)
     and after.work_done == before.work_done
 }
@@ -41,7 +43,7 @@ spec fn only_releases(before: [Thread], after: [Thread]) -> Bool {
 // The job ran until `end`, and owes that much less, unless it ended or the horizon cut it short.
 spec fn has_run(before: Thread, after: Thread, ticks: Int, end: Int, horizon: Int) -> Bool {
   response = end - waits_from(before)
-  has_same_task(before, after)
+  has_same_setup(before, after)
     and if has_same_results(before, after) {
       ticks < time_owed(before)
         and (end >= horizon or time_owed(after) <= time_owed(before) - ticks)
