@@ -1,6 +1,6 @@
 // Words the results for a person to read.
 import unicode { Align }
-import ./comparison { Comparison }
+import ./comparison { Comparison, Run }
 import ./guarantee { response_bounds }
 import ./kernel { Outcome, Policy }
 import ./misfit { Misfit }
@@ -92,36 +92,39 @@ fn of_misfit(task: Task, limit: Limit, misfit: Misfit) -> Text {
 }
 
 fn task_table(plan: [Placed]) -> Text {
-  var rows: List<List<Text>> = [
-    [
-      "task", "period", "deadline", "jitter", "work", "points", "reloads", "switches", "longest",
-      "limit", "tolerates",
-    ],
+  var columns: List<Column> = [
+    Column("task", plan, placed => placed.task.name),
+    Column("period", plan, placed => "{placed.task.period}"),
+    Column("deadline", plan, placed => "{placed.task.deadline}"),
   ]
 
-  for placed in plan {
-    work = placed.task.blocks.sum(block => block.time)
-    switches = placed.stretches.size * placed.task.switch
-    rows.push([
-      placed.task.name,
-      "{placed.task.period}",
-      "{placed.task.deadline}",
-      "{placed.task.jitter}",
-      "{work}",
-      "{placed.points.size}",
-      "{placed.cost - work - switches}",
-      "{switches}",
-      "{placed.longest_stretch()}",
-      if placed.limit is some(limit) { "{limit.ticks}" } else { "-" },
-      "{placed.tolerance}",
-    ])
+  if has_jitter(plan) {
+    columns.push(Column("jitter", plan, placed => "{placed.task.jitter}"))
   }
 
-  if not has_jitter(plan) { remove_column(edit rows, "jitter") }
-  if not has_switch(plan) { remove_column(edit rows, "switches") }
-  table_of(rows, name_columns: 1)
+  columns.push(Column("work", plan, placed => "{placed.task.work()}"))
+  columns.push(Column("points", plan, placed => "{placed.points.size}"))
+  columns.push(Column("reloads", plan, placed => "{reload_time(placed)}"))
+  if has_switch(plan) {
+    columns.push(Column("switches", plan, placed => "{switch_time(placed)}"))
+  }
+
+  columns.push(Column("longest", plan, placed => "{placed.longest_stretch()}"))
+  columns.push(Column("limit", plan, placed => limit_cell(placed.limit)))
+  columns.push(Column("tolerates", plan, placed => "{placed.tolerance}"))
+  table_of(rows_of(columns), name_columns: 1)
 }
 
+// What a job pays for its switches and for its reloads, if it's interrupted at every point.
+fn switch_time(placed: Placed) -> Int { placed.stretches.size * placed.task.switch }
+
+fn reload_time(placed: Placed) -> Int { placed.cost - placed.task.work() - switch_time(placed) }
+
+fn limit_cell(limit: Limit?) -> Text {
+  if limit is some(given) { "{given.ticks}" } else { "-" }
+}
+
+// This can have a million rows, so it's built a row at a time, which saves copying its cells.
 fn stretch_table(plan: [Placed]) -> Text {
   var rows: List<List<Text>> = [["task", "point before", "runs through", "reload", "stretch"]]
   for placed in plan {
@@ -141,36 +144,40 @@ fn stretch_table(plan: [Placed]) -> Text {
 }
 
 fn policy_table(plan: [Placed], comparison: Comparison) -> Text {
-  var rows: List<List<Text>> = [
-    ["policy", "preemptions", "reload time", "switch time", "missed deadlines"],
+  runs = comparison.runs
+  var columns: List<Column> = [
+    Column("policy", runs, run => title(run.policy)),
+    totals("preemptions", runs, outcome => outcome.preemptions),
+    totals("reload time", runs, outcome => outcome.reload_time),
   ]
-  for run in comparison.runs {
-    rows.push([
-      title(run.policy),
-      "{run.outcomes.sum(outcome => outcome.preemptions)}",
-      "{run.outcomes.sum(outcome => outcome.reload_time)}",
-      "{run.outcomes.sum(outcome => outcome.switch_time)}",
-      "{run.outcomes.sum(outcome => outcome.missed)}",
-    ])
+
+  if has_switch(plan) {
+    columns.push(totals("switch time", runs, outcome => outcome.switch_time))
   }
 
-  if not has_switch(plan) { remove_column(edit rows, "switch time") }
-  table_of(rows, name_columns: 1)
+  columns.push(totals("missed deadlines", runs, outcome => outcome.missed))
+  table_of(rows_of(columns), name_columns: 1)
+}
+
+// Adds up one figure over all the tasks, for each run.
+fn totals(heading: Str, runs: [Run], figure: fn(Outcome) -> Int) -> Column {
+  Column(heading, runs, run => "{run.outcomes.sum(outcome => figure(outcome))}")
 }
 
 fn response_table(plan: [Placed], comparison: Comparison) -> Text {
   proved require is_safe(plan)
 
-  var rows: List<List<Text>> = [["task", "deadline", "guaranteed"]]
-  for run in comparison.runs { rows[0].push(title(run.policy)) }
-  for rank, bound in response_bounds(plan) {
-    task = plan[rank].task
-    var row: List<Text> = [task.name, "{task.deadline}", "{bound}"]
-    for run in comparison.runs { row.push(worst_response(run.outcomes[rank])) }
-    rows.push(row)
+  var columns: List<Column> = [
+    Column("task", plan, placed => placed.task.name),
+    Column("deadline", plan, placed => "{placed.task.deadline}"),
+    Column("guaranteed", response_bounds(plan), bound => "{bound}"),
+  ]
+
+  for run in comparison.runs {
+    columns.push(Column(title(run.policy), run.outcomes, outcome => worst_response(outcome)))
   }
 
-  table_of(rows, name_columns: 1)
+  table_of(rows_of(columns), name_columns: 1)
 }
 
 // A job that was still waiting at the end may already be the worst.
@@ -195,9 +202,18 @@ fn has_switch(plan: [Placed]) -> Bool { plan.any(placed => placed.task.switch > 
 
 fn has_jitter(plan: [Placed]) -> Bool { plan.any(placed => placed.task.jitter > 0) }
 
-fn remove_column(edit rows: List<List<Text>>, heading: Str) {
-  column = rows[0].find_where(cell => cell == heading) else panic("the table has no such column")
-  for edit row in rows { _ = row.remove(column) }
+type Column { heading: Text, cells: List<Text> }
+
+// Makes a column with a cell for each item.
+fn Column.new<T>(heading: Str, items: [T], cell: fn(T) -> Text) -> Column {
+  Column { heading, cells: items.map(item => cell(item)) }
+}
+
+// Returns a row of the headings, and then one for each item.
+fn rows_of(columns: [Column]) -> List<List<Text>> {
+  var rows: List<List<Text>> = [columns.map(column => column.heading)]
+  for at in 0..columns[0].cells.size { rows.push(columns.map(column => column.cells[at])) }
+  rows
 }
 
 // The first columns hold names, and the rest hold numbers.

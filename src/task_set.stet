@@ -32,6 +32,9 @@ pub data Task {
   blocks: Chain,
 } where jitter < deadline <= period and cannot_overflow(blocks, switch)
 
+// The time of a job's own blocks, with no switches or reloads.
+pub fn Task.work(self) -> Int { @blocks.sum(block => block.time) }
+
 // The tasks in order of deadline. Those that tie stay in the input's order.
 pub spec fn by_urgency(tasks: [Task]) -> [Task] { tasks.sorted_by(task => task.deadline) }
 

@@ -34,7 +34,7 @@ pub fn of_run(plan: [Placed], run: Run) -> Warning? {
 
   if run.policy != :no_preemption or run.outcomes.any(outcome => outcome.missed > 0) { return none }
   for Placed { task, limit, .. } in plan {
-    length = task.switch + task.blocks.sum(block => block.time)
+    length = task.switch + task.work()
     if limit is some(given) and length > given.ticks {
       return :could_miss(task.name, length, given)
     }
