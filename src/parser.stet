@@ -52,9 +52,17 @@ pub fn parse(input: [u8]) -> List<Task> fails Mistake {
   claim never panics
   claim terminates
 
+  // A set has at least one task, and one switch for them all.
+  claim if succeeds {
+    result.size > 0 and every task in result { task.switch == result[0].switch }
+  }
+
   var tasks = List<Task>(), task_names = Set<Str>(), draft: Draft? = none
   var words = List<Str>(), line: Size = 0, switch: Ticks? = none
   for bytes in (input.strip_prefix("\u{feff}") else input).split('\n') {
+    invariant every task in tasks { task.switch == (switch else 0) }
+    invariant if draft is some(open) { open.switch == (switch else 0) } else { tasks.is_empty() }
+
     line += 1
     if has_odd_line_break(bytes) { fail Mistake { line, problem: :odd_line_break } }
     text = bytes.cut('#').0.utf8() else fail Mistake { line, problem: :not_utf8 }

@@ -198,7 +198,8 @@ table title(policy: Policy) -> Str {
   :no_preemption => "no preemption"
 }
 
-fn has_switch(plan: [Placed]) -> Bool { plan.any(placed => placed.task.switch > 0) }
+// Every task has the same switch, so the first speaks for the set.
+fn has_switch(plan: [Placed]) -> Bool { plan[0].task.switch > 0 }
 
 fn has_jitter(plan: [Placed]) -> Bool { plan.any(placed => placed.task.jitter > 0) }
 

@@ -22,6 +22,9 @@ pub type Chain = List<Block> where it.size > 0 and it[0].reload == 0 and it[0].b
 
 // A job is scheduled at `offset`, and again after each period. It's released up to `jitter` after
 // that time, and is due `deadline` after it.
+//
+// `switch` is one setting for the whole set. Each task has a copy because every cost of a task
+// includes it, so that only with it can this type promise that none of them overflows.
 pub data Task {
   name: Text,
   period: Span,
