@@ -3,6 +3,7 @@ import parallel
 import ./guarantee { response_bounds }
 import ./kernel { Outcome, Policy }
 import ./plan { Placed }
+import ./release_pattern { job_delay, simulated_delays }
 import ./safety { is_safe }
 import ./task_set { Span }
 
@@ -50,13 +51,14 @@ fn default_horizon(plan: [Placed], max_jobs: Int) -> Span {
 
 // Returns the hyperperiod, after which the releases repeat, or none if that's too large for an Int.
 // With offsets the start is unlike the rest, so it's two hyperperiods after the last task starts.
-// A task with jitter starts that much later, and its releases repeat every second period.
+// A task starts with its first release, and repeats once it has been through all of its delays.
 fn full_cycle(plan: [Placed]) -> Span? {
   var hyperperiod: Span = 1, last_start = 0
   for Placed { task, .. } in plan {
-    period = if task.jitter > 0 { try task.period.checked_mul(2) } else { task.period }
+    delays = simulated_delays(task)
+    period = try task.period.checked_mul(delays.size)
     hyperperiod = try hyperperiod.checked_mul(period / period.gcd(hyperperiod))
-    last_start = max(last_start, try task.offset.checked_add(task.jitter))
+    last_start = max(last_start, try task.offset.checked_add(job_delay(delays, 0)))
   }
 
   if last_start == 0 { hyperperiod } else { try Int.of(i128(hyperperiod) * 2 + last_start) }
@@ -71,7 +73,7 @@ fn job_count(plan: [Placed], horizon: Span) -> i128 {
 
     // Jitter is shorter than the period, so it can only put the last of them past the horizon.
     last = task.offset + (scheduled - 1) * task.period
-    is_left_out = scheduled % 2 == 1 and task.jitter >= horizon - last
+    is_left_out = job_delay(simulated_delays(task), scheduled - 1) >= horizon - last
     count += scheduled - Int(is_left_out)
   }
 

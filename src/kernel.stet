@@ -10,15 +10,13 @@ import ./guarantee { is_guarantee, is_longest_from, response_bounds }
 import ./no_preemption { as_one_stretch, without_points }
 import ./plan { Placed }
 import ./rank_set { RankSet }
+import ./release_pattern { Delays, job_delay, simulated_delays }
 import ./safety { is_priced, is_safe, load_of, loads_of }
 import ./stretch { overhead_at, total_overhead }
 import ./task_set { Block, Span, Task, Ticks }
 
 // Where a job may be interrupted.
 pub type Policy = chosen_points | unrestricted | no_preemption
-
-// How late each of a task's jobs is released, in turn. The list repeats.
-type Delays = List<Ticks> where it.size > 0
 
 // What happened to one task's jobs. Their times count from when they were scheduled.
 pub data Outcome {
@@ -66,7 +64,8 @@ type Kernel {
   running: Size? = none,    // The rank whose job is part done, and still has its data in the cache.
 }
 
-// When the simulation releases a job. The first is job 0.
+// When the simulation releases a job. The first is job 0. This doesn't use `simulated_delays`, so
+// that a slip there can't change the claims too.
 spec fn simulated_release(task: Task, job: Int) -> Int {
   task.offset + job * task.period + if job % 2 == 0 { task.jitter } else { 0 }
 }
@@ -106,16 +105,14 @@ spec fn plan_as_run(plan: [Placed], policy: Policy) -> [Placed] {
   if policy == :no_preemption { without_points(plan) } else { plan }
 }
 
-// Runs the tasks from time 0 to the horizon, and returns their outcomes in the plan's order. A
-// task's first, third, fifth job and so on are released its whole jitter late, and the rest on
-// time.
+// Runs the tasks from time 0 to the horizon, and returns their outcomes in the plan's order.
 pub fn run(plan: [Placed], policy: Policy, horizon: Span) -> List<Outcome> {
   claim is_fair_run(plan, horizon, result)
   claim if policy == :chosen_points and is_safe(plan) {
     keeps_bounds(plan, response_bounds(plan), horizon, result)
   }
 
-  run_with_delays(plan, plan.map(placed => [placed.task.jitter, 0]), policy, horizon)
+  run_with_delays(plan, plan.map(placed => simulated_delays(placed.task)), policy, horizon)
 }
 
 spec fn are_within_jitter(plan: [Placed], delays: [Delays]) -> Bool {
@@ -339,7 +336,7 @@ fn Thread.next_release(self, horizon: Span) -> Ticks? {
   job = @outcome.released
   since_first = try job.checked_mul(@period)
   scheduled = try since_first.checked_add(@offset)
-  delay = @delays[job % @delays.size]
+  delay = job_delay(@delays, job)
   if delay < horizon - scheduled { scheduled + delay } else { none }
 }
 
