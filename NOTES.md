@@ -33,7 +33,6 @@ These are the ones that neither SPEC.md nor README.md gives.
 - Each number is below 2^63.
 
 ### Planning
-- There's one processor, with fixed priorities.
 - A task tolerates blocking B if, for some t from 1 to its deadline less its jitter, these fit in t:
   B, its own cost, and ceil((t + J) / period) jobs of each more urgent task, whose jitter is J.
   `guaranteed` is the least such t after the longest stretch below, plus the task's jitter.

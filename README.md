@@ -1,14 +1,74 @@
 # preempt
 
-Chooses where periodic real-time tasks may be interrupted. It works out how much blocking the more
-urgent tasks tolerate, picks the cheapest boundaries that keep each stretch within that, and runs the
-result on a simulated kernel beside unrestricted preemption and none.
+`preempt` is a command that chooses where real-time tasks may be interrupted. It's for programs, such
+as a digital stage mixer, whose tasks repeat on one processor with fixed priorities. Interrupting a
+task there costs time, because it must then *reload* its data into the cache. But never interrupting it
+can make a more urgent task late.
+
+You describe each task as a chain of *blocks*, and give the cost of reloading at each *boundary* between
+two of them. The command chooses a few boundaries as *points*, which are the only places where the task
+may be interrupted. They cut it into *stretches*, each of which runs without a break. The points are
+the cheapest that keep every stretch short enough for the more urgent tasks to meet their deadlines.
+
+## A small example
+
+Run this in the project's folder. It builds the command, and gives it two tasks.
 
     stet build -o tmp/preempt
+    tmp/preempt <<END
+    task monitor period 10
+      block mix   4
+    task reverb period 50
+      block read  2
+      block comb  3 reload 2
+      block damp  3 reload 1
+      block blend 2 reload 2
+      block write 3 reload 1
+    END
+
+The command prints this report.
+
+    Tasks, most urgent first
+    task     period  deadline  work  points  reloads  longest  limit  tolerates
+    monitor      10        10     4       0        0        4      -          6
+    reverb       50        50    13       2        2        6      6         15
+
+    Chosen points
+    task     point before  runs through  reload  stretch
+    monitor  (start)       mix                0        4
+    reverb   (start)       comb               0        5
+    reverb   damp          blend              1        6
+    reverb   write         write              1        4
+
+    Simulation of 6 jobs in 50 ticks
+    policy         preemptions  reload time  missed deadlines
+    chosen points            1            1                 0
+    unrestricted             2            3                 0
+    no preemption            0            0                 1
+
+    Worst response times
+    task     deadline  guaranteed  chosen points  unrestricted  no preemption
+    monitor        10          10              8             4  (1 missed) 11
+    reverb         50          27             22            28             17
+
+Every 10 ticks, `monitor` has a *job* that takes 4, so it can wait for up to 6. That's the limit on each
+stretch of `reverb`, which therefore gets points before `damp` and `write`. The last two tables come
+from a simulated kernel, which runs the same jobs under three *policies*. With the chosen points, every
+job is on time. Unrestricted preemption spends longer reloading, and with no preemption, `monitor`
+misses a deadline.
+
+The command also reads a file, such as the larger example that's included. It normally simulates one
+full cycle of the periods, and `--horizon` sets another number of ticks.
+
     tmp/preempt examples/mixer.tasks
-    tmp/preempt --horizon 100000 < examples/mixer.tasks
+    tmp/preempt --horizon 100000 examples/mixer.tasks
+
+The exit code is 0 for a plan, 1 if the set is refused, 2 for bad input or arguments, and 3 if the
+report couldn't be written.
 
 ## The input
+
+This shows every part of the format.
 
     switch 3                            # optional, and at most once, before the first task
     task equalizer period 1000 deadline 800 offset 50 jitter 10  # only period is required
@@ -17,8 +77,9 @@ result on a simulated kernel beside unrestricted preemption and none.
       block store  20 reload 14 locked  # this boundary may not be chosen
       block send   10 reload 5 kept     # the code already yields at this one
 
-Times are whole ticks, of any unit. A deadline is at most the period, which is its default. The task
-with the shorter deadline is more urgent.
+Times are whole ticks, of any unit. A task's first job is scheduled at its offset, which defaults to 0,
+and another after each period. Each is due a deadline later. That's at most the period, which is its
+default. The task with the shorter deadline is more urgent.
 
 **`switch N`** is what the kernel spends whenever a job starts, even on an idle processor, or resumes
 after an interruption. Any reload follows that, and passing a point uninterrupted is free. So every
@@ -32,7 +93,7 @@ and wait all count from its scheduled time. Jitter doesn't change a task's urgen
 releases each task's first, third, fifth job and so on the whole jitter late, and the rest on time. It
 only counts jobs that are released before the horizon.
 
-Both default to 0, and a 0 changes nothing.
+The switch and the jitter default to 0, and a 0 changes nothing.
 
 **`kept`** says that the code already yields before this block, as a bought filter might. That
 boundary is then a point, even if the task would fit without it, and the task's other points are the
@@ -46,54 +107,22 @@ and `kept`.
 
 ## The report
 
-    Tasks, most urgent first
-    task       period  deadline  work  points  reloads  longest  limit  tolerates
-    monitors      250       200    60       0        0       60      -        140
-    equalizer    1000      1000   225       2       15       96    140        520
-    reverb       4000      4000   505       4       45      140    140       1530
-    meters       8000      8000   370       3       67      130    140       2623
+The tables have these columns, among others.
 
-    Chosen points
-    task       point before  runs through  reload  stretch
-    monitors   (start)       write              0       60
-    equalizer  (start)       low                0       75
-    equalizer  mid           high               6       96
-    equalizer  compress      store              9       69
-    reverb     (start)       predelay           0       60
-    reverb     comb-1        comb-2             8      118
-    reverb     comb-3        comb-4            12      122
-    reverb     allpass-1     allpass-2         10      110
-    reverb     damp          blend             15      140
-    meters     (start)       fft-1              0      130
-    meters     fft-2         fft-2             45      105
-    meters     fft-3         peaks             18      118
-    meters     draw          draw               4       84
-
-    Simulation of 43 jobs in 8,000 ticks
-    policy         preemptions  reload time  missed deadlines
-    chosen points            8          127                 0
-    unrestricted            16          354                 0
-    no preemption            0            0                 7
-
-    Worst response times
-    task       deadline  guaranteed  chosen points  unrestricted   no preemption
-    monitors        200         200            187            60  (7 missed) 410
-    equalizer      1000         500            478           359             685
-    reverb         4000        1580            997          1438             850
-    meters         8000        1947           1905          1980            1340
-
+- `work` is the time of a task's own blocks.
 - `reloads` is what a job pays to reload if it's interrupted at every point. With a switch above 0,
   a column `switches` gives its switch time in that case. Their sum is the cost to be minimized.
 - `longest` is the task's longest stretch. Like `stretch`, it includes the switch and the reload.
   `work` and the reload columns include no switches.
-- `limit` is the least that any more urgent task `tolerates`.
-- `guaranteed` bounds the response time with the chosen points, whatever the offsets are, and wherever
-  within its jitter each job is released.
+- `tolerates` is the longest that a less urgent task may keep this one waiting, which is called
+  *blocking*. `limit` is the least that any more urgent task tolerates.
+- A job's *response time* runs from when it's scheduled to when it ends. `guaranteed` bounds it with the
+  chosen points, whatever the offsets are, and wherever within its jitter each job is released.
 - With a switch above 0, the policies gain `switch time`: the ticks spent switching before the
   horizon, unfinished switches included. If any task has jitter, the first table gains `jitter`.
 
-Of equally cheap choices, it takes those with the fewest points, and of those, one whose longest
-stretch is shortest. That costs nothing, and leaves the more urgent tasks the most margin.
+Of equally cheap choices, the command takes those with the fewest points, and of those, one whose
+longest stretch is shortest. That costs nothing, and leaves the more urgent tasks the most margin.
 
 The comparison flatters unrestricted preemption. The input only prices boundaries, so an interruption
 inside a block costs the dearer of those on either side, which is nothing in a task of one block.
@@ -117,7 +146,8 @@ deadline, at any offsets and any releases within the jitter.
 
 ## Refusals
 
-A set that can't be placed is refused:
+A set is refused if a block is too long to fit, or a task may be late even with no blocking. The
+refusal goes to standard error.
 
     $ printf 'task a period 10\nblock x 4\ntask b period 90\nblock fft 7\ntask c period 100\nblock fir 8\n' | tmp/preempt
     refused: block fft of task b is too long: it takes 7, but task a tolerates only 6
@@ -148,12 +178,10 @@ A kept point's reload or switch is the cause, though maybe not in the task that'
 boundaries stay locked. If both notes are true, this one comes second, and a set that needs both
 changes at once gets neither.
 
-The exit code is 0 for a plan, 1 for a refusal, 2 for bad input or arguments, and 3 if the report
-couldn't be written.
-
 ## What's proved
 
-A *point* is a boundary where a job may be interrupted, and the points cut a task into *stretches*.
+The compiler proves the statements in this section for every input, when you run `stet prove`.
+
 Points are *permitted* if none is locked and, below the most urgent task, they include every kept
 boundary. A task passes *the test* if its jitter, any blocking by a less urgent task, its own time and
 the more urgent jobs that could arrive meanwhile all fit within its deadline, with reloads and switches
@@ -163,6 +191,7 @@ counted. NOTES.md has the formula.
 - Parsing any text ends without a panic.
 - In each task that's read, the first block has no reload, `locked` or `kept`, the jitter is below the
   deadline, and the times, reloads and switches total below 2^63.
+- A set that's read has at least one task, and all of its tasks have the same switch.
 - Planning those tasks ends in a plan or a refusal, without a panic, though not always soon (see
   Speed).
 
@@ -198,7 +227,7 @@ counted. NOTES.md has the formula.
 - Each note is given just when the changed set would be accepted, and finding that out ends without a
   panic. Making the change, which is to relist the tasks or to free the kept boundaries, is only tested.
 
-**The simulation,** whenever it ends without a panic
+**The simulation**
 - With the chosen points, no job misses its deadline or takes longer than `guaranteed`, at any
   offsets and any horizon. That holds wherever within its jitter each job is released, and not just
   for the releases that the report simulates.
@@ -206,26 +235,27 @@ counted. NOTES.md has the formula.
   horizon and any releases within the jitter.
 - Each policy gets the same jobs: all that are released before the horizon.
 - A task with no preemptions counted pays no reloads.
+- These hold whenever the simulation ends without a panic. Overflow and indexes, there and in the
+  report, are only checked at run time.
 
 ## What's only tested
 
-- That the simulation's figures are exact: that each job takes its full time, each interruption is
-  counted, and the right switches and reloads are charged. The proof only shows that with the chosen
-  points, jobs take no longer than planned. It says nothing of unrestricted preemption's response
-  times or misses, and of no preemption's only what's above. The kernel's results are compared with
-  those of one that goes a tick at a time, under each policy.
-- That late work is warned of just when there is some, and that the warning about other offsets comes
-  only when it should, and names the right tasks.
-- That the tasks that are read are the ones that were written, and that bad input is refused.
-- That what's printed matches the plan or the refusal, and the exit codes. The proofs stop before the
-  text, so generated reports and refusals are read back and checked.
-- That a switch or a jitter of 0 changes nothing in what's printed.
-- That `kept` changes nothing for unrestricted preemption or for none, and that it plays no part in
-  the report or refusal of a set without it.
-- The default horizon, which of two tasks that tolerate the same is said to set a limit, and which
-  points are taken of those that tie in their longest stretch too.
+The rest has no proof. `stet test --scripts` tries it on examples and on generated sets.
 
-In the simulation and the report, overflow and indexes are checked at run time.
+- The simulation's figures are compared, under each policy, with those of a kernel that goes a tick at
+  a time. That's the only check that each job takes its full time, each interruption is counted, and
+  the right switches and reloads are charged. The proof only shows that with the chosen points, jobs
+  take no longer than planned. It says nothing of unrestricted preemption's response times or misses,
+  and of no preemption's only what's above.
+- Tests check that late work is warned of just when there is some, and that the warning about other
+  offsets comes only when it should, and names the right tasks.
+- They check that the tasks that are read are the ones that were written, and that bad input is refused.
+- The proofs stop before any text is printed. So tests read generated reports and refusals back, and
+  check them and the exit codes against the plan or the refusal.
+- They check that a switch or a jitter of 0 changes nothing in what's printed, and that `kept` changes
+  nothing for unrestricted preemption or for none.
+- They check the default horizon, which of two tasks that tolerate the same is said to set a limit, and
+  which points are taken of those that tie in their longest stretch too.
 
 ## Speed
 
@@ -237,6 +267,13 @@ million boundaries makes a report of a million rows, in under a second and 370 M
 That test also slows down without limit as the load nears 100%, if the periods are far apart. Tasks
 of one tick each, with periods of 2, 4, 8 and so on, took half a second for 24 tasks (a load of
 99.99999%), and two minutes for 32. Each further task doubles that.
+
+Two tasks are enough for that slow case. This set takes over 20 s, and nothing is printed meanwhile.
+
+    task a period 100000000
+      block x 99999999
+    task b period 9000000000000000000
+      block y 1
 
 A refused set is planned again for each note whose advice would change it, and that takes as long as
 running the changed set would, less the simulation. The refusal's own lines are printed first.

@@ -133,10 +133,15 @@ test "a reader that goes away ends the tool with 141" with scenarios {
 
 const readme: Str = embed "../README.md"
 
-test "the README shows the example's true report" with scenarios {
-  output = answer_to(mixer).stdout
-  expect output.starts_with("Tasks")
-  expect readme.contains(
-    output.lines().map(line => if line == "" { "" } else { "    {line}" }).join("\n")
+// Returns the README's text between two marks, less the indent that sets it off as code.
+fn readme_between(start: Str, end: Str) -> Text {
+  rest = readme.cut_text(start).1 else panic("the README has no such mark")
+  rest.cut_text(end).0.lines().map(line => "{line.trim_prefix("    ")}\n").join("")
+}
+
+test "the README's first example runs as shown" with scenarios {
+  expect_report(
+    readme_between("<<END\n", "    END\n"),
+    readme_between("prints this report.\n\n", "\nEvery 10 ticks"),
   )
 }

@@ -297,6 +297,48 @@ test "a job that's released after the horizon isn't counted, and an unfinished s
   expect_report(input, report, "--horizon 23")
 }
 
+test "the mixer" with scenarios {
+  report = """
+    Tasks, most urgent first
+    task       period  deadline  work  points  reloads  longest  limit  tolerates
+    monitors      250       200    60       0        0       60      -        140
+    equalizer    1000      1000   225       2       15       96    140        520
+    reverb       4000      4000   505       4       45      140    140       1530
+    meters       8000      8000   370       3       67      130    140       2623
+
+    Chosen points
+    task       point before  runs through  reload  stretch
+    monitors   (start)       write              0       60
+    equalizer  (start)       low                0       75
+    equalizer  mid           high               6       96
+    equalizer  compress      store              9       69
+    reverb     (start)       predelay           0       60
+    reverb     comb-1        comb-2             8      118
+    reverb     comb-3        comb-4            12      122
+    reverb     allpass-1     allpass-2         10      110
+    reverb     damp          blend             15      140
+    meters     (start)       fft-1              0      130
+    meters     fft-2         fft-2             45      105
+    meters     fft-3         peaks             18      118
+    meters     draw          draw               4       84
+
+    Simulation of 43 jobs in 8,000 ticks
+    policy         preemptions  reload time  missed deadlines
+    chosen points            8          127                 0
+    unrestricted            16          354                 0
+    no preemption            0            0                 7
+
+    Worst response times
+    task       deadline  guaranteed  chosen points  unrestricted   no preemption
+    monitors        200         200            187            60  (7 missed) 410
+    equalizer      1000         500            478           359             685
+    reverb         4000        1580            997          1438             850
+    meters         8000        1947           1905          1980            1340
+
+    """
+  expect_report(mixer, report)
+}
+
 test "the mixer with a switch and jitter" with scenarios {
   input = "switch 3\n" + mixer.replace("deadline 200", "deadline 200 jitter 10")
   report = """
