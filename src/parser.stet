@@ -60,6 +60,7 @@ pub fn parse(input: [u8]) -> List<Task> fails Mistake {
   var tasks = List<Task>(), task_names = Set<Str>(), draft: Draft? = none
   var words = List<Str>(), line: Size = 0, switch: Ticks? = none
   for bytes in (input.strip_prefix("\u{feff}") else input).split('\n') {
+    // The switch can't change once a task has begun, so they all get the same one.
     invariant every task in tasks { task.switch == (switch else 0) }
     invariant if draft is some(open) { open.switch == (switch else 0) } else { tasks.is_empty() }
 

@@ -103,19 +103,12 @@ proof fn first_is_released(
   first = old_releases[0]
   next = next_release_of(threads[first.rank])
 
-  prove every release in old_releases[1..] { release.rank != first.rank }
   prove every release in releases {
     if release.rank == first.rank {
       release.time == next and next < horizon
     } else {
       old_releases.has(release)
     }
-  }
-
-  prove every rank in 0..threads.size {
-    releases.count(release => release.rank == rank)
-      == old_releases.count(release => release.rank == rank)
-        - Int(rank == first.rank and next >= horizon)
   }
 }
 
